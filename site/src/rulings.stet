@@ -1,0 +1,43 @@
+// A ruling as it's recorded, and what rests on it. Rulings name each other by their positions in
+// the book, which never change.
+import ./precedent { Precedent }
+
+// A ruling that was overturned, with the later results that were reopened for having relied on it.
+pub data Overturning { position: Size, reopened: List<Size> }
+
+pub data Ruling {
+  dispute: Size,
+  precedent: Precedent,
+  followed: List<Size> = [],
+  distinguished: List<Size> = [],
+  overturned: List<Overturning> = [],
+  is_in_force: Bool = true,
+}
+
+pub spec fn only_follow_earlier(rulings: [Ruling]) -> Bool {
+  every later in 0..rulings.size {
+    every earlier in rulings[later].followed { earlier < later }
+  }
+}
+
+// The standing results that relied on the ruling at `target`: those that followed it, and those
+// that followed one of them.
+pub fn relying_on(rulings: [Ruling], target: Size) -> List<Size> {
+  proved require only_follow_earlier(rulings)
+  claim every later in 0..rulings.size {
+    result.has(later)
+      == (rulings[later].is_in_force
+        and any earlier in rulings[later].followed { earlier == target or result.has(earlier) })
+  }
+
+  claim every later in result { target < later < rulings.size }
+  claim every i in 1..result.size { result[i - 1] < result[i] }
+
+  var found = List<Size>()
+  for position, ruling in rulings {
+    has_relied = ruling.followed.any(earlier => earlier == target or found.has(earlier))
+    if ruling.is_in_force and has_relied { found.push(position) }
+  }
+
+  found
+}
