@@ -1,0 +1,102 @@
+// What the members cite in a case, and how the Secretary's decision answers them.
+import json { Json }
+import ./facts { Fact, Verdict }
+import ./precedent { Precedent }
+import ./rulings { Ruling, only_follow_earlier, relying_on }
+
+// The rulings cited by the member who wants the verdict `side`. That's every one whose deciding
+// facts are all present. A member who has none of those tries the nearest miss.
+pub fn citations(rulings: [Ruling], facts: [Fact], side: Verdict) -> List<Size> {
+  // Members cite only real rulings that are still in force, and that went their way.
+  claim every cited in result {
+    cited < rulings.size and rulings[cited].is_in_force and rulings[cited].precedent.verdict == side
+  }
+
+  // They never overlook one that binds.
+  claim every position in 0..rulings.size {
+    ruling = rulings[position]
+    if ruling.is_in_force and ruling.precedent.verdict == side and ruling.precedent.binds(facts) {
+      result.has(position)
+    }
+  }
+
+  on_point = rulings_on_point(rulings, facts, side)
+  if on_point.is_empty() and nearest_miss(rulings, facts, side) is some(miss) { return [miss] }
+  on_point
+}
+
+fn rulings_on_point(rulings: [Ruling], facts: [Fact], side: Verdict) -> List<Size> {
+  var found = List<Size>()
+  for position, ruling in rulings {
+    if is_usable(ruling, side) and ruling.precedent.is_on_point(facts) { found.push(position) }
+  }
+
+  found
+}
+
+// The earliest of the rulings that have the most deciding facts present, if any has one at all.
+fn nearest_miss(rulings: [Ruling], facts: [Fact], side: Verdict) -> Size? {
+  var nearest: Size? = none, most_shared = 0
+  for position, ruling in rulings {
+    shared = ruling.precedent.deciding.count(fact => facts.has(fact))
+    if is_usable(ruling, side) and shared > most_shared {
+      nearest = position
+      most_shared = shared
+    }
+  }
+
+  nearest
+}
+
+fn is_usable(ruling: Ruling, side: Verdict) -> Bool {
+  ruling.is_in_force and ruling.precedent.verdict == side
+}
+
+// All that the Secretary chooses in one case. `missing` has facts that were pointed out as absent
+// from it, and `overturns` has the positions of rulings.
+pub data Decision {
+  verdict: Verdict,
+  deciding: List<Fact> = [],
+  missing: List<Fact> = [],
+  overturns: List<Size> = [],
+}
+
+pub Decision is Json
+
+// What a decision does about one earlier ruling. The first two are for a ruling that agrees with
+// it.
+pub type Answer =
+  | followed
+  | not_needed
+  | overturned
+  | falls_with(overturned: Size)
+  | distinguished(Fact)
+  | unanswered
+
+pub fn Decision.answer(self, rulings: [Ruling], facts: [Fact], position: Size) -> Answer {
+  proved require only_follow_earlier(rulings)
+
+  cited = rulings[position].precedent
+  if cited.verdict == @verdict {
+    return if @relies_on(cited, facts) { :followed } else { :not_needed }
+  }
+
+  if @overturns.has(position) { return :overturned }
+  if @overturns.first_where(other => relying_on(rulings, other).has(position)) is some(cause) {
+    return :falls_with(cause)
+  }
+
+  if @difference_from(cited, facts) is some(fact) { :distinguished(fact) } else { :unanswered }
+}
+
+// A decision relies on a ruling that binds it, and on one whose reasons it gives as its own.
+pub fn Decision.relies_on(self, cited: Precedent, facts: [Fact]) -> Bool {
+  cited.verdict == @verdict and (cited.binds(facts) or cited.is_on_point(@deciding))
+}
+
+// A new fact only tells two cases apart if the Secretary says that it mattered.
+fn Decision.difference_from(self, cited: Precedent, facts: [Fact]) -> Fact? {
+  new_fact = @deciding.first_where(fact => cited.compare(facts, fact) == :new_opposing_fact)
+  if new_fact is some(fact) { return fact }
+  @missing.first_where(fact => cited.compare(facts, fact) == :deciding_fact_gone)
+}
