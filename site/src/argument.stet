@@ -2,7 +2,7 @@
 import json { Json }
 import ./facts { Fact, Verdict }
 import ./precedent { Precedent }
-import ./rulings { Ruling, only_follow_earlier, relying_on }
+import ./rulings { Ruling, follow_properly, relying_on }
 
 // The rulings cited by the member who wants the verdict `side`. That's every one whose deciding
 // facts are all present. A member who has none of those tries the nearest miss.
@@ -12,10 +12,12 @@ pub fn citations(rulings: [Ruling], facts: [Fact], side: Verdict) -> List<Size> 
     cited < rulings.size and rulings[cited].is_in_force and rulings[cited].precedent.verdict == side
   }
 
-  // They never overlook one that binds.
+  // They never overlook one that's on point, as every ruling that binds is.
   claim every position in 0..rulings.size {
     ruling = rulings[position]
-    if ruling.is_in_force and ruling.precedent.verdict == side and ruling.precedent.binds(facts) {
+    if ruling.is_in_force
+        and ruling.precedent.verdict == side
+        and ruling.precedent.is_on_point(facts) {
       result.has(position)
     }
   }
@@ -63,6 +65,15 @@ pub data Decision {
 
 pub Decision is Json
 
+pub fn Decision.as_precedent(self, facts: [Fact]) -> Precedent {
+  Precedent { facts, verdict: @verdict, deciding: @deciding }
+}
+
+pub spec fn Decision.defies(self, earlier: Precedent, facts: [Fact]) -> Bool {
+  (earlier.verdict != @verdict and earlier.binds(facts))
+    or earlier.contradicts(@as_precedent(facts))
+}
+
 // What a decision does about one earlier ruling. The first two are for a ruling that agrees with
 // it.
 pub type Answer =
@@ -74,7 +85,12 @@ pub type Answer =
   | unanswered
 
 pub fn Decision.answer(self, rulings: [Ruling], facts: [Fact], position: Size) -> Answer {
-  proved require only_follow_earlier(rulings)
+  proved require follow_properly(rulings)
+  require position < rulings.size
+  claim (result is :followed) == @relies_on(rulings[position].precedent, facts)
+
+  // A ruling can't be distinguished if it binds, or if the decision would contradict it.
+  claim if result is :distinguished(_) { not @defies(rulings[position].precedent, facts) }
 
   cited = rulings[position].precedent
   if cited.verdict == @verdict {

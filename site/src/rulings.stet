@@ -14,16 +14,24 @@ pub data Ruling {
   is_in_force: Bool = true,
 }
 
-pub spec fn only_follow_earlier(rulings: [Ruling]) -> Bool {
+// Whether this ruling overturned the one at `position`, or reopened it.
+pub fn Ruling.brings_down(self, position: Size) -> Bool {
+  @overturned.any(it => it.position == position or it.reopened.has(position))
+}
+
+// A ruling follows only earlier ones that went the same way.
+pub spec fn follow_properly(rulings: [Ruling]) -> Bool {
   every later in 0..rulings.size {
-    every earlier in rulings[later].followed { earlier < later }
+    every earlier in rulings[later].followed {
+      earlier < later and rulings[earlier].precedent.verdict == rulings[later].precedent.verdict
+    }
   }
 }
 
 // The standing results that relied on the ruling at `target`: those that followed it, and those
 // that followed one of them.
 pub fn relying_on(rulings: [Ruling], target: Size) -> List<Size> {
-  proved require only_follow_earlier(rulings)
+  proved require follow_properly(rulings)
   claim every later in 0..rulings.size {
     result.has(later)
       == (rulings[later].is_in_force
@@ -31,6 +39,10 @@ pub fn relying_on(rulings: [Ruling], target: Size) -> List<Size> {
   }
 
   claim every later in result { target < later < rulings.size }
+  claim every later in result {
+    rulings[later].precedent.verdict == rulings[target].precedent.verdict
+  }
+
   claim every i in 1..result.size { result[i - 1] < result[i] }
 
   var found = List<Size>()

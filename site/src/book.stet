@@ -1,0 +1,144 @@
+// The casebook. `enter` is the only way to write in it, so its claims hold whatever the page does.
+import ./argument { Answer, Decision, citations }
+import ./facts { Fact }
+import ./rulings { Overturning, Ruling, follow_properly, relying_on }
+
+pub type Book { pub readonly rulings: List<Ruling> }
+  claim every ruling in @rulings { ruling.precedent.is_reasoned() }
+  claim follow_properly(@rulings)
+
+  // No result is left standing on a ruling that has fallen.
+  claim every ruling in @rulings {
+    not ruling.is_in_force or every earlier in ruling.followed { @rulings[earlier].is_in_force }
+  }
+
+  // The rulings in force never contradict each other.
+  claim every one in @rulings {
+    every other in @rulings {
+      not (one.is_in_force and other.is_in_force and one.precedent.contradicts(other.precedent))
+    }
+  }
+
+pub fn Book.new() -> Book { Book { rulings: [] } }
+
+pub fn Book.relying_on(self, position: Size) -> List<Size> { relying_on(@rulings, position) }
+
+pub fn Book.answer(self, facts: [Fact], decision: Decision, position: Size) -> Answer {
+  decision.answer(@rulings, facts, position)
+}
+
+spec fn Book.falls(self, decision: Decision, position: Size) -> Bool {
+  any target in decision.overturns { position == target or @relying_on(target).has(position) }
+}
+
+// Why a decision can't be entered as it stands.
+pub type Objection = no_reason | not_cited(position: Size) | unanswered(position: Size)
+
+pub fn Book.objection(self, facts: [Fact], decision: Decision) -> Objection? {
+  claim if result is none { decision.as_precedent(facts).is_reasoned() }
+  claim every position, earlier in @rulings {
+    if result is none and @falls(decision, position) {
+      earlier.precedent.verdict != decision.verdict
+    }
+  }
+
+  claim every position, earlier in @rulings {
+    is_defied = decision.defies(earlier.precedent, facts)
+    if result is none and earlier.is_in_force and is_defied { @falls(decision, position) }
+  }
+
+  if not decision.as_precedent(facts).is_reasoned() { return :no_reason }
+  against = citations(@rulings, facts, decision.verdict.opposite())
+  for position in decision.overturns {
+    if not against.has(position) { return :not_cited(position) }
+  }
+
+  for position in against {
+    if @answer(facts, decision, position) is :unanswered { return :unanswered(position) }
+  }
+
+  none
+}
+
+// The ruling that a decision would become.
+pub fn Book.draft(self, dispute: Size, facts: [Fact], decision: Decision) -> Ruling {
+  claim every position: Size { result.brings_down(position) == @falls(decision, position) }
+  claim every position, earlier in @rulings {
+    if result.followed.has(position) { decision.relies_on(earlier.precedent, facts) }
+  }
+
+  claim every position, earlier in @rulings {
+    if earlier.is_in_force
+        and earlier.precedent.is_on_point(facts)
+        and decision.relies_on(earlier.precedent, facts) {
+      result.followed.has(position)
+    }
+  }
+
+  cited_for = citations(@rulings, facts, decision.verdict)
+  cited_against = citations(@rulings, facts, decision.verdict.opposite())
+  Ruling {
+    dispute,
+    precedent: decision.as_precedent(facts),
+    followed: cited_for.filter(cited => @answer(facts, decision, cited) is :followed),
+    distinguished: cited_against.filter(
+      cited => @answer(facts, decision, cited) is :distinguished(_)
+    ),
+    overturned: decision.overturns.map(position => Overturning {
+      position,
+      reopened: @relying_on(position),
+    }),
+  }
+}
+
+pub fn Book.enter(edit self, dispute: Size, facts: [Fact], decision: Decision) {
+  spec before = old self
+  claim fails == (before.objection(facts, decision) is not none)
+  claim if fails { identical(self, before) }
+  claim if succeeds { @rulings.size == before.rulings.size + 1 }
+  claim if succeeds { @rulings.last() == before.draft(dispute, facts, decision) }
+
+  // The overturned rulings fall, with exactly the results that relied on them. Nothing else
+  // changes.
+  claim if succeeds {
+    every position in 0..before.rulings.size {
+      was = before.rulings[position]
+      falls = before.falls(decision, position)
+      @rulings[position] == Ruling { ..was, is_in_force: was.is_in_force and not falls }
+    }
+  }
+
+  // Nobody loses a case while a ruling that binds it their way stays in force, and the reliance on
+  // each such ruling goes on record.
+  claim if succeeds {
+    every position in 0..before.rulings.size {
+      earlier = @rulings[position]
+      if earlier.is_in_force and earlier.precedent.binds(facts) {
+        earlier.precedent.verdict == decision.verdict
+          and @rulings[before.rulings.size].followed.has(position)
+      }
+    }
+  }
+
+  if @objection(facts, decision) is some(objection) { fail objection }
+  ruling = @draft(dispute, facts, decision)
+  for position in 0..@rulings.size {
+    if ruling.brings_down(position) { @rulings[position].is_in_force = false }
+  }
+
+  @rulings.push(ruling)
+}
+
+// However the Secretary rules, no case that could ever come up is bound both ways.
+pub proof fn never_bound_both_ways(book: Book, facts: [Fact]) {
+  claim every one in book.rulings {
+    every other in book.rulings {
+      if one.is_in_force
+          and other.is_in_force
+          and one.precedent.binds(facts)
+          and other.precedent.binds(facts) {
+        one.precedent.verdict == other.precedent.verdict
+      }
+    }
+  }
+}
