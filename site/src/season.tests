@@ -1,0 +1,60 @@
+import json
+import ./facts { Verdict }
+import ./secretaries { insist, season_of }
+
+test "every dispute has two members, and something to be said for each" {
+  dispute = disputes[each(0..disputes.size)]
+  expect dispute.bowler != dispute.opponent
+  expect Verdict.all.all(verdict => not dispute.facts_for(verdict).is_empty())
+}
+
+test "however narrowly the Tea Tent is decided, it binds one of the next two disputes" {
+  expect season_of([:dead]).book.rulings[0].precedent.binds(disputes[1].facts)
+  expect season_of([:counts]).book.rulings[0].precedent.binds(disputes[2].facts)
+}
+
+test "reopened disputes are heard again, oldest first, before anything new" {
+  var season = season_of([:dead, :dead, :dead])
+  expect season.next_dispute() == 3
+  season = season_of([:dead, :counts])
+  expect season.next_dispute() == 0
+  insist(edit season, :counts)
+  expect season.result_of(0) == 2
+  expect season.next_dispute() == 2
+}
+
+test "nothing can be decided once the season is over" {
+  var season = season_of(List.filled(12, Verdict.counts))
+  expect season.next_dispute() is none
+  expect season.decide(Decision { verdict: :counts, deciding: [:vicar] }) fails SeasonOver {}
+}
+
+// The verdict that the next dispute is bound to, or either if it's open.
+fn verdict_by_the_book(season: Season, dispute: Size) -> Verdict {
+  facts = disputes[dispute].facts
+  binding = season.book.rulings.first_where(it => it.is_in_force and it.precedent.binds(facts))
+  binding?.precedent.verdict else :counts
+}
+
+test "whatever has gone before, the season can be finished with no more overturning" (
+  verdicts: [Verdict; 20],
+) {
+  var season = season_of(verdicts)
+  for _ in disputes {
+    insist(edit season, verdict_by_the_book(season, season.next_dispute() else break))
+  }
+
+  expect season.next_dispute() is none
+}
+
+test "a season reads back as it was saved" (verdicts: [Verdict; 20]) {
+  season = season_of(verdicts)
+  expect json.try_decode<Season>(json.encode(season)) == season
+}
+
+test "a saved season that defies a binding ruling isn't loaded" {
+  tea_tent = Decision { verdict: :dead, deciding: [:tea] }
+  spaniel = Decision { verdict: :counts, deciding: [:vicar] }
+  expect Season.from_stand_in([tea_tent, spaniel]) is none
+  expect Season.from_stand_in([tea_tent, Decision { ..spaniel, overturns: [0] }]) is not none
+}
