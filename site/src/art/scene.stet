@@ -1,0 +1,85 @@
+// The picture of a dispute. The Vicar, the notice, the sunset, the call and the clapping are drawn
+// from its facts, so that the picture can't disagree with them.
+import ../disputes { Dispute, Incident }
+import ../facts { Verdict }
+import ./grounds { Grounds, Notice }
+import ./people { Figure, Mood, Vicar }
+
+// The way that the bowl went, from the mat to the jack. It's written as CSS, which moves the bowl.
+table route(incident: Incident) -> Literal {
+  :tea_tent  => "path('M104 306C230 300 130 205 250 196L380 196C500 200 370 290 478 296')"
+  :spaniel   => "path('M104 306C170 304 230 290 215 250S190 196 290 200S440 200 400 240S420 296 478 296')"
+  :drainpipe => "path('M104 306Q180 290 200 218Q205 40 262 92L404 98L406 200Q400 290 478 296')"
+  :mole      => "path('M104 306L190 290C200 335 270 330 305 312S410 340 420 284Q450 270 478 296')"
+  :trifle    => "path('M104 306Q300 250 478 296')"
+  :goose     => "path('M104 306Q200 280 300 290Q400 180 478 296')"
+  :bus       => "path('M104 306C230 290 170 180 230 150L400 130Q490 90 478 296')"
+  :tortoise  => "path('M104 306Q170 310 205 280q20-25 40 0t40 0t40 0t40-10Q440 220 478 296')"
+  :sprinkler => "path('M104 306Q190 300 252 262Q340 330 478 296')"
+  :balloons  => "path('M104 306C220 300 200 200 262 132S300 20 380 34S490 120 478 296')"
+  :brook     => "path('M104 306Q190 290 180 222C190 170 270 180 310 194S450 170 440 222Q430 290 478 296')"
+  :final     => "path('M104 306C210 300 150 200 240 196L330 190C520 120 300 10 250 60S480 130 440 220Q420 290 478 296')"
+}
+
+fn trail(incident: Incident) -> Text { route(incident).replace("path('", "").replace("')", "") }
+
+table call(incident: Incident) -> Str {
+  :drainpipe => "Off the roof!"
+  :bus       => "Back at ten past four."
+  :tortoise  => "Tortoise, then jack."
+  :brook     => "By water."
+  else       => "The lot!"
+}
+
+// How the member who wants `side` takes a verdict.
+pub fn mood_of(side: Verdict, verdict: Verdict?) -> Mood {
+  given = verdict else return :waiting
+  if given == side { :pleased } else { :cross }
+}
+
+pub view Scene(dispute: Dispute, verdict: Verdict? = none, is_rolling: Bool = false) {
+  <svg
+    class="scene inked"
+    class.rolling={is_rolling}
+    viewBox="0 0 640 340"
+    role="img"
+    aria-label="A sketch of {dispute.title}"
+  >
+    <Grounds is_evening={dispute.facts.has(:slow)}/>
+    if dispute.facts.has(:committee) {
+      <g class="notice" transform="translate(128 208)"><Notice/></g>
+    }
+    if dispute.facts.has(:vicar) { <g class="vicar" transform="translate(522 208)"><Vicar/></g> }
+    <path d="M26 306h76l-6 22h-82z" fill="#4a4a4f"/>
+    <path class="trail" d={trail(dispute.incident)}/>
+    <circle cx="498" cy="301" r="6" fill="#fff"/>
+    <g class="bowl" style.offset-path={route(dispute.incident)}><Bowl/></g>
+    <Players dispute={dispute} verdict={verdict}/>
+  </svg>
+}
+
+view Bowl() {
+  <circle r="12" fill="#35302e"/>
+  <circle cx="2" cy="1" r="4.5" fill="#e8c659" stroke="none"/>
+  <path d="M-8-3q2-5 6-5" stroke="#fff" opacity=".6"/>
+}
+
+view Players(dispute: Dispute, verdict: Verdict?) {
+  is_clapping = dispute.facts.has(:applause)
+
+  <g transform="translate(58 318)">
+    <Figure member={dispute.bowler} mood={mood_of(:counts, verdict)}/>
+  </g>
+  <g transform="translate(592 320)">
+    <Figure member={dispute.opponent} mood={mood_of(:dead, verdict)} is_clapping={is_clapping}/>
+    if is_clapping {
+      <text class="clap" x="-62" y="-72" font-size="13" font-style="italic">"clap!"</text>
+    }
+  </g>
+  if dispute.facts.has(:announced) {
+    <path d="M18 108h122q8 0 8 8v18q0 8-8 8h-74l-12 56l-4-56h-32q-8 0-8-8v-18q0-8 8-8" fill="#fff"/>
+    <text class="call" x="79" y="130" font-size="13" font-style="italic">
+      {call(dispute.incident)}
+    </text>
+  }
+}
