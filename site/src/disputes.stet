@@ -136,7 +136,7 @@ pub const disputes: List<Dispute> = [
     bowler: :pargeter,
     opponent: :okafor,
     facts: [:announced, :applause, :left_green, :slow],
-    story: "“Back at ten past four,” said Mrs Pargeter, and bowled through the hedge on to the "
+    story: "“Back at ten past eight,” said Mrs Pargeter, and bowled through the hedge on to the "
       + "Number 14. Two hours later the conductor tossed it back, and it landed on the jack "
       + "at nine minutes past. Mr Okafor, who admires punctuality, clapped.",
     plea: "It travelled on my pass, dear. It was all above board.",

@@ -1,5 +1,5 @@
 .scene { display: block; width: 100%; height: auto }
-.trail { stroke: #fff; stroke-width: 3.5; stroke-dasharray: 0.1 9 }
+.trail { stroke: #9c2f28; stroke-width: 2.2; stroke-dasharray: 5 7 }
 .bowl { offset-distance: 100%; offset-rotate: 0deg }
 
 @media (prefers-reduced-motion: no-preference) {

@@ -4,6 +4,7 @@ import ../disputes { Dispute, Incident }
 import ../facts { Verdict }
 import ./grounds { Grounds, Notice }
 import ./people { Figure, Mood, Vicar }
+import ./props { Costume, Props }
 
 // The way that the bowl went, from the mat to the jack. It's written as CSS, which moves the bowl.
 table route(incident: Incident) -> Literal {
@@ -25,7 +26,7 @@ fn trail(incident: Incident) -> Text { route(incident).replace("path('", "").rep
 
 table call(incident: Incident) -> Str {
   :drainpipe => "Off the roof!"
-  :bus       => "Back at ten past four."
+  :bus       => "Back at ten past eight."
   :tortoise  => "Tortoise, then jack."
   :brook     => "By water."
   else       => "The lot!"
@@ -53,7 +54,10 @@ pub view Scene(dispute: Dispute, verdict: Verdict? = none, is_rolling: Bool = fa
     <path d="M26 306h76l-6 22h-82z" fill="#4a4a4f"/>
     <path class="trail" d={trail(dispute.incident)}/>
     <circle cx="498" cy="301" r="6" fill="#fff"/>
-    <g class="bowl" style.offset-path={route(dispute.incident)}><Bowl/></g>
+    <g class="bowl" style.offset-path={route(dispute.incident)}>
+      <Bowl/><Costume incident={dispute.incident}/>
+    </g>
+    <Props incident={dispute.incident}/>
     <Players dispute={dispute} verdict={verdict}/>
   </svg>
 }
