@@ -1,7 +1,81 @@
 import test_tabs { css, open_tab }
+import ./disputes { disputes }
+import ./facts { Fact, Verdict }
+import ./playing { open_season, rule }
+import ./secretaries { season_of }
 
-test "the Vicar is drawn in the five disputes that he saw" with test_tabs {
+with test_tabs
+
+test "the first dispute sets out each member's facts" {
   tab = open_tab("/")
-  expect tab.count(css(".scene")) == 12
-  expect tab.count(css(".vicar")) == 5
+  expect tab.texts(css("h2")) == ["The Tea Tent"]
+  expect tab.texts(css(".party.for-counts li"))
+    == ["It arrived under its own steam", "The Vicar saw it"]
+  expect tab.texts(css(".party.for-dead li")) == ["It left the green", "The tea suffered"]
+}
+
+test "each picture shows the Vicar, the call and the rest only where they're facts" {
+  index = each(0..12)
+  tab = open_season(season_of(List.filled(index, Verdict.counts)))
+  drawn = [
+    (".vicar", Fact.vicar),
+    (".call", :announced),
+    (".clap", :applause),
+    (".notice", :committee),
+    (".evening", :slow),
+  ]
+  for (selector, fact) in drawn {
+    expect tab.count(css(".hearing > .report {selector}"))
+      == disputes[index].facts.count(it => it == fact)
+  }
+}
+
+test "the draft follows the marks, and can't be signed without one" {
+  tab = open_tab("/")
+  tab.click("The bowl counts")
+  expect tab.is_disabled("Sign the ruling")
+  tab.click("It arrived under its own steam")
+
+  // Those are the Drainpipe and the Sprinkler, and the Vicar only saw the first.
+  expect tab.is_visible("As worded, this binds 2 of the 11 disputes still to come.")
+  tab.click("The Vicar saw it")
+  expect tab.is_visible("As worded, this binds 1 of the 11 disputes still to come.")
+  tab.click("It arrived under its own steam")
+  expect tab.texts(css(".wording")) == [
+    "The bowl counts because the Vicar saw it, even though it left the green and the tea suffered.",
+  ]
+  tab.click("The Vicar saw it")
+  expect tab.is_disabled("Sign the ruling")
+}
+
+test "changing sides clears the marks, and choosing the same side again doesn't" {
+  tab = open_tab("/")
+  tab.click("The bowl counts")
+  tab.click("The Vicar saw it")
+  tab.click("The bowl counts")
+  expect tab.is_checked("The Vicar saw it")
+  tab.click("The bowl is dead")
+  expect tab.texts(css(".wording")) == ["The bowl is dead because…"]
+  tab.click("The bowl counts")
+  expect not tab.is_checked("The Vicar saw it")
+}
+
+test "a signed ruling is announced, and outlasts a reload" {
+  tab = open_tab("/")
+  tab.click("The bowl is dead")
+  tab.click("The tea suffered")
+  tab.click("Sign the ruling")
+  expect tab.texts(css("h2")) == ["Major Blount takes the Opening Singles"]
+  expect tab.texts(css(".remark:has([data-mood=cross]) small")) == ["Mrs Pargeter"]
+  tab.reload()
+  expect tab.texts(css("h2")) == ["The Spaniel"]
+}
+
+test "a draft is dropped when another tab settles its dispute" {
+  (tab, other) = (open_tab("/"), open_tab("/"))
+  tab.click("The bowl counts")
+  tab.click("The Vicar saw it")
+  rule(other, "The bowl is dead", ["The tea suffered"])
+  expect tab.texts(css("h2")) == ["The Spaniel"]
+  expect not tab.is_visible("Sign the ruling")
 }

@@ -1,7 +1,7 @@
 // One season: the casebook, and which dispute is on the table.
 import ./argument { Decision }
 import ./book { Book }
-import ./disputes { disputes }
+import ./disputes { Dispute, disputes }
 
 pub type Season { pub readonly book: Book, decisions: List<Decision> }
   // A dispute never has two results standing at once.
@@ -32,6 +32,16 @@ pub fn Season.next_dispute(self) -> Size? {
   }
 
   none
+}
+
+// The disputes that are waiting behind `current`, and have never been heard.
+pub fn Season.still_to_come(self, current: Size) -> List<Dispute> {
+  var found = List<Dispute>()
+  for index, dispute in disputes {
+    if index != current and not @has_heard(index) { found.push(dispute) }
+  }
+
+  found
 }
 
 pub data SeasonOver {}

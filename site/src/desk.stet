@@ -1,0 +1,55 @@
+// The Secretary's desk: the saved season, and the decision that's being drafted.
+import storage
+import ./argument { Decision }
+import ./facts { Fact, Verdict }
+import ./season { Season }
+
+// A draft belongs to one dispute, so it goes if another tab moves the season on.
+live saved = storage.slot("season", Season(), on.outside_change: clear())
+
+pub live season = @saved.value
+pub live rulings = @season.book.rulings
+
+// There's no draft until a verdict has been chosen.
+pub var draft: Decision? = none
+
+// Whether the latest ruling is being read out, in place of the next dispute.
+pub var is_announcing = false
+
+fn clear() { (@draft, @is_announcing) = (none, false) }
+
+// Changing sides starts the draft again, since its marks and answers were for the other verdict.
+pub fn choose(verdict: Verdict) {
+  if @draft?.verdict != verdict { @draft = Decision { verdict } }
+}
+
+pub fn mark(fact: Fact, has_mattered: Bool) {
+  if edit @draft is some(draft) {
+    draft.deciding.retain(other => other != fact)
+    if has_mattered { draft.deciding.push(fact) }
+  }
+}
+
+pub fn sign() {
+  decision = @draft else return
+  seen = @season
+  was_entered = @saved.change(latest => {
+    // Another tab may have ruled a moment ago, and this one not have heard yet.
+    if latest != seen { return false }
+    latest.decide(decision)
+    true
+  })
+
+  (@draft, @is_announcing) = (none, was_entered)
+  go_to_top()
+}
+
+pub fn move_on() {
+  clear()
+  go_to_top()
+}
+
+fn go_to_top() {
+  Window.focus("business")
+  Window.scroll_to("top")
+}

@@ -1,0 +1,37 @@
+// A ruling that has just been signed, as it's read out to the club.
+import icons { Icon }
+import ../art/people { Mood }
+import ../desk
+import ../disputes { disputes }
+import ../remarks
+import ../wording
+import ./parts { Remark, StampedScene }
+
+pub view Announcement(position: Size) {
+  ruling = desk.rulings.get(position) else return
+  dispute = disputes[ruling.dispute]
+  winner = dispute.member_for(ruling.precedent.verdict)
+  loser = dispute.member_for(ruling.precedent.verdict.opposite())
+
+  <article class="report announcement">
+    <StampedScene dispute={dispute} verdict={ruling.precedent.verdict}/>
+    <div class="story">
+      <p class="kicker">"Ruling {wording.number(position)} · {dispute.title}"</p>
+      <h2>"{winner.title} takes the {dispute.prize}"</h2>
+      <p class="holding">{wording.holding(ruling.precedent)}</p>
+      <Remark
+        member={winner}
+        mood={Mood.pleased}
+        words={remarks.on_winning(winner, ruling.precedent.verdict)}
+      />
+      <Remark
+        member={loser}
+        mood={Mood.cross}
+        words={remarks.on_losing(loser, ruling.precedent.verdict)}
+      />
+      <button class="primary" on.click={desk.move_on()}>
+        "Next business"<Icon name={icons.arrow_right}/>
+      </button>
+    </div>
+  </article>
+}

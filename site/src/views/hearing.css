@@ -1,0 +1,7 @@
+.hearing { display: grid; gap: 1rem }
+.replay { position: absolute; top: 0.6rem; left: 0.6rem; background: var(--sheet) }
+.question { font-weight: bold }
+.sides { display: grid; grid-template-columns: 1fr 1fr; gap: 1rem; align-items: start }
+
+@media (max-width: 760px) { .sides { grid-template-columns: minmax(0, 1fr) } }
+@media (prefers-reduced-motion: reduce) { .replay { display: none } }

@@ -1,0 +1,42 @@
+// One member's side of a dispute.
+import ../art/people { Portrait }
+import ../art/scene { mood_of }
+import ../desk
+import ../disputes { Dispute }
+import ../facts { Fact, Verdict }
+import ./fact_label { FactLabel }
+
+pub view Side(dispute: Dispute, side: Verdict) {
+  member = dispute.member_for(side)
+  is_chosen = desk.draft?.verdict == side
+
+  <section class="party sheet for-{side.name}" class.chosen={is_chosen} aria-label={member.title}>
+    <header>
+      <Portrait member={member} mood={mood_of(side, desk.draft?.verdict)}/>
+      <div><h3>{member.title}</h3><small>{member.known_as}</small></div>
+      <button class="verdict" aria-pressed={is_chosen} on.click={desk.choose(side)}>
+        {side.wording}
+      </button>
+    </header>
+    <p class="speech">"“{dispute.speech_for(side)}”"</p>
+    if desk.draft is some(draft) and is_chosen {
+      <Marks facts={dispute.facts_for(side)} marked={draft.deciding}/>
+    } else {
+      <ul class="facts">
+        for fact in dispute.facts_for(side) { <li><FactLabel fact={fact}/></li> }
+      </ul>
+    }
+  </section>
+}
+
+view Marks(facts: List<Fact>, marked: List<Fact>) {
+  <fieldset class="facts">
+    <legend>"Which facts mattered?"</legend>
+    for fact in facts {
+      <label>
+        <input type="checkbox" checked={marked.has(fact)} on.change={desk.mark(fact, checked)}/>
+        <FactLabel fact={fact}/>
+      </label>
+    }
+  </fieldset>
+}
