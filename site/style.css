@@ -58,3 +58,5 @@ small { color: var(--faint-ink) }
 h2 { font-size: 2rem; line-height: 1.1 }
 
 @media screen and (max-width: 760px) { .report { grid-template-columns: minmax(0, 1fr) } }
+dialog { background: var(--sheet); color: var(--ink) }
+dialog h2 { margin-bottom: 0.5rem; font-size: 1.5rem }

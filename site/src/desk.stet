@@ -2,6 +2,7 @@
 import storage
 import ./argument { Decision }
 import ./facts { Fact, Verdict }
+import ./precedent { Precedent }
 import ./season { Season }
 
 // A draft belongs to one dispute, so it goes if another tab moves the season on.
@@ -27,6 +28,21 @@ pub fn mark(fact: Fact, has_mattered: Bool) {
   if edit @draft is some(draft) {
     draft.deciding.retain(other => other != fact)
     if has_mattered { draft.deciding.push(fact) }
+  }
+}
+
+pub fn follow(cited: Precedent) {
+  choose(cited.verdict)
+  for fact in cited.deciding { mark(fact, true) }
+}
+
+// `difference` is either a fact that decided the cited ruling, or a new one that speaks against it.
+pub fn distinguish(cited: Precedent, difference: Fact) {
+  choose(cited.verdict.opposite())
+  if difference.favours != cited.verdict {
+    mark(difference, true)
+  } else if edit @draft is some(draft) {
+    draft.missing.push(difference)
   }
 }
 

@@ -22,6 +22,18 @@ pub fn Precedent.binds(self, facts: [Fact]) -> Bool {
   @is_on_point(facts) and facts.all(fact => fact.favours == @verdict or @facts.has(fact))
 }
 
+// How much trouble a citation is.
+pub table Force | label: Str {
+  binding       | "Binding"
+  arguable      | "Arguable"
+  stretched     | "A stretch"
+}
+
+pub fn Precedent.force(self, facts: [Fact]) -> Force {
+  if @binds(facts) { return :binding }
+  if @is_on_point(facts) { :arguable } else { :stretched }
+}
+
 // What the Secretary gets by pointing at one fact. Only the first two are real differences.
 pub table Comparison | is_real: Bool {
   deciding_fact_gone | true

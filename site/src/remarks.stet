@@ -1,6 +1,7 @@
 // What the members say.
 import ./facts { Verdict }
 import ./members { Member }
+import ./precedent { Comparison, Force }
 
 pub table on_winning(member: Member, verdict: Verdict) -> Str {
   :pargeter | :counts => "How kind. I shall put that in my little book."
@@ -30,4 +31,30 @@ pub table on_losing(member: Member, verdict: Verdict) -> Str {
   :nair     | :dead   => "I am starting a spreadsheet."
   :kevin    | :counts => "This is why young people are leaving the sport."
   :kevin    | :dead   => "I’d already cleared a shelf."
+}
+
+pub table on_citing(member: Member, force: Force) -> Str {
+  :pargeter | :binding => "I’m sure you remember what you said, dear. I have it here in case."
+  :pargeter | _        => "Doesn’t it put you in mind of something, dear?"
+  :blount   | :binding => "Standing orders, Secretary. Your own."
+  :blount   | _        => "Same terrain as last time, give or take."
+  :thrupp   | :binding => "One had understood you to be a person of your word."
+  :thrupp   | _        => "It is near enough, and I am in a hurry."
+  :okafor   | :binding => "The case is on all fours with your own learned judgment."
+  :okafor   | _        => "I rely on the spirit of the thing, if not the letter."
+  :nair     | :binding => "Same inputs, same output. Or are you faulty?"
+  :nair     | _        => "It is the same, to within experimental error."
+  :kevin    | :binding => "But you said! You did say!"
+  :kevin    | _        => "Isn’t it a bit like that other one?"
+}
+
+pub fn on_citing_own_defeat(title: Str) -> Text {
+  "You ruled against me in {title}. I have since come to see the wisdom of it."
+}
+
+pub table on_being_shown(comparison: Comparison) -> Str {
+  :same_in_both     => "That happened both times. It is the opposite of a difference."
+  :never_mattered   => "You had the chance to say that mattered, and you didn’t."
+  :only_strengthens => "Quite so, and it makes my case stronger. Do go on."
+  else              => "Well, if you are going to be like that."
 }

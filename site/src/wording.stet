@@ -1,5 +1,6 @@
 // How rulings are put into words.
 import ./disputes { disputes }
+import ./facts { Fact }
 import ./precedent { Precedent }
 import ./rulings { Ruling }
 
@@ -29,4 +30,8 @@ pub fn holding(precedent: Precedent) -> Text {
   because = listed(reasons.map(fact => "{fact.clause}"))
   although = listed(outweighed.map(fact => "{fact.clause}"))
   "{precedent.verdict.wording} because {because}, even though {although}."
+}
+
+pub fn difference(fact: Fact, facts: [Fact]) -> Text {
+  "this time {if facts.has(fact) { fact.clause } else { fact.denial }}"
 }

@@ -4,6 +4,7 @@ import ../art/scene { mood_of }
 import ../desk
 import ../disputes { Dispute }
 import ../facts { Fact, Verdict }
+import ./citations { Citations }
 import ./fact_label { FactLabel }
 
 pub view Side(dispute: Dispute, side: Verdict) {
@@ -26,6 +27,7 @@ pub view Side(dispute: Dispute, side: Verdict) {
         for fact in dispute.facts_for(side) { <li><FactLabel fact={fact}/></li> }
       </ul>
     }
+    <Citations dispute={dispute} side={side}/>
   </section>
 }
 

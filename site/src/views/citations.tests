@@ -1,0 +1,75 @@
+import test_tabs { BrowserTab, css, open_tab, role }
+import ../playing { rule, sign_and_move_on }
+
+with test_tabs
+
+// The Tea Tent counted because of the Vicar, who also saw the Spaniel.
+fn at_the_spaniel() -> BrowserTab {
+  tab = open_tab("/")
+  expect tab.count(css(".citation")) == 0
+  rule(tab, "The bowl counts", ["The Vicar saw it"])
+  tab
+}
+
+test "following a ruling takes its verdict and its reasons" {
+  tab = at_the_spaniel()
+  expect tab.texts(css(".for-counts .citation h4")) == ["The Tea Tent (No. 1)"]
+  expect tab.texts(css(".force")) == ["Arguable"]
+  tab.click("Follow No. 1")
+  expect tab.is_checked("The Vicar saw it")
+  expect tab.texts(css(".answer")) == ["Followed."]
+  sign_and_move_on(tab)
+
+  expect tab.texts(css(".citation h4")) == ["The Tea Tent (No. 1)", "The Spaniel (No. 2)"]
+  expect tab.texts(css(".force")) == ["Binding", "Binding"]
+  expect tab.has_text(css(".opening"), "You ruled against me in The Tea Tent.")
+}
+
+test "a member sees through a false difference, and has to accept a real one" {
+  tab = at_the_spaniel()
+  tab.click("Point to a difference from No. 1")
+  tab.click("Now: The tea suffered")
+  expect tab.has_text(role(:dialog), "That happened both times.")
+  tab.click("Then: It arrived under its own steam")
+  expect tab.has_text(role(:dialog), "You had the chance to say that mattered")
+  tab.click("Now: An animal took part")
+  expect not tab.is_visible(role(:dialog))
+  expect tab.texts(css(".answer")) == ["Distinguished: this time an animal took part."]
+  expect not tab.is_disabled("Sign the ruling")
+}
+
+test "unmarking the difference leaves the ruling to be answered again" {
+  tab = at_the_spaniel()
+  tab.click("The bowl is dead")
+  tab.click("The tea suffered")
+  tab.click("An animal took part")
+  expect not tab.is_disabled("Sign the ruling")
+  tab.click("An animal took part")
+  expect tab.is_visible("You have yet to answer The Tea Tent (No. 1).")
+  expect tab.is_disabled("Sign the ruling")
+}
+
+test "a stretch can't be followed, and is answered by the fact that it lacks" {
+  tab = open_tab("/")
+  rule(tab, "The bowl counts", ["The Vicar saw it", "It arrived under its own steam"])
+  expect tab.texts(css(".force")) == ["A stretch"]
+  expect not tab.is_visible("Follow No. 1")
+  tab.click("Point to a difference from No. 1")
+  tab.click("Then: It arrived under its own steam decided it")
+  expect tab.texts(css(".answer"))
+    == ["Distinguished: this time it did not arrive under its own steam."]
+  expect tab.is_disabled("Sign the ruling")
+  tab.click("The tea suffered")
+  expect not tab.is_disabled("Sign the ruling")
+}
+
+test "no fact tells a case apart from a ruling that binds it, and trying changes nothing" {
+  tab = open_tab("/")
+  rule(tab, "The bowl is dead", ["The tea suffered"])
+  tab.click("Point to a difference from No. 1")
+  tab.click("Then: It arrived under its own steam")
+  for fact in disputes[1].facts { tab.click("Now: {fact.label}") }
+  expect tab.has_text(role(:dialog), "it makes my case stronger")
+  tab.press("escape")
+  expect not tab.is_visible(role(:dialog)) and not tab.is_visible("Sign the ruling")
+}
