@@ -37,6 +37,7 @@ small { color: var(--faint-ink) }
 .kicker { color: var(--faint-ink); font-size: 0.78rem; letter-spacing: 0.12em; text-transform: uppercase }
 .speech { font-style: italic }
 .aside { padding: 0.5rem 0.8rem; border-radius: var(--radius); background: var(--highlighter) }
+.treatment { color: var(--faint-ink) }
 .holding { font-size: 1.15em }
 
 .fact { display: inline-flex; gap: 0.4rem; align-items: center; font-size: 0.98rem; font-weight: normal }

@@ -46,6 +46,18 @@ pub fn distinguish(cited: Precedent, difference: Fact) {
   }
 }
 
+// Nothing is struck out until the draft is signed.
+pub fn overturn(position: Size) {
+  choose(@rulings[position].precedent.verdict.opposite())
+  if edit @draft is some(draft) and not draft.overturns.has(position) {
+    draft.overturns.push(position)
+  }
+}
+
+pub fn let_stand(position: Size) {
+  if edit @draft is some(draft) { draft.overturns.retain(other => other != position) }
+}
+
 pub fn sign() {
   decision = @draft else return
   seen = @season

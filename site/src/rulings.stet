@@ -53,3 +53,24 @@ pub fn relying_on(rulings: [Ruling], target: Size) -> List<Size> {
 
   found
 }
+
+// What became of a ruling. One that was reopened had relied on `cause`, which `by` overturned.
+pub type Fate = standing | overturned(by: Size) | reopened(by: Size, cause: Size)
+
+pub fn fate(rulings: [Ruling], position: Size) -> Fate {
+  by = rulings.find_where(later => later.brings_down(position)) else return :standing
+  overturned = rulings[by].overturned
+  if overturned.any(it => it.position == position) { return :overturned(by) }
+  cause = overturned.first_where(it => it.reopened.has(position)) else panic("it fell somehow")
+  :reopened(by, cause.position)
+}
+
+// The positions of all the rulings on one dispute, oldest first.
+pub fn hearings(rulings: [Ruling], dispute: Size) -> List<Size> {
+  var found = List<Size>()
+  for position, ruling in rulings {
+    if ruling.dispute == dispute { found.push(position) }
+  }
+
+  found
+}

@@ -2,7 +2,7 @@
 import ./disputes { disputes }
 import ./facts { Fact }
 import ./precedent { Precedent }
-import ./rulings { Ruling }
+import ./rulings { Ruling, fate }
 
 pub fn number(position: Size) -> Text { "No. {position + 1}" }
 
@@ -34,4 +34,38 @@ pub fn holding(precedent: Precedent) -> Text {
 
 pub fn difference(fact: Fact, facts: [Fact]) -> Text {
   "this time {if facts.has(fact) { fact.clause } else { fact.denial }}"
+}
+
+pub fn result(ruling: Ruling) -> Text {
+  dispute = disputes[ruling.dispute]
+  "{dispute.member_for(ruling.precedent.verdict).title}’s {dispute.prize}"
+}
+
+pub fn standing(rulings: [Ruling], position: Size) -> Text {
+  match fate(rulings, position) {
+    :standing => "In force."
+    :overturned(by) => "Overturned by {name(rulings, by)}."
+    :reopened(by, cause) => "Reopened when {name(rulings, by)} overturned {name(rulings, cause)}."
+  }
+}
+
+// A sentence for each way that a ruling dealt with earlier ones.
+pub fn treatment(rulings: [Ruling], ruling: Ruling) -> List<Text> {
+  var lines = List<Text>()
+  if not ruling.followed.is_empty() { lines.push("Follows {names(rulings, ruling.followed)}.") }
+  if not ruling.distinguished.is_empty() {
+    lines.push("Distinguishes {names(rulings, ruling.distinguished)}.")
+  }
+
+  for it in ruling.overturned {
+    reopening = if it.reopened.is_empty() {
+      ""
+    } else {
+      ", which reopens {names(rulings, it.reopened)}"
+    }
+
+    lines.push("Overturns {name(rulings, it.position)}{reopening}.")
+  }
+
+  lines
 }

@@ -12,13 +12,16 @@ pub view Announcement(position: Size) {
   dispute = disputes[ruling.dispute]
   winner = dispute.member_for(ruling.precedent.verdict)
   loser = dispute.member_for(ruling.precedent.verdict.opposite())
+  previous = desk.rulings[..position].last_where(earlier => earlier.dispute == ruling.dispute)
+  verb = if previous?.precedent.verdict == ruling.precedent.verdict { "keeps" } else { "takes" }
 
   <article class="report announcement">
     <StampedScene dispute={dispute} verdict={ruling.precedent.verdict}/>
     <div class="story">
       <p class="kicker">"Ruling {wording.number(position)} · {dispute.title}"</p>
-      <h2>"{winner.title} takes the {dispute.prize}"</h2>
+      <h2>"{winner.title} {verb} the {dispute.prize}"</h2>
       <p class="holding">{wording.holding(ruling.precedent)}</p>
+      for line in wording.treatment(desk.rulings, ruling) { <p class="treatment">{line}</p> }
       <Remark
         member={winner}
         mood={Mood.pleased}

@@ -8,6 +8,7 @@ import ../remarks
 import ../rulings { Ruling }
 import ../wording
 import ./difference { DifferenceDialog }
+import ./overturn { OverturnDialog }
 
 pub view Citations(dispute: Dispute, side: Verdict) {
   rulings = desk.rulings
@@ -31,6 +32,7 @@ fn opening(dispute: Dispute, cited: Ruling) -> Text {
 
 view Citation(dispute: Dispute, position: Size) {
   var is_comparing = false
+  var is_overturning = false
 
   cited = desk.rulings.get(position) else return
   number = wording.number(position)
@@ -64,8 +66,17 @@ view Citation(dispute: Dispute, position: Size) {
         >
           "Point to a difference"
         </button>
+        <button class="small" aria-label="Overturn {number}" on.click={@is_overturning = true}>
+          "Overturn"
+        </button>
+      }
+      if answer is some(:overturned) {
+        <button class="small" on.click={desk.let_stand(position)}>"Let {number} stand"</button>
       }
     </div>
+    if @is_overturning {
+      <OverturnDialog position={position} on.close={@is_overturning = false}/>
+    }
     if @is_comparing {
       <DifferenceDialog dispute={dispute} cited={cited} on.close={@is_comparing = false}/>
     }

@@ -3,6 +3,8 @@ import ../art/scene { Scene }
 import ../desk
 import ../disputes { disputes }
 import ../facts { Verdict }
+import ../rulings { hearings }
+import ../wording
 import ./minute { Minute }
 import ./side { Side }
 
@@ -10,6 +12,7 @@ pub view Hearing(index: Size) {
   var replays = 0
 
   dispute = disputes[index]
+  last_hearing = hearings(desk.rulings, index).last()
 
   <article class="hearing">
     <div class="report">
@@ -22,7 +25,16 @@ pub view Hearing(index: Size) {
         <h2>{dispute.title}</h2>
         <p>{dispute.story}</p>
         <p class="question">"The {dispute.prize} hangs on it. Does the bowl count?"</p>
-        if desk.rulings.is_empty() {
+        if last_hearing is some(position) {
+          <p class="aside">
+            <strong>"Back on the table. "</strong>
+            "This was {wording.result(desk.rulings[position])}. {wording.standing(desk.rulings, position)}"
+          </p>
+        } else if desk.rulings.size == 1 {
+          <p class="aside">
+            "A ruling binds when a new case has all its deciding facts and no new opposing ones. Whatever is cited against you needs an answer."
+          </p>
+        } else if desk.rulings.is_empty() {
           <p class="aside">
             "You are the Secretary. Rule as you please, and mark which facts mattered. The members will be writing it down."
           </p>

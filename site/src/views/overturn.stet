@@ -1,0 +1,57 @@
+// What overturning a ruling would cost, shown before the Secretary commits to it.
+import widgets/dialog { Dialog }
+import ../art/people { Mood, Portrait }
+import ../desk
+import ../disputes { disputes }
+import ../wording
+
+pub view OverturnDialog(position: Size, on.close) {
+  fn accept() {
+    desk.overturn(position)
+    on.close()
+  }
+
+  ruling = desk.rulings.get(position) else return
+  reopened = desk.season.book.relying_on(position)
+
+  <Dialog aria-label="Overturn a ruling" on.close={on.close()}>
+    <h2>"Overturn {wording.name(desk.rulings, position)}?"</h2>
+    <p>
+      "Once you sign, nobody can cite it again, and {wording.result(ruling)} goes back on the table."
+    </p>
+    if reopened.is_empty() {
+      <h3>"No later result relies on it."</h3>
+    } else {
+      <h3>
+        "{reopened.size.with_noun("later result", "later results")} relied on it, and will be reopened too:"
+      </h3>
+      <ul class="reopened">
+        for later in reopened {
+          <Casualty position={later} falling={reopened + [position]}/>
+        }
+      </ul>
+    }
+    <footer>
+      <button on.click={on.close()}>"Never mind"</button>
+      <button class="danger" on.click={accept()}>"Overturn it"</button>
+    </footer>
+  </Dialog>
+}
+
+view Casualty(position: Size, falling: List<Size>) {
+  ruling = desk.rulings.get(position) else return
+  supports = ruling.followed.filter(earlier => falling.has(earlier))
+
+  <li>
+    <Portrait
+      member={disputes[ruling.dispute].member_for(ruling.precedent.verdict)}
+      mood={Mood.cross}
+    />
+    <div>
+      <strong>{wording.result(ruling)}</strong>
+      <p>
+        "{wording.name(desk.rulings, position)} followed {wording.names(desk.rulings, supports)}."
+      </p>
+    </div>
+  </li>
+}

@@ -1,0 +1,103 @@
+import test_tabs { BrowserTab, css, open_tab }
+import ../playing { rule, sign_and_move_on }
+
+with test_tabs
+
+// The Drainpipe follows the Tea Tent, and the Mole follows only the Drainpipe. The Spaniel is
+// distinguished from the Tea Tent, and the next three owe it nothing.
+fn at_the_tortoise() -> BrowserTab {
+  tab = open_tab("/")
+  rule(tab, "The bowl counts", ["The Vicar saw it"])
+  rule(tab, "The bowl is dead", ["An animal took part", "It left the green", "The tea suffered"])
+  for (reason, missing) in [
+    ("It arrived under its own steam", "An animal took part"),
+    ("It arrived under its own steam", "It left the green"),
+  ] {
+    tab.click("Point to a difference from No. 2")
+    tab.click("Then: {missing} decided it")
+    rule(tab, "The bowl counts", [reason])
+  }
+
+  for reason in ["The opponent clapped", "The committee was to blame", "The shot was called"] {
+    rule(tab, "The bowl counts", [reason])
+  }
+
+  tab
+}
+
+fn overturn(tab: BrowserTab, number: Int) {
+  tab.click("Overturn No. {number}")
+  tab.click("Overturn it")
+}
+
+test "overturning lists the results that relied on a ruling, directly or not, and no others" {
+  tab = at_the_tortoise()
+  tab.click("Overturn No. 1")
+  expect tab.is_visible("2 later results relied on it, and will be reopened too:")
+  expect tab.texts(css(".reopened strong"))
+    == ["Major Blount’s Veterans’ Match", "Young Kevin’s Whitsun Stakes"]
+  expect tab.texts(css(".reopened p")) == [
+    "The Drainpipe (No. 3) followed The Tea Tent (No. 1).",
+    "The Mole (No. 4) followed The Drainpipe (No. 3).",
+  ]
+  tab.click("Never mind")
+  expect not tab.is_visible("Sign the ruling")
+  tab.click("Overturn No. 6")
+  expect tab.is_visible("No later result relies on it.")
+}
+
+test "reopened disputes come back in order, and nobody cites their old rulings" {
+  tab = at_the_tortoise()
+  overturn(tab, 1)
+  overturn(tab, 6)
+  tab.click("An animal took part")
+  tab.click("Sign the ruling")
+  expect tab.texts(css(".treatment")) == [
+    "Distinguishes The Number 14 Bus (No. 7).",
+    "Overturns The Tea Tent (No. 1), which reopens The Drainpipe (No. 3) and The Mole (No. 4).",
+    "Overturns The Goose (No. 6).",
+  ]
+  tab.click("Next business")
+  expect tab.has_text(
+    css(".aside"),
+    "This was Mrs Pargeter’s Opening Singles. Overturned by The Tortoise (No. 8).",
+  )
+  expect tab.texts(css(".citation h4")) == ["The Spaniel (No. 2)"]
+
+  tab.click("The bowl counts")
+  tab.click("It arrived under its own steam")
+  tab.click("Sign the ruling")
+  expect tab.texts(css("h2")) == ["Mrs Pargeter keeps the Opening Singles"]
+  tab.click("Next business")
+  expect tab.texts(css("h2")) == ["The Drainpipe"]
+  expect tab.has_text(
+    css(".aside"),
+    "Reopened when The Tortoise (No. 8) overturned The Tea Tent (No. 1).",
+  )
+}
+
+test "an overturning can be taken back until it's signed" {
+  tab = open_tab("/")
+  rule(tab, "The bowl is dead", ["The tea suffered"])
+  overturn(tab, 1)
+  tab.click("The Vicar saw it")
+  expect not tab.is_disabled("Sign the ruling")
+  tab.click("Let No. 1 stand")
+  expect tab.is_disabled("Sign the ruling")
+
+  // Changing sides takes it back too.
+  overturn(tab, 1)
+  rule(tab, "The bowl is dead", ["An animal took part"])
+  expect tab.texts(css("h2")) == ["The Drainpipe"]
+}
+
+test "a cited ruling that falls with an overturned one needs no answer of its own" {
+  tab = open_tab("/")
+  rule(tab, "The bowl counts", ["The Vicar saw it"])
+  rule(tab, "The bowl counts", ["The Vicar saw it"])
+  overturn(tab, 1)
+  tab.click("It left the green")
+  expect tab.texts(css(".answer"))
+    == ["Overturned when you sign.", "Reopened with No. 1, on which it relied."]
+  expect not tab.is_disabled("Sign the ruling")
+}
