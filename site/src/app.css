@@ -15,3 +15,24 @@ hgroup { gap: 0 }
 h1 { color: var(--sheet); font-size: 1.6rem; line-height: 1.1 }
 hgroup p { margin: 0; color: var(--gold); font-size: 0.72rem; letter-spacing: 0.16em; text-transform: uppercase }
 main { padding-block: 1rem 2rem; outline: none }
+#top { min-height: 100dvh }
+main :global([role="tabpanel"]) { margin: 0; padding: 0 }
+
+.masthead :global([role="tablist"]) { gap: 0.3rem; margin: 0; border: 0; box-shadow: none }
+
+.masthead :global([role="tab"]) {
+  padding: 0.3rem 0.8rem;
+  border: 0;
+  border-radius: var(--radius);
+  outline-color: #fff;
+  color: var(--sheet);
+  box-shadow: none;
+}
+
+.masthead :global([role="tab"][aria-selected="true"]) { background: var(--gold); color: var(--ink) }
+
+@media print {
+  .masthead, #top { background: none }
+  .masthead :global([role="tablist"]) { display: none }
+  h1, hgroup p { color: var(--ink) }
+}

@@ -1,6 +1,15 @@
+import widgets/tabs
 import ./desk
 import ./views/announcement { Announcement }
+import ./views/casebook { Casebook }
 import ./views/hearing { Hearing }
+
+table Room  | label: Str {
+  committee | "Committee room"
+  casebook  | "Casebook"
+}
+
+var room = Room.committee
 
 view Page() {
   <div class="light" id="top">
@@ -9,8 +18,24 @@ view Page() {
         <h1>"Rulings of the Bowls Club"</h1>
         <p>"Nether Quibbling · Founded 1908"</p>
       </hgroup>
+      <tabs.Tabs
+        id="rooms"
+        aria-label="Clubhouse"
+        items={Room.all}
+        selected={@room}
+        on.select={@room = value}
+      >
+        view label(item) { {item.label} }
+      </tabs.Tabs>
     </header>
-    <main id="business" tabindex="-1"><Business/></main>
+    <main id="business" tabindex="-1">
+      <tabs.Panel id="rooms">
+        match @room {
+          :committee => <Business/>
+          :casebook => <Casebook/>
+        }
+      </tabs.Panel>
+    </main>
   </div>
 }
 

@@ -20,3 +20,11 @@ pub fn season_of(verdicts: [Verdict]) -> Season {
   for verdict in verdicts { insist(edit season, verdict) }
   season
 }
+
+// The first two bowls count. The Drainpipe (No. 3) overturns both, and the reheard Tea Tent (No. 4)
+// follows it. The reheard Spaniel (No. 5) overturns the Drainpipe in its turn, so the Tea Tent
+// (No. 6) and the Drainpipe (No. 7) count after all. Then the Mole (No. 8) is distinguished from
+// No. 6.
+pub const eventful: List<Verdict> = [
+  :counts, :counts, :dead, :dead, :counts, :counts, :counts, :dead,
+]

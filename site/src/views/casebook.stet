@@ -1,0 +1,45 @@
+// Every ruling of the season, including those that have fallen.
+import icons { Icon }
+import ../desk
+import ../disputes { disputes }
+import ../rulings { Ruling }
+import ../wording
+import ./parts { StampedScene }
+
+pub view Casebook() {
+  rulings = desk.rulings
+  in_force = rulings.count(ruling => ruling.is_in_force)
+
+  <article class="casebook">
+    <header>
+      <div>
+        <h2>"The Casebook"</h2>
+        if rulings.is_empty() {
+          <p>"The pages are blank. Sign your first ruling, and it will be pasted in here."</p>
+        } else {
+          <p>"{rulings.size.with_noun("ruling", "rulings")}, with {in_force} still in force."</p>
+        }
+      </div>
+      if not rulings.is_empty() {
+        <button on.click={Window.print()}><Icon name={icons.printer}/>"Print the casebook"</button>
+      }
+    </header>
+    <ol>
+      for position, ruling in rulings key position { <Entry position={position} ruling={ruling}/> }
+    </ol>
+  </article>
+}
+
+view Entry(position: Size, ruling: Ruling) {
+  dispute = disputes[ruling.dispute]
+
+  <li class="entry sheet" class.fallen={not ruling.is_in_force}>
+    <div class="picture"><StampedScene dispute={dispute} verdict={ruling.precedent.verdict}/></div>
+    <p class="kicker">"{dispute.bowler.title} v {dispute.opponent.title}"</p>
+    <h3>{wording.name(desk.rulings, position)}</h3>
+    <small>{dispute.story}</small>
+    <p class="held">{wording.holding(ruling.precedent)}</p>
+    for line in wording.treatment(desk.rulings, ruling) { <p class="treatment">{line}</p> }
+    <p class="standing">{wording.standing(desk.rulings, position)}</p>
+  </li>
+}
