@@ -1,5 +1,6 @@
 // A ruling that has just been signed, as it's read out to the club.
 import icons { Icon }
+import ../art/knitting { Knitting }
 import ../art/people { Mood }
 import ../desk
 import ../disputes { disputes }
@@ -36,5 +37,6 @@ pub view Announcement(position: Size) {
         "Next business"<Icon name={icons.arrow_right}/>
       </button>
     </div>
+    <Knitting rulings={desk.rulings}/>
   </article>
 }

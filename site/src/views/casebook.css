@@ -1,4 +1,4 @@
-.casebook > * + * { margin-top: 1rem }
+.casebook { display: grid; grid-template-columns: minmax(0, 1fr); gap: 1rem }
 header { display: flex; flex-wrap: wrap; gap: 0.5rem; align-items: center; justify-content: space-between }
 ol { display: grid; grid-template-columns: repeat(auto-fill, minmax(min(19rem, 100%), 1fr)); gap: 1rem; padding: 0 }
 

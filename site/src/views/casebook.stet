@@ -1,5 +1,6 @@
 // Every ruling of the season, including those that have fallen.
 import icons { Icon }
+import ../art/knitting { Knitting }
 import ../desk
 import ../disputes { disputes }
 import ../rulings { Ruling }
@@ -24,6 +25,7 @@ pub view Casebook() {
         <button on.click={Window.print()}><Icon name={icons.printer}/>"Print the casebook"</button>
       }
     </header>
+    if not rulings.is_empty() { <Knitting rulings={rulings}/> }
     <ol>
       for position, ruling in rulings key position { <Entry position={position} ruling={ruling}/> }
     </ol>

@@ -1,0 +1,22 @@
+.knitting { grid-column: 1 / -1; min-width: 0 }
+figcaption { display: flex; flex-wrap: wrap; gap: 0.2rem 1.2rem; align-items: center; margin: 0 0 0.5rem }
+h3 { flex-grow: 1; color: var(--ink) }
+.key::before { content: ""; display: inline-block; width: 1.6rem; margin: 0 0.4rem 0.2rem 0; border-top: 3px solid }
+.key.strand-distinguished::before { border-top: 2px dashed }
+
+.scroller { overflow-x: auto }
+svg { display: block; width: 100%; text-anchor: middle }
+.thread { fill: none; stroke: currentColor; stroke-width: 2; stroke-linecap: round }
+.strand-followed { color: #35608f }
+.strand-distinguished { color: var(--faint-ink); stroke-width: 1.3; stroke-dasharray: 4 5 }
+.strand-overturned { color: var(--dead); stroke-width: 3.5 }
+
+.knot circle { fill: var(--side); stroke: var(--side); stroke-width: 2 }
+.numeral { fill: #fff; font-size: 17px; font-weight: bold }
+.name { fill: var(--ink); font-size: 14px }
+.cut circle { fill: var(--sheet) }
+.cut .numeral { fill: var(--side) }
+.cut .name { fill: var(--faint-ink); text-decoration: line-through }
+.to-come { fill: none; stroke: var(--line); stroke-width: 2; stroke-dasharray: 3 4 }
+
+@media print { svg { min-width: 0 !important } }
