@@ -61,3 +61,12 @@ h2 { font-size: 2rem; line-height: 1.1 }
 @media screen and (max-width: 760px) { .report { grid-template-columns: minmax(0, 1fr) } }
 dialog { background: var(--sheet); color: var(--ink) }
 dialog h2 { margin-bottom: 0.5rem; font-size: 1.5rem }
+
+.cabinet {
+  padding: 1rem 1rem 0;
+  border: 0.6rem solid #5b3524;
+  border-radius: var(--radius);
+  background: radial-gradient(circle at 50% 35%, #6f9f7e, var(--club));
+}
+
+.trophy { display: block; width: 100% }

@@ -1,12 +1,14 @@
 import widgets/tabs
 import ./desk
 import ./views/announcement { Announcement }
+import ./views/cabinet { Cabinet }
 import ./views/casebook { Casebook }
 import ./views/hearing { Hearing }
 
 table Room  | label: Str {
   committee | "Committee room"
   casebook  | "Casebook"
+  trophy    | "Trophy"
 }
 
 var room = Room.committee
@@ -33,6 +35,7 @@ view Page() {
         match @room {
           :committee => <Business/>
           :casebook => <Casebook/>
+          :trophy => <Cabinet/>
         }
       </tabs.Panel>
     </main>

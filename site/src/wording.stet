@@ -1,6 +1,7 @@
 // How rulings are put into words.
 import ./disputes { disputes }
 import ./facts { Fact }
+import ./honours { winner }
 import ./precedent { Precedent }
 import ./rulings { Ruling, fate }
 
@@ -37,8 +38,7 @@ pub fn difference(fact: Fact, facts: [Fact]) -> Text {
 }
 
 pub fn result(ruling: Ruling) -> Text {
-  dispute = disputes[ruling.dispute]
-  "{dispute.member_for(ruling.precedent.verdict).title}’s {dispute.prize}"
+  "{winner(ruling).title}’s {disputes[ruling.dispute].prize}"
 }
 
 pub fn standing(rulings: [Ruling], position: Size) -> Text {

@@ -37,12 +37,6 @@ pub view OpenGate() {
 
 pub view Sprinkler() {
   <path
-    d="M-20 16q40-18 120 4q90 4 70 22q-120 16-190-26"
-    fill="#a9d8e2"
-    stroke="none"
-    opacity=".7"
-  />
-  <path
     d="M4-26q30-190 116-96M6-26q40-160 90-96M2-26q24-220 142-98"
     stroke="#4da3d1"
     stroke-width="3.5"

@@ -78,6 +78,7 @@ view WetScones() {
     <Trestle/>
     for x in [-44, -18, 8, 34] { <At x={x} y={-42}><Scone/></At> }
   </At>
+  <path d="M236 278q40-18 120 4q90 4 70 22q-120 16-190-26" fill="#a9d8e2b0" stroke="none"/>
   <At x={256} y={262}><Sprinkler/></At>
 }
 

@@ -4,6 +4,7 @@ import ../art/knitting { Knitting }
 import ../art/people { Mood }
 import ../desk
 import ../disputes { disputes }
+import ../honours
 import ../remarks
 import ../wording
 import ./parts { Remark, StampedScene }
@@ -11,8 +12,8 @@ import ./parts { Remark, StampedScene }
 pub view Announcement(position: Size) {
   ruling = desk.rulings.get(position) else return
   dispute = disputes[ruling.dispute]
-  winner = dispute.member_for(ruling.precedent.verdict)
-  loser = dispute.member_for(ruling.precedent.verdict.opposite())
+  winner = honours.winner(ruling)
+  loser = honours.loser(ruling)
   previous = desk.rulings[..position].last_where(earlier => earlier.dispute == ruling.dispute)
   verb = if previous?.precedent.verdict == ruling.precedent.verdict { "keeps" } else { "takes" }
 

@@ -2,7 +2,7 @@
 import widgets/dialog { Dialog }
 import ../art/people { Mood, Portrait }
 import ../desk
-import ../disputes { disputes }
+import ../honours { winner }
 import ../wording
 
 pub view OverturnDialog(position: Size, on.close) {
@@ -43,10 +43,7 @@ view Casualty(position: Size, falling: List<Size>) {
   supports = ruling.followed.filter(earlier => falling.has(earlier))
 
   <li>
-    <Portrait
-      member={disputes[ruling.dispute].member_for(ruling.precedent.verdict)}
-      mood={Mood.cross}
-    />
+    <Portrait member={winner(ruling)} mood={Mood.cross}/>
     <div>
       <strong>{wording.result(ruling)}</strong>
       <p>

@@ -1,0 +1,36 @@
+// Who holds what, and what the engraver has been put through.
+import ./disputes { Incident, disputes }
+import ./members { Member }
+import ./rulings { Ruling }
+
+pub fn winner(ruling: Ruling) -> Member {
+  disputes[ruling.dispute].member_for(ruling.precedent.verdict)
+}
+
+pub fn loser(ruling: Ruling) -> Member {
+  disputes[ruling.dispute].member_for(ruling.precedent.verdict.opposite())
+}
+
+pub data Engraving { member: Member, is_struck: Bool, has_asterisk: Bool }
+
+// Nothing comes off brass, so a plate keeps every name that was ever put on it.
+pub fn plate(rulings: [Ruling], dispute: Size) -> List<Engraving> {
+  rulings.filter(ruling => ruling.dispute == dispute).map(ruling => Engraving {
+    member: winner(ruling),
+    is_struck: not ruling.is_in_force,
+    has_asterisk: not ruling.distinguished.is_empty(),
+  })
+}
+
+pub fn names_struck(rulings: [Ruling]) -> Int { rulings.count(ruling => not ruling.is_in_force) }
+
+pub fn prizes(rulings: [Ruling], member: Member) -> List<Text> {
+  won = rulings.filter(ruling => ruling.is_in_force and winner(ruling) == member)
+  won.sorted_by(ruling => ruling.dispute).map(ruling => disputes[ruling.dispute].prize)
+}
+
+// By custom, whatever helped a bowl to count is soldered on to the trophy.
+pub fn ornaments(rulings: [Ruling]) -> List<Incident> {
+  counted = rulings.filter(ruling => ruling.is_in_force and ruling.precedent.verdict == :counts)
+  counted.map(ruling => disputes[ruling.dispute].incident)
+}

@@ -1,0 +1,33 @@
+import test_tabs { css, open_tab }
+import ../playing { open_season }
+import ../secretaries { eventful, season_of }
+
+with test_tabs
+
+test "the trophy starts with twelve blank plates" {
+  tab = open_tab("/")
+  tab.click("Trophy")
+  expect tab.count(css(".plate")) == 12
+  expect tab.count(css(".engraved, .ornament, .afterthought")) == 0
+}
+
+test "a plate keeps every name, and all but the holder's are struck out" {
+  tab = open_season(season_of(eventful))
+  tab.click("Trophy")
+  expect tab.texts(css("[data-dispute='0'] .engraved")) == ["PARGETER", "BLOUNT", "PARGETER"]
+  expect tab.texts(css("[data-dispute='3'] .engraved")) == ["NAIR*"]
+  expect tab.texts(css(".struck")) == ["PARGETER", "BLOUNT", "THRUPP", "OKAFOR"]
+  expect tab.is_visible("The engraver has cut 8 names and struck out 4.")
+  expect tab.texts(css(".honours p"))
+    == ["Opening Singles", "Veterans’ Match", "Spring Open", "Nothing", "Whitsun Stakes", "Nothing"]
+  expect tab.count(css(".ornament")) == 3 and tab.count(css("[data-incident=spaniel]")) == 1
+  expect tab.count(css(".afterthought")) == 1
+}
+
+test "nobody holds a prize while it's reopened" {
+  tab = open_season(season_of(eventful[..3]))
+  tab.click("Trophy")
+  expect tab.texts(css(".engraved:not(.struck)")) == ["OKAFOR"]
+  expect tab.count(css(".honours p", text: "Nothing")) == 5
+  expect tab.count(css(".ornament")) == 0
+}
