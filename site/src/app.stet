@@ -1,9 +1,14 @@
+import widgets/dialog
 import widgets/tabs
 import ./desk
 import ./views/announcement { Announcement }
 import ./views/cabinet { Cabinet }
 import ./views/casebook { Casebook }
 import ./views/hearing { Hearing }
+import ./views/meeting { GeneralMeeting }
+
+// A season is never thrown away without asking.
+claim before desk.start_again() { dialog.confirm returned true }
 
 table Room  | label: Str {
   committee | "Committee room"
@@ -12,6 +17,26 @@ table Room  | label: Str {
 }
 
 var room = Room.committee
+
+fn enter(next: Room) {
+  @room = next
+  desk.go_to_top()
+}
+
+action offer_new_season() {
+  skip if running
+
+  detail = "The casebook will be pulped, and the trophy polished blank."
+  if await dialog.confirm(
+    "Start a new season?",
+    detail: detail,
+    accept: "Pulp it",
+    is_destructive: true,
+  ) {
+    desk.start_again()
+    enter(:committee)
+  }
+}
 
 view Page() {
   <div class="light" id="top">
@@ -39,6 +64,12 @@ view Page() {
         }
       </tabs.Panel>
     </main>
+    if not desk.rulings.is_empty() {
+      <footer>
+        <button class="link" on.click={offer_new_season()}>"Start a new season"</button>
+      </footer>
+    }
+    <dialog.ConfirmDialog/>
   </div>
 }
 
@@ -48,6 +79,6 @@ view Business() {
   } else if desk.season.next_dispute() is some(index) {
     <Hearing key={index} index={index}/>
   } else {
-    <h2>"The season is over"</h2>
+    <GeneralMeeting on.read={enter(:casebook)}/>
   }
 }

@@ -79,3 +79,18 @@ test "a draft is dropped when another tab settles its dispute" {
   expect tab.texts(css("h2")) == ["The Spaniel"]
   expect not tab.is_visible("Sign the ruling")
 }
+
+test "a new season has to be confirmed, and leaves nothing behind" {
+  tab = open_season(season_of([:counts]))
+  tab.click("The bowl counts")
+  tab.click("Trophy")
+  tab.click("Start a new season")
+  tab.click("Cancel")
+  expect tab.count(css(".engraved")) == 1
+  tab.click("Start a new season")
+  tab.click("Pulp it")
+  expect tab.texts(css("h2")) == ["The Tea Tent"]
+  expect not tab.is_visible("Sign the ruling")
+  tab.reload()
+  expect tab.texts(css("h2")) == ["The Tea Tent"]
+}

@@ -77,7 +77,12 @@ pub fn move_on() {
   go_to_top()
 }
 
-fn go_to_top() {
+pub fn start_again() {
+  @saved.set(Season())
+  clear()
+}
+
+pub fn go_to_top() {
   Window.focus("business")
   Window.scroll_to("top")
 }
