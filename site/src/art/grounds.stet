@@ -24,7 +24,7 @@ view Sky(is_evening: Bool) {
       <circle cx="470" cy="126" r="30" fill="#f2915a"/>
     } else {
       <rect width="640" height="170" fill="#cfe7ee"/>
-      <circle cx="52" cy="42" r="20" fill="#fbe38e"/>
+      <circle cx="446" cy="58" r="20" fill="#fbe38e"/>
     }
     <path d="M96 62q2-14 18-12q8-16 26-6q18-4 20 10q14 0 14 8z" fill="#fffaf0"/>
     <path d="M470 42q2-11 15-10q9-13 23-3q16-1 18 13z" fill="#fffaf0"/>

@@ -14,8 +14,8 @@ pub view Announcement(position: Size) {
   dispute = disputes[ruling.dispute]
   winner = honours.winner(ruling)
   loser = honours.loser(ruling)
-  previous = desk.rulings[..position].last_where(earlier => earlier.dispute == ruling.dispute)
-  verb = if previous?.precedent.verdict == ruling.precedent.verdict { "keeps" } else { "takes" }
+  earlier_names = honours.plate(desk.rulings[..position], ruling.dispute)
+  verb = if earlier_names.last()?.member == winner { "keeps" } else { "takes" }
 
   <article class="report announcement">
     <StampedScene dispute={dispute} verdict={ruling.precedent.verdict}/>

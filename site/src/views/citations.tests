@@ -15,6 +15,7 @@ test "following a ruling takes its verdict and its reasons" {
   tab = at_the_spaniel()
   expect tab.texts(css(".for-counts .citation h4")) == ["The Tea Tent (No. 1)"]
   expect tab.texts(css(".force")) == ["Arguable"]
+  expect tab.is_visible("Nothing binds you, but 1 ruling is being waved about.")
   tab.click("Follow No. 1")
   expect tab.is_checked("The Vicar saw it")
   expect tab.texts(css(".answer")) == ["Followed."]
@@ -22,6 +23,7 @@ test "following a ruling takes its verdict and its reasons" {
 
   expect tab.texts(css(".citation h4")) == ["The Tea Tent (No. 1)", "The Spaniel (No. 2)"]
   expect tab.texts(css(".force")) == ["Binding", "Binding"]
+  expect tab.has_text(css(".position"), "and The Spaniel (No. 2) to find for Major Blount")
   expect tab.has_text(css(".opening"), "You ruled against me in The Tea Tent.")
 }
 

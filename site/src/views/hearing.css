@@ -1,5 +1,7 @@
 .hearing { display: grid; gap: 1rem }
-.replay { position: absolute; top: 0.6rem; left: 0.6rem; background: var(--sheet) }
+.replay { position: absolute; top: 0.5rem; left: 0.5rem; font-size: 0.8rem }
+.story { font-size: 1.1rem }
+.aside { font-size: 1rem }
 .question { font-weight: bold }
 .sides { display: grid; grid-template-columns: 1fr 1fr; gap: 1rem; align-items: start }
 

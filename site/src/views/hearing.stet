@@ -1,9 +1,10 @@
 // The dispute that's on the table.
+import ../argument { citations }
 import ../art/scene { Scene }
 import ../desk
-import ../disputes { disputes }
+import ../disputes { Dispute, disputes }
 import ../facts { Verdict }
-import ../rulings { hearings }
+import ../rulings { Ruling, hearings }
 import ../wording
 import ./minute { Minute }
 import ./side { Side }
@@ -12,7 +13,6 @@ pub view Hearing(index: Size) {
   var replays = 0
 
   dispute = disputes[index]
-  last_hearing = hearings(desk.rulings, index).last()
 
   <article class="hearing">
     <div class="report">
@@ -25,20 +25,10 @@ pub view Hearing(index: Size) {
         <h2>{dispute.title}</h2>
         <p>{dispute.story}</p>
         <p class="question">"The {dispute.prize} hangs on it. Does the bowl count?"</p>
-        if last_hearing is some(position) {
-          <p class="aside">
-            <strong>"Back on the table. "</strong>
-            "This was {wording.result(desk.rulings[position])}. {wording.standing(desk.rulings, position)}"
-          </p>
-        } else if desk.rulings.size == 1 {
-          <p class="aside">
-            "A ruling binds when a new case has all its deciding facts and no new opposing ones. Whatever is cited against you needs an answer."
-          </p>
-        } else if desk.rulings.is_empty() {
-          <p class="aside">
-            "You are the Secretary. Rule as you please, and mark which facts mattered. The members will be writing it down."
-          </p>
+        if not desk.rulings.is_empty() {
+          <p class="position">{state_of_the_law(desk.rulings, dispute)}</p>
         }
+        <Aside index={index}/>
       </div>
     </div>
     <div class="sides">
@@ -46,4 +36,39 @@ pub view Hearing(index: Size) {
     </div>
     if desk.draft is some(draft) { <Minute index={index} draft={draft}/> }
   </article>
+}
+
+fn state_of_the_law(rulings: [Ruling], dispute: Dispute) -> Text {
+  cited = Verdict.all.flat_map(side => citations(rulings, dispute.facts, side))
+  binding = cited.filter(position => rulings[position].precedent.binds(dispute.facts))
+  if binding.first() is some(position) {
+    member = dispute.member_for(rulings[position].precedent.verdict)
+    return "You are bound by {wording.names(rulings, binding)} to find for {member.title}, who knows it."
+  }
+
+  if cited.is_empty() {
+    return "Nobody can find anything in the casebook. You have a free hand."
+  }
+
+  "Nothing binds you, but {cited.size.with_noun("ruling is", "rulings are")} being waved about."
+}
+
+// Says why a dispute has come back, or else teaches the game over the first two.
+view Aside(index: Size) {
+  if hearings(desk.rulings, index).last() is some(position) {
+    <p class="aside">
+      <strong>"Back on the table. "</strong>
+      "This was {wording.result(desk.rulings[position])}. {wording.standing(desk.rulings, position)}"
+    </p>
+  } else if index == 0 {
+    <p class="aside">
+      "You are the Secretary, and the bowl nearest the little white jack wins. Rule as you please, "
+      "and mark which facts mattered. The members will be writing it down."
+    </p>
+  } else if index == 1 {
+    <p class="aside">
+      "A ruling binds when a new case has all its deciding facts and no new opposing ones. "
+      "Follow it, point to a real difference, or overturn it."
+    </p>
+  }
 }
