@@ -66,6 +66,8 @@ view Citation(dispute: Dispute, position: Size) {
         >
           "Point to a difference"
         </button>
+      }
+      if is_open or answer is some(:distinguished(_)) {
         <button class="small" aria-label="Overturn {number}" on.click={@is_overturning = true}>
           "Overturn"
         </button>

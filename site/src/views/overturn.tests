@@ -101,3 +101,13 @@ test "a cited ruling that falls with an overturned one needs no answer of its ow
     == ["Overturned when you sign.", "Reopened with No. 1, on which it relied."]
   expect not tab.is_disabled("Sign the ruling")
 }
+
+test "a ruling can be overturned even though the marks already distinguish it" {
+  tab = open_tab("/")
+  rule(tab, "The bowl counts", ["The Vicar saw it"])
+  tab.click("The bowl is dead")
+  tab.click("An animal took part")
+  overturn(tab, 1)
+  sign_and_move_on(tab)
+  expect tab.texts(css("h2")) == ["The Tea Tent"]
+}
