@@ -40,7 +40,12 @@ view Citation(dispute: Dispute, position: Size) {
   answer = desk.draft.map(draft => desk.season.book.answer(dispute.facts, draft, position))
   is_open = answer is none or answer is some(:unanswered)
 
-  <div class="citation" class.unanswered={answer is some(:unanswered)} tabindex="-1">
+  <div
+    id="citation-{position}"
+    class="citation"
+    class.unanswered={answer is some(:unanswered)}
+    tabindex="-1"
+  >
     <div class="framed" aria-hidden="true"><Scene dispute={disputes[cited.dispute]}/></div>
     <div class="words">
       <header>

@@ -15,11 +15,12 @@
 .minute div { flex: 1 1 20rem }
 .wording { font-size: 1.05rem; font-style: italic }
 .advice { color: var(--gold) }
-button { border: 0; background: var(--gold); color: var(--ink); font-weight: bold; outline-color: #fff }
+.link { margin-left: 0.5rem; color: var(--sheet); font: inherit; outline-color: #fff }
+.sign { border: 0; background: var(--gold); color: var(--ink); font-weight: bold; outline-color: #fff }
 
 @media (max-width: 760px) {
   .minute, .wording { font-size: 0.88rem; line-height: 1.25 }
-  button { width: 100% }
+  .sign { width: 100% }
 }
 
 @media (max-height: 480px) { .minute { position: static } }

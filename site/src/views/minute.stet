@@ -24,16 +24,23 @@ pub view Minute(index: Size, draft: Decision) {
       </p>
       <p class="advice">
         if objection is some(problem) {
-          {advice(problem, desk.rulings)}
+          <span>{advice(problem, desk.rulings)}</span>
+          <button class="link" on.click={go_to(problem)}>"Show me"</button>
         } else {
           {reach(precedent, desk.season.still_to_come(index))}
         }
       </p>
     </div>
-    <button disabled={objection is not none} on.click={desk.sign()}>
+    <button class="sign" disabled={objection is not none} on.click={desk.sign()}>
       <Icon name={icons.feather}/>"Sign the ruling"
     </button>
   </footer>
+}
+
+fn go_to(objection: Objection) {
+  id: Text = if objection is :unanswered(position) { "citation-{position}" } else { "marks" }
+  Window.focus(id)
+  Window.scroll_into_view(id)
 }
 
 fn advice(objection: Objection, rulings: [Ruling]) -> Text {

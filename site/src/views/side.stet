@@ -8,6 +8,13 @@ import ./citations { Citations }
 import ./fact_label { FactLabel }
 
 pub view Side(dispute: Dispute, side: Verdict) {
+  fn choose() {
+    desk.choose(side)
+
+    // The draft comes up at the bottom of the window, where it could cover the facts to mark.
+    Window.scroll_into_view("marks")
+  }
+
   member = dispute.member_for(side)
   is_chosen = desk.draft?.verdict == side
 
@@ -15,9 +22,7 @@ pub view Side(dispute: Dispute, side: Verdict) {
     <header>
       <Portrait member={member} mood={mood_of(side, desk.draft?.verdict)}/>
       <div><h3>{member.title}</h3><small>{member.known_as}</small></div>
-      <button class="verdict" aria-pressed={is_chosen} on.click={desk.choose(side)}>
-        {side.wording}
-      </button>
+      <button class="verdict" aria-pressed={is_chosen} on.click={choose()}>{side.wording}</button>
     </header>
     <p class="speech">"“{dispute.speech_for(side)}”"</p>
     if desk.draft is some(draft) and is_chosen {
@@ -32,7 +37,7 @@ pub view Side(dispute: Dispute, side: Verdict) {
 }
 
 view Marks(facts: List<Fact>, marked: List<Fact>) {
-  <fieldset class="facts">
+  <fieldset id="marks" class="facts" tabindex="-1">
     <legend>"Which facts mattered?"</legend>
     for fact in facts {
       <label>
