@@ -88,6 +88,11 @@ pub fn Decision.answer(self, rulings: [Ruling], facts: [Fact], position: Size) -
   proved require follow_properly(rulings)
   require position < rulings.size
   claim (result is :followed) == @relies_on(rulings[position].precedent, facts)
+  claim if result is :distinguished(fact) {
+    rulings[position].precedent.compare(facts, fact).is_real
+  }
+
+  claim if result is :unanswered { @difference_from(rulings[position].precedent, facts) is none }
 
   // A ruling can't be distinguished if it binds, or if the decision would contradict it.
   claim if result is :distinguished(_) { not @defies(rulings[position].precedent, facts) }

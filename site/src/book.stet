@@ -1,6 +1,7 @@
 // The casebook. `enter` is the only way to write in it, so its claims hold whatever the page does.
 import ./argument { Answer, Decision, citations }
 import ./facts { Fact }
+import ./precedent { Precedent }
 import ./rulings { Overturning, Ruling, follow_properly, relying_on }
 
 pub type Book { pub readonly rulings: List<Ruling> }
@@ -35,7 +36,16 @@ spec fn Book.falls(self, decision: Decision, position: Size) -> Bool {
 pub type Objection = no_reason | not_cited(position: Size) | unanswered(position: Size)
 
 pub fn Book.objection(self, facts: [Fact], decision: Decision) -> Objection? {
-  claim if result is none { decision.as_precedent(facts).is_reasoned() }
+  spec cited = citations(@rulings, facts, decision.verdict.opposite())
+  spec has_answered = every position in cited {
+    @answer(facts, decision, position) is not :unanswered
+  }
+
+  spec overturns_only_cited = every position in decision.overturns { cited.has(position) }
+  claim (result is none)
+    == (decision.as_precedent(facts).is_reasoned() and has_answered and overturns_only_cited)
+
+  // An acceptable decision brings down no ruling on its own side, and every one that it defies.
   claim every position, earlier in @rulings {
     if result is none and @falls(decision, position) {
       earlier.precedent.verdict != decision.verdict
@@ -62,6 +72,9 @@ pub fn Book.objection(self, facts: [Fact], decision: Decision) -> Objection? {
 
 // The ruling that a decision would become.
 pub fn Book.draft(self, dispute: Size, facts: [Fact], decision: Decision) -> Ruling {
+  claim result.precedent
+    == Precedent { facts, verdict: decision.verdict, deciding: decision.deciding }
+  claim every it in result.overturned { it.reopened == @relying_on(it.position) }
   claim every position: Size { result.brings_down(position) == @falls(decision, position) }
   claim every position, earlier in @rulings {
     if result.followed.has(position) { decision.relies_on(earlier.precedent, facts) }
@@ -141,4 +154,23 @@ pub proof fn never_bound_both_ways(book: Book, facts: [Fact]) {
       }
     }
   }
+}
+
+// The book doesn't stay consistent just by refusing everything. It takes any verdict that no ruling
+// binds against, from a Secretary who marks all the facts for it and points out whatever is
+// missing.
+pub proof fn accepts_any_unbound_verdict(book: Book, facts: [Fact], decision: Decision) {
+  require decision.as_precedent(facts).is_reasoned() and decision.overturns.is_empty()
+  require every fact in facts {
+    fact.favours != decision.verdict or decision.deciding.has(fact)
+  }
+
+  require every fact: Fact { facts.has(fact) or decision.missing.has(fact) }
+  require every ruling in book.rulings {
+    if ruling.is_in_force and ruling.precedent.binds(facts) {
+      ruling.precedent.verdict == decision.verdict
+    }
+  }
+
+  claim book.objection(facts, decision) is none
 }
