@@ -2,7 +2,7 @@ import test_tabs { css, open_tab }
 import ./disputes { disputes }
 import ./facts { Fact, Verdict }
 import ./playing { open_season, rule }
-import ./secretaries { season_of }
+import ./secretaries { eventful, season_of }
 
 with test_tabs
 
@@ -93,4 +93,48 @@ test "a new season has to be confirmed, and leaves nothing behind" {
   expect not tab.is_visible("Sign the ruling")
   tab.reload()
   expect tab.texts(css("h2")) == ["The Tea Tent"]
+}
+
+test "a double click signs once" {
+  tab = open_tab("/")
+  tab.click("The bowl counts")
+  tab.click("The Vicar saw it")
+  tab.double_click("Sign the ruling")
+  tab.click("Casebook")
+  expect tab.count(css(".entry")) == 1
+}
+
+test "an open dialog goes when another tab starts a new season" {
+  tab = open_season(season_of([:dead]))
+  tab.click("Overturn No. 1")
+  other = open_tab("/")
+  other.click("Start a new season")
+  other.click("Pulp it")
+  expect tab.texts(css("h2")) == ["The Tea Tent"]
+}
+
+test "a damaged save gives a fresh season that can be played" {
+  tab = open_tab("/")
+  tab.store(
+    :local,
+    "season",
+    each("jam", `[{"verdict":"dead","deciding":["tea"],"overturns":[7]}]`),
+  )
+  tab.reload()
+  rule(tab, "The bowl counts", ["The Vicar saw it"])
+  expect tab.texts(css("h2")) == ["The Spaniel"]
+}
+
+test "the season goes on when the browser won't save it" {
+  tab = open_tab("/")
+  tab.set_storage_full(true)
+  rule(tab, "The bowl counts", ["The Vicar saw it"])
+  rule(tab, "The bowl counts", ["The Vicar saw it"])
+  expect tab.texts(css("h2")) == ["The Drainpipe"]
+}
+
+test "clicking at random in the middle of a season breaks nothing" {
+  set_time_limit(120s)
+  tab = open_season(season_of(eventful[..each(2, 4, 8)]))
+  tab.run_random_steps(150)
 }

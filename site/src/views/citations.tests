@@ -1,5 +1,6 @@
 import test_tabs { BrowserTab, css, open_tab, role }
-import ../playing { rule, sign_and_move_on }
+import ../playing { open_season, rule, sign_and_move_on }
+import ../secretaries { season_of }
 
 with test_tabs
 
@@ -74,4 +75,25 @@ test "no fact tells a case apart from a ruling that binds it, and trying changes
   expect tab.has_text(role(:dialog), "it makes my case stronger")
   tab.press("escape")
   expect not tab.is_visible(role(:dialog)) and not tab.is_visible("Sign the ruling")
+}
+
+// This goes by the brief's words, and shares no code with the page's own rule.
+fn should_bind(ruling: Ruling, facts: [Fact]) -> Bool {
+  opposing = Set.of(facts.filter(fact => fact.favours != ruling.precedent.verdict))
+  Set.of(facts).has_all(Set.of(ruling.precedent.deciding))
+    and Set.of(disputes[ruling.dispute].facts).has_all(opposing)
+}
+
+test "in any season, the page cites only standing rulings, and calls the right ones binding" (
+  verdicts: [Verdict; 11],
+) {
+  set_time_limit(120s)
+  season = season_of(verdicts)
+  dispute = disputes[season.next_dispute() else panic("eleven rulings can't end a season")]
+  tab = open_season(season)
+  for position, ruling in season.book.rulings {
+    if not ruling.is_in_force { expect tab.count(css("#citation-{position}")) == 0 }
+    is_called_binding = tab.count(css("#citation-{position} .force-binding")) == 1
+    expect is_called_binding == (ruling.is_in_force and should_bind(ruling, dispute.facts))
+  }
 }
