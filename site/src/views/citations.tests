@@ -97,3 +97,10 @@ test "in any season, the page cites only standing rulings, and calls the right o
     expect is_called_binding == (ruling.is_in_force and should_bind(ruling, dispute.facts))
   }
 }
+
+test "a member leads with the ruling that binds" {
+  tab = open_season(season_of(List.filled(8, Verdict.counts)))
+  expect tab.texts(css(".citation h4"))
+    == ["The Trifle (No. 5)", "The Mole (No. 4)", "The Goose (No. 6)"]
+  expect tab.texts(css(".force")) == ["Binding", "Arguable", "Arguable"]
+}

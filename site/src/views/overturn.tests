@@ -1,5 +1,6 @@
 import test_tabs { BrowserTab, css, open_tab }
-import ../playing { rule, sign_and_move_on }
+import ../playing { open_season, rule, sign_and_move_on }
+import ../secretaries { eventful, season_of }
 
 with test_tabs
 
@@ -110,4 +111,24 @@ test "a ruling can be overturned even though the marks already distinguish it" {
   overturn(tab, 1)
   sign_and_move_on(tab)
   expect tab.texts(css("h2")) == ["The Tea Tent"]
+}
+
+test "a result that followed two rulings is reopened with either, and the list says which" {
+  tab = open_season(season_of(eventful))
+  tab.click("Overturn No. 6")
+  expect tab.texts(css(".reopened p")) == ["The Drainpipe (No. 7) followed The Tea Tent (No. 6)."]
+}
+
+test "a rehearing can move the prize, and its reach counts only disputes not yet heard" {
+  tab = open_season(season_of(eventful[..3]))
+  tab.click("Follow No. 3")
+  expect tab.is_visible("As worded, this binds 0 of the 9 disputes still to come.")
+  expect tab.texts(css(".party:has([data-mood=pleased]) h3")) == ["Major Blount"]
+  tab.click("Sign the ruling")
+  expect tab.texts(css("h2")) == ["Major Blount takes the Opening Singles"]
+}
+
+test "a dispute that's reopened twice names its latest holder" {
+  tab = open_season(season_of(eventful[..5]))
+  expect tab.has_text(css(".aside"), "This was Major Blount’s Opening Singles.")
 }
