@@ -72,6 +72,7 @@ pub fn Book.objection(self, facts: [Fact], decision: Decision) -> Objection? {
 
 // The ruling that a decision would become.
 pub fn Book.draft(self, dispute: Size, facts: [Fact], decision: Decision) -> Ruling {
+  claim result.dispute == dispute and result.is_in_force
   claim result.precedent
     == Precedent { facts, verdict: decision.verdict, deciding: decision.deciding }
   claim every it in result.overturned { it.reopened == @relying_on(it.position) }

@@ -26,6 +26,7 @@ pub fn Season.has_heard(self, dispute: Size) -> Bool {
 pub fn Season.next_dispute(self) -> Size? {
   // The season isn't over until every dispute has a result that stands.
   claim (result is none) == every dispute in 0..disputes.size { @result_of(dispute) is not none }
+  claim if result is some(dispute) { @result_of(dispute) is none }
 
   for dispute in 0..disputes.size {
     if @result_of(dispute) is none { return dispute }
