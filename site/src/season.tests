@@ -58,3 +58,22 @@ test "a saved season that defies a binding ruling isn't loaded" {
   expect Season.from_stand_in([tea_tent, spaniel]) is none
   expect Season.from_stand_in([tea_tent, Decision { ..spaniel, overturns: [0] }]) is not none
 }
+
+// This is how the first release saves a season. A round trip wouldn't notice a change to the rules
+// that made it load as a different one.
+const first_release_save =
+  `[{"verdict":"counts","deciding":["vicar","own_steam"],"missing":[],"overturns":[]},`
+    + `{"verdict":"dead","deciding":["tea"],"missing":["own_steam"],"overturns":[]},`
+    + `{"verdict":"counts","deciding":["own_steam"],"missing":[],"overturns":[]},`
+    + `{"verdict":"counts","deciding":["own_steam"],"missing":[],"overturns":[]},`
+    + `{"verdict":"dead","deciding":["tea"],"missing":[],"overturns":[2]}]`
+
+test "a season that the first release saved loads as the season that it was" {
+  season = json.decode<Season>(first_release_save)
+  rulings = season.book.rulings
+  expect rulings.map(ruling => ruling.followed) == [[], [], [0], [2], [1]]
+  expect rulings.map(ruling => ruling.distinguished) == [[], [0], [], [], []]
+  expect rulings.map(ruling => ruling.is_in_force) == [true, true, false, false, true]
+  expect season.next_dispute() == 2
+  expect json.encode(season) == first_release_save
+}
