@@ -1,7 +1,7 @@
 // What the members cite in a case, and how the Secretary's decision answers them.
 import json { Json }
 import ./facts { Fact, Verdict }
-import ./precedent { Precedent }
+import ./precedent { Precedent, relied_on }
 import ./rulings { Ruling, follow_properly, relying_on }
 
 // The rulings cited by the member who wants the verdict `side`. That's every one whose deciding
@@ -87,7 +87,7 @@ pub type Answer =
 pub fn Decision.answer(self, rulings: [Ruling], facts: [Fact], position: Size) -> Answer {
   proved require follow_properly(rulings)
   require position < rulings.size
-  claim (result is :followed) == @relies_on(rulings[position].precedent, facts)
+  claim (result is :followed) == relied_on(@as_precedent(facts), rulings[position].precedent)
   claim if result is :distinguished(fact) {
     rulings[position].precedent.compare(facts, fact).is_real
   }
@@ -112,6 +112,8 @@ pub fn Decision.answer(self, rulings: [Ruling], facts: [Fact], position: Size) -
 
 // A decision relies on a ruling that binds it, and on one whose reasons it gives as its own.
 pub fn Decision.relies_on(self, cited: Precedent, facts: [Fact]) -> Bool {
+  claim result == relied_on(@as_precedent(facts), cited)
+
   cited.verdict == @verdict and (cited.binds(facts) or cited.is_on_point(@deciding))
 }
 

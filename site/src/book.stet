@@ -1,12 +1,24 @@
 // The casebook. `enter` is the only way to write in it, so its claims hold whatever the page does.
 import ./argument { Answer, Decision, citations }
 import ./facts { Fact }
-import ./precedent { Precedent }
+import ./precedent { Precedent, relied_on }
 import ./rulings { Overturning, Ruling, follow_properly, relying_on }
 
 pub type Book { pub readonly rulings: List<Ruling> }
   claim every ruling in @rulings { ruling.precedent.is_reasoned() }
   claim follow_properly(@rulings)
+
+  // A ruling is on record as following only those that it relied on, and all of those that stand.
+  claim every later, ruling in @rulings {
+    every earlier in 0..later {
+      has_relied = relied_on(ruling.precedent, @rulings[earlier].precedent)
+      if ruling.followed.has(earlier) {
+        has_relied
+      } else {
+        not (has_relied and @rulings[earlier].is_in_force)
+      }
+    }
+  }
 
   // No result is left standing on a ruling that has fallen.
   claim every ruling in @rulings {
@@ -78,13 +90,13 @@ pub fn Book.draft(self, dispute: Size, facts: [Fact], decision: Decision) -> Rul
   claim every it in result.overturned { it.reopened == @relying_on(it.position) }
   claim every position: Size { result.brings_down(position) == @falls(decision, position) }
   claim every position, earlier in @rulings {
-    if result.followed.has(position) { decision.relies_on(earlier.precedent, facts) }
+    if result.followed.has(position) { relied_on(result.precedent, earlier.precedent) }
   }
 
   claim every position, earlier in @rulings {
     if earlier.is_in_force
         and earlier.precedent.is_on_point(facts)
-        and decision.relies_on(earlier.precedent, facts) {
+        and relied_on(result.precedent, earlier.precedent) {
       result.followed.has(position)
     }
   }
@@ -141,6 +153,22 @@ pub fn Book.enter(edit self, dispute: Size, facts: [Fact], decision: Decision) {
   }
 
   @rulings.push(ruling)
+}
+
+// Rule 3, from nothing but the facts, the verdicts and the marks. The list for an overturning has
+// exactly the later standing results that relied on that ruling, or on another in the list.
+pub proof fn lists_exactly_what_relied(book: Book, target: Size) {
+  require target < book.rulings.size and book.rulings[target].is_in_force
+
+  spec listed = book.relying_on(target)
+  claim every later, ruling in book.rulings {
+    has_relied = any earlier in 0..later {
+      (earlier == target or listed.has(earlier))
+        and relied_on(ruling.precedent, book.rulings[earlier].precedent)
+    }
+
+    listed.has(later) == (ruling.is_in_force and has_relied)
+  }
 }
 
 // However the Secretary rules, no case that could ever come up is bound both ways.

@@ -22,6 +22,19 @@ pub fn Precedent.binds(self, facts: [Fact]) -> Bool {
   @is_on_point(facts) and facts.all(fact => fact.favours == @verdict or @facts.has(fact))
 }
 
+// What the claims mean by "relied on", in README.md's words. It calls none of the code, so that a
+// slip there can't change it too.
+pub spec fn relied_on(later: Precedent, earlier: Precedent) -> Bool {
+  had_its_reasons = every fact in earlier.deciding { later.facts.has(fact) }
+  had_new_opposing = any fact in later.facts {
+    fact.favours != earlier.verdict and not earlier.facts.has(fact)
+  }
+
+  gave_its_reasons = every fact in earlier.deciding { later.deciding.has(fact) }
+  later.verdict == earlier.verdict
+    and ((had_its_reasons and not had_new_opposing) or gave_its_reasons)
+}
+
 // How much trouble a citation is.
 pub table Force | label: Str {
   binding       | "Binding"
