@@ -1,8 +1,8 @@
 // The casebook. `enter` is the only way to write in it, so its claims hold whatever the page does.
 import ./argument { Answer, Decision, citations }
-import ./facts { Fact }
+import ./facts { Fact, Verdict }
 import ./precedent { Precedent, relied_on }
-import ./rulings { Overturning, Ruling, follow_properly, relying_on }
+import ./rulings { Overturning, Ruling, fate, follow_properly, relying_on }
 
 pub type Book { pub readonly rulings: List<Ruling> }
   claim every ruling in @rulings { ruling.precedent.is_reasoned() }
@@ -23,6 +23,19 @@ pub type Book { pub readonly rulings: List<Ruling> }
   // No result is left standing on a ruling that has fallen.
   claim every ruling in @rulings {
     not ruling.is_in_force or every earlier in ruling.followed { @rulings[earlier].is_in_force }
+  }
+
+  // A ruling is in force until a later one brings it down, and it only falls once.
+  claim every position, ruling in @rulings {
+    ruling.is_in_force == every other in @rulings { not other.brings_down(position) }
+  }
+
+  claim every by, ruling in @rulings {
+    every position: Size {
+      if ruling.brings_down(position) {
+        position < by and every earlier in 0..by { not @rulings[earlier].brings_down(position) }
+      }
+    }
   }
 
   // The rulings in force never contradict each other.
@@ -153,6 +166,18 @@ pub fn Book.enter(edit self, dispute: Size, facts: [Fact], decision: Decision) {
   }
 
   @rulings.push(ruling)
+}
+
+// Rule 2, as a reader of the casebook would check it. "In force." is written under exactly the
+// rulings that are, and so under every one that's cited.
+pub proof fn cites_only_what_the_casebook_upholds(book: Book, facts: [Fact], side: Verdict) {
+  claim every position, ruling in book.rulings {
+    (fate(book.rulings, position) is :standing) == ruling.is_in_force
+  }
+
+  claim every cited in citations(book.rulings, facts, side) {
+    fate(book.rulings, cited) is :standing
+  }
 }
 
 // Rule 3, from nothing but the facts, the verdicts and the marks. The list for an overturning has

@@ -58,6 +58,19 @@ pub fn relying_on(rulings: [Ruling], target: Size) -> List<Size> {
 pub type Fate = standing | overturned(by: Size) | reopened(by: Size, cause: Size)
 
 pub fn fate(rulings: [Ruling], position: Size) -> Fate {
+  claim never panics
+  claim (result is :standing) == every ruling in rulings { not ruling.brings_down(position) }
+  claim if result is :overturned(by) {
+    by < rulings.size and any it in rulings[by].overturned { it.position == position }
+  }
+
+  // A ruling that was both overturned and reopened counts as overturned.
+  claim if result is :reopened(by, cause) {
+    by < rulings.size
+      and (any it in rulings[by].overturned { it.position == cause and it.reopened.has(position) })
+      and every it in rulings[by].overturned { it.position != position }
+  }
+
   by = rulings.find_where(later => later.brings_down(position)) else return :standing
   overturned = rulings[by].overturned
   if overturned.any(it => it.position == position) { return :overturned(by) }
