@@ -22,9 +22,49 @@ pub fn citations(rulings: [Ruling], facts: [Fact], side: Verdict) -> List<Size> 
     }
   }
 
+  // They cite each ruling once, and none that has no deciding fact in common with the case.
+  claim every later in 0..result.size {
+    every earlier in 0..later { result[earlier] < result[later] }
+  }
+
+  claim every cited in result {
+    precedent = rulings[cited].precedent
+    if precedent.is_reasoned() {
+      any fact in precedent.deciding { facts.has(fact) }
+    }
+  }
+
+  // A stretch is all that its member cites, so they have nothing on point. It's their nearest miss,
+  // or the earliest if several are as near.
+  claim every cited in result {
+    if not rulings[cited].precedent.is_on_point(facts) {
+      result.size == 1 and is_nearest(rulings, facts, side, cited)
+    }
+  }
+
+  // They only keep quiet if no standing ruling on their side has a deciding fact in common.
+  claim every ruling in rulings {
+    if result.is_empty() and ruling.is_in_force and ruling.precedent.verdict == side {
+      nearness(ruling, facts) == 0
+    }
+  }
+
   on_point = rulings_on_point(rulings, facts, side)
   if on_point.is_empty() and nearest_miss(rulings, facts, side) is some(miss) { return [miss] }
   on_point
+}
+
+spec fn nearness(ruling: Ruling, facts: [Fact]) -> Int {
+  ruling.precedent.deciding.count(fact => facts.has(fact))
+}
+
+spec fn is_nearest(rulings: [Ruling], facts: [Fact], side: Verdict, cited: Size) -> Bool {
+  best = nearness(rulings[cited], facts)
+  every position, rival in rulings {
+    if rival.is_in_force and rival.precedent.verdict == side {
+      if position < cited { nearness(rival, facts) < best } else { nearness(rival, facts) <= best }
+    }
+  }
 }
 
 fn rulings_on_point(rulings: [Ruling], facts: [Fact], side: Verdict) -> List<Size> {
@@ -40,6 +80,19 @@ fn rulings_on_point(rulings: [Ruling], facts: [Fact], side: Verdict) -> List<Siz
 fn nearest_miss(rulings: [Ruling], facts: [Fact], side: Verdict) -> Size? {
   var nearest: Size? = none, most_shared = 0
   for position, ruling in rulings {
+    invariant if nearest is some(best) {
+      best < position and most_shared == nearness(rulings[best], facts)
+    } else {
+      most_shared == 0
+    }
+
+    invariant every seen in 0..position {
+      if is_usable(rulings[seen], side) {
+        nearness(rulings[seen], facts) <= most_shared
+          and (seen >= (nearest else 0) or nearness(rulings[seen], facts) < most_shared)
+      }
+    }
+
     shared = ruling.precedent.deciding.count(fact => facts.has(fact))
     if is_usable(ruling, side) and shared > most_shared {
       nearest = position

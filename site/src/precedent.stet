@@ -12,7 +12,11 @@ pub fn Precedent.is_reasoned(self) -> Bool {
 }
 
 // Whether all the deciding facts are among `facts`, whatever else is there.
-pub fn Precedent.is_on_point(self, facts: [Fact]) -> Bool { @deciding.all(fact => facts.has(fact)) }
+pub fn Precedent.is_on_point(self, facts: [Fact]) -> Bool {
+  claim result == every fact in @deciding { facts.has(fact) }
+
+  @deciding.all(fact => facts.has(fact))
+}
 
 pub fn Precedent.binds(self, facts: [Fact]) -> Bool {
   spec has_all_deciding = every fact in @deciding { facts.has(fact) }
@@ -43,6 +47,9 @@ pub table Force | label: Str {
 }
 
 pub fn Precedent.force(self, facts: [Fact]) -> Force {
+  claim (result.label == "Binding") == @binds(facts)
+  claim (result.label == "A stretch") == any fact in @deciding { not facts.has(fact) }
+
   if @binds(facts) { return :binding }
   if @is_on_point(facts) { :arguable } else { :stretched }
 }
