@@ -2,7 +2,7 @@
 import json { Json }
 import ./facts { Fact, Verdict }
 import ./precedent { Precedent, relied_on }
-import ./rulings { Ruling, follow_properly, relying_on }
+import ./rulings { Ruling, follow_properly, is_increasing, relying_on }
 
 // The rulings cited by the member who wants the verdict `side`. That's every one whose deciding
 // facts are all present. A member who has none of those tries the nearest miss.
@@ -23,10 +23,7 @@ pub fn citations(rulings: [Ruling], facts: [Fact], side: Verdict) -> List<Size> 
   }
 
   // They cite each ruling once, and none that has no deciding fact in common with the case.
-  claim every later in 0..result.size {
-    every earlier in 0..later { result[earlier] < result[later] }
-  }
-
+  claim is_increasing(result)
   claim every cited in result {
     precedent = rulings[cited].precedent
     if precedent.is_reasoned() {
@@ -127,6 +124,14 @@ pub spec fn Decision.defies(self, earlier: Precedent, facts: [Fact]) -> Bool {
     or earlier.contradicts(@as_precedent(facts))
 }
 
+// Whether the decision gives `fact` as a real difference, in README.md's words. That's a deciding
+// fact that it says is missing now, or a new opposing fact that it marks.
+pub spec fn Decision.differs_by(self, fact: Fact, earlier: Precedent, facts: [Fact]) -> Bool {
+  is_gone = earlier.deciding.has(fact) and not facts.has(fact)
+  is_new = facts.has(fact) and not earlier.facts.has(fact) and fact.favours != earlier.verdict
+  (is_gone and @missing.has(fact)) or (is_new and @deciding.has(fact))
+}
+
 // What a decision does about one earlier ruling. The first two are for a ruling that agrees with
 // it.
 pub type Answer =
@@ -146,6 +151,24 @@ pub fn Decision.answer(self, rulings: [Ruling], facts: [Fact], position: Size) -
   }
 
   claim if result is :unanswered { @difference_from(rulings[position].precedent, facts) is none }
+
+  // A ruling that went the other way falls if the decision brings it down. Otherwise it's
+  // distinguished just when a real difference is given.
+  spec earlier = rulings[position].precedent
+  spec is_against = earlier.verdict != @verdict
+  spec falls = any target in @overturns {
+    position == target or relying_on(rulings, target).has(position)
+  }
+
+  spec differs = any fact: Fact { @differs_by(fact, earlier, facts) }
+  claim (result is :overturned) == (is_against and @overturns.has(position))
+  claim (result is :distinguished(_)) == (is_against and not falls and differs)
+  claim (result is :unanswered) == (is_against and not falls and not differs)
+  claim if result is :not_needed { not is_against }
+  claim if result is :distinguished(fact) { @differs_by(fact, earlier, facts) }
+  claim if result is :falls_with(cause) {
+    is_against and @overturns.has(cause) and relying_on(rulings, cause).has(position)
+  }
 
   // A ruling can't be distinguished if it binds, or if the decision would contradict it.
   claim if result is :distinguished(_) { not @defies(rulings[position].precedent, facts) }

@@ -2,7 +2,7 @@
 import ./argument { Answer, Decision, citations }
 import ./facts { Fact, Verdict }
 import ./precedent { Precedent, relied_on }
-import ./rulings { Overturning, Ruling, fate, follow_properly, relying_on }
+import ./rulings { Overturning, Ruling, fate, follow_properly, is_increasing, relying_on }
 
 pub type Book { pub readonly rulings: List<Ruling> }
   claim every ruling in @rulings { ruling.precedent.is_reasoned() }
@@ -114,6 +114,28 @@ pub fn Book.draft(self, dispute: Size, facts: [Fact], decision: Decision) -> Rul
     }
   }
 
+  // It distinguishes exactly those of the loser's citations that it leaves standing and gives a
+  // real difference from.
+  spec against = citations(@rulings, facts, decision.verdict.opposite())
+  claim every position in result.distinguished { against.has(position) }
+  claim every position in against {
+    differs = any fact: Fact {
+      decision.differs_by(fact, @rulings[position].precedent, facts)
+    }
+
+    result.distinguished.has(position) == (differs and not @falls(decision, position))
+  }
+
+  // Nobody gets an asterisk for a ruling that bound them, or for one on their own side.
+  claim every position in result.distinguished {
+    earlier = @rulings[position].precedent
+    earlier.verdict != decision.verdict and not earlier.binds(facts)
+  }
+
+  // No ruling is followed or distinguished twice, and it overturns just those that were chosen.
+  claim is_increasing(result.followed) and is_increasing(result.distinguished)
+  claim result.overturned.map(it => it.position) == decision.overturns
+
   cited_for = citations(@rulings, facts, decision.verdict)
   cited_against = citations(@rulings, facts, decision.verdict.opposite())
   Ruling {
@@ -156,6 +178,14 @@ pub fn Book.enter(edit self, dispute: Size, facts: [Fact], decision: Decision) {
         earlier.precedent.verdict == decision.verdict
           and @rulings[before.rulings.size].followed.has(position)
       }
+    }
+  }
+
+  // The loser is never ignored. Each ruling that they cited falls, or goes on record as
+  // distinguished, but not both.
+  claim if succeeds {
+    every cited in citations(before.rulings, facts, decision.verdict.opposite()) {
+      @rulings[before.rulings.size].distinguished.has(cited) == @rulings[cited].is_in_force
     }
   }
 

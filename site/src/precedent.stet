@@ -8,6 +8,9 @@ pub data Precedent { facts: List<Fact>, verdict: Verdict, deciding: List<Fact> }
 // A ruling needs a reason, and each reason has to be a fact of the case that speaks for the
 // verdict.
 pub fn Precedent.is_reasoned(self) -> Bool {
+  spec are_sound = every fact in @deciding { @facts.has(fact) and fact.favours == @verdict }
+  claim result == (@deciding.size >= 1 and are_sound)
+
   not @deciding.is_empty() and @deciding.all(fact => @facts.has(fact) and fact.favours == @verdict)
 }
 

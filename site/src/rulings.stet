@@ -19,6 +19,13 @@ pub fn Ruling.brings_down(self, position: Size) -> Bool {
   @overturned.any(it => it.position == position or it.reopened.has(position))
 }
 
+// Positions are listed oldest first, and once each.
+pub spec fn is_increasing(positions: [Size]) -> Bool {
+  every later in 0..positions.size {
+    every earlier in 0..later { positions[earlier] < positions[later] }
+  }
+}
+
 // A ruling follows only earlier ones that went the same way.
 pub spec fn follow_properly(rulings: [Ruling]) -> Bool {
   every later in 0..rulings.size {
