@@ -53,7 +53,7 @@ pub fn Book.answer(self, facts: [Fact], decision: Decision, position: Size) -> A
   decision.answer(@rulings, facts, position)
 }
 
-spec fn Book.falls(self, decision: Decision, position: Size) -> Bool {
+pub spec fn Book.falls(self, decision: Decision, position: Size) -> Bool {
   any target in decision.overturns { position == target or @relying_on(target).has(position) }
 }
 

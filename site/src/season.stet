@@ -2,6 +2,7 @@
 import ./argument { Decision }
 import ./book { Book }
 import ./disputes { Dispute, disputes }
+import ./rulings { Ruling }
 
 pub type Season { pub readonly book: Book, decisions: List<Decision> }
   // A dispute never has two results standing at once.
@@ -11,10 +12,35 @@ pub type Season { pub readonly book: Book, decisions: List<Decision> }
     }
   }
 
+  // The decisions that are saved are those in the book, and each was made on its dispute's facts.
+  claim @decisions.size == @book.rulings.size
+  claim every position, ruling in @book.rulings { is_record_of(ruling, @decisions[position]) }
+
+  // No dispute is skipped.
+  claim every ruling in @book.rulings {
+    every dispute in 0..ruling.dispute {
+      any other in @book.rulings { other.dispute == dispute }
+    }
+  }
+
+spec fn is_record_of(ruling: Ruling, decision: Decision) -> Bool {
+  ruling.dispute < disputes.size
+    and ruling.precedent.facts == disputes[ruling.dispute].facts
+    and ruling.precedent.verdict == decision.verdict
+    and ruling.precedent.deciding == decision.deciding
+    and ruling.overturned.map(it => it.position) == decision.overturns
+}
+
 pub fn Season.new() -> Season { Season { book: Book(), decisions: [] } }
 
 // The position of the ruling that settles a dispute. A reopened dispute has none.
 pub fn Season.result_of(self, dispute: Size) -> Size? {
+  claim every position, ruling in @book.rulings {
+    (result == position) == (ruling.is_in_force and ruling.dispute == dispute)
+  }
+
+  claim if result is some(position) { position < @book.rulings.size }
+
   @book.rulings.find_where(ruling => ruling.is_in_force and ruling.dispute == dispute)
 }
 
@@ -27,6 +53,14 @@ pub fn Season.next_dispute(self) -> Size? {
   // The season isn't over until every dispute has a result that stands.
   claim (result is none) == every dispute in 0..disputes.size { @result_of(dispute) is not none }
   claim if result is some(dispute) { @result_of(dispute) is none }
+  claim if result is some(dispute) {
+    dispute < disputes.size and every earlier in 0..dispute { @result_of(earlier) is not none }
+  }
+
+  // Nobody whose result was reopened waits behind a new dispute.
+  claim if result is some(dispute) and not @has_heard(dispute) {
+    every ruling in @book.rulings { @result_of(ruling.dispute) is not none }
+  }
 
   for dispute in 0..disputes.size {
     if @result_of(dispute) is none { return dispute }
@@ -48,8 +82,50 @@ pub fn Season.still_to_come(self, current: Size) -> List<Dispute> {
 pub data SeasonOver {}
 
 pub fn Season.decide(edit self, decision: Decision) {
+  spec before = old self
+
+  // It refuses just what the book objects to, or anything once the season is over. A refusal
+  // changes nothing.
+  claim succeeds
+    == (before.next_dispute() is some(next)
+      and before.book.objection(disputes[next].facts, decision) is none)
+  claim if fails { identical(self, before) }
+
+  // It judges the next dispute on that dispute's facts, and saves the decision as it was made.
+  claim if succeeds and before.next_dispute() is some(next) {
+    @book.rulings.last() == before.book.draft(next, disputes[next].facts, decision)
+  }
+
+  claim if succeeds { @decisions == before.decisions + [decision] }
+
+  // It takes the overturned rulings and their lists out of force, and changes no other ruling.
+  claim if succeeds {
+    every position, was in before.book.rulings {
+      falls = before.book.falls(decision, position)
+      @book.rulings[position] == Ruling { ..was, is_in_force: was.is_in_force and not falls }
+    }
+  }
+
   dispute = @next_dispute() else fail SeasonOver {}
   @book.enter(dispute, disputes[dispute].facts, decision)
+  prove every position, was in before.book.rulings {
+    @book.rulings[position].dispute == was.dispute
+  }
+
+  prove every earlier in 0..dispute {
+    before.result_of(earlier) is some(at) and @book.rulings[at].dispute == earlier
+  }
+
+  prove every was in before.book.rulings {
+    every earlier in 0..was.dispute {
+      any other in @book.rulings { other.dispute == earlier }
+    }
+  }
+
+  prove every earlier in 0..dispute {
+    any other in @book.rulings { other.dispute == earlier }
+  }
+
   @decisions.push(decision)
 }
 
