@@ -135,6 +135,8 @@ pub Season is StandIn {
   fn stand_in(self) -> List<Decision> { @decisions }
 
   fn from_stand_in(take decisions: List<Decision>) -> Season? {
+    claim result == replayed(old decisions)
+
     var season = Season()
     for decision in decisions {
       season.decide(decision) catch _ { return none }
@@ -142,4 +144,28 @@ pub Season is StandIn {
 
     season
   }
+}
+
+// `decide`, in a form that a claim can call.
+fn Season.after(self, decision: Decision) -> Season? {
+  var next = self
+  next.decide(decision) catch _ { return none }
+  next
+}
+
+// The season that's reached by making these decisions in turn, if they're all accepted.
+spec fn replayed(decisions: [Decision]) -> Season? {
+  last = decisions.last() else return Season()
+  earlier = replayed(decisions[..decisions.size - 1]) else return none
+  earlier.after(last)
+}
+
+// Any season that can be played is saved as just the decisions that were made, and loads from them
+// as it was.
+pub proof fn loads_as_it_was_played(decisions: [Decision]) {
+  claim if replayed(decisions) is some(season) {
+    season.stand_in() == decisions and Season.from_stand_in(season.stand_in()) == season
+  }
+
+  if decisions.size > 0 { loads_as_it_was_played(decisions[..decisions.size - 1]) }
 }
