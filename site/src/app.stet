@@ -7,8 +7,9 @@ import ./views/casebook { Casebook }
 import ./views/hearing { Hearing }
 import ./views/meeting { GeneralMeeting }
 
-// A season is never thrown away without asking.
+// A season is never thrown away without asking, and nothing else but signing writes over it.
 claim before desk.start_again() { dialog.confirm returned true }
+claim never uses Storage.set except [desk.sign, desk.start_again]
 
 table Room  | label: Str {
   committee | "Committee room"

@@ -1,3 +1,4 @@
+import json
 import test_tabs { css, open_tab }
 import ./disputes { disputes }
 import ./facts { Fact, Verdict }
@@ -78,6 +79,19 @@ test "a draft is dropped when another tab settles its dispute" {
   rule(other, "The bowl is dead", ["The tea suffered"])
   expect tab.texts(css("h2")) == ["The Spaniel"]
   expect not tab.is_visible("Sign the ruling")
+}
+
+test "a draft isn't signed into a season that has moved on unheard" {
+  tab = open_tab("/")
+  tab.click("The bowl counts")
+  tab.click("The Vicar saw it")
+
+  // This draft is for the Tea Tent, but the book would take it for the Spaniel too.
+  elsewhere = json.encode(season_of([:counts]))
+  tab.store(:local, "season", elsewhere, is_heard: false)
+  tab.click("Sign the ruling")
+  expect tab.stored(:local, "season") == elsewhere
+  expect tab.texts(css("h2")) == ["The Spaniel"]
 }
 
 test "a new season has to be confirmed, and leaves nothing behind" {
