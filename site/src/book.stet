@@ -240,16 +240,21 @@ pub proof fn never_bound_both_ways(book: Book, facts: [Fact]) {
   }
 }
 
-// The book doesn't stay consistent just by refusing everything. It takes any verdict that no ruling
-// binds against, from a Secretary who marks all the facts for it and points out whatever is
-// missing.
-pub proof fn accepts_any_unbound_verdict(book: Book, facts: [Fact], decision: Decision) {
-  require decision.as_precedent(facts).is_reasoned() and decision.overturns.is_empty()
-  require every fact in facts {
-    fact.favours != decision.verdict or decision.deciding.has(fact)
-  }
+// A decision that overturns nothing, marks all the facts for its verdict, and points out whatever
+// is missing.
+spec fn is_thorough(decision: Decision, facts: [Fact]) -> Bool {
+  decision.as_precedent(facts).is_reasoned()
+    and decision.overturns.is_empty()
+    and (every fact in facts {
+      fact.favours != decision.verdict or decision.deciding.has(fact)
+    })
+    and every fact: Fact { facts.has(fact) or decision.missing.has(fact) }
+}
 
-  require every fact: Fact { facts.has(fact) or decision.missing.has(fact) }
+// The book doesn't stay consistent just by refusing everything. It takes any verdict that no ruling
+// binds against, from a Secretary who is thorough.
+pub proof fn accepts_any_unbound_verdict(book: Book, facts: [Fact], decision: Decision) {
+  require is_thorough(decision, facts)
   require every ruling in book.rulings {
     if ruling.is_in_force and ruling.precedent.binds(facts) {
       ruling.precedent.verdict == decision.verdict
@@ -257,4 +262,20 @@ pub proof fn accepts_any_unbound_verdict(book: Book, facts: [Fact], decision: De
   }
 
   claim book.objection(facts, decision) is none
+}
+
+// The Secretary is never forced to overturn. If each side has a fact, one of them can always win.
+pub proof fn never_stuck(book: Book, facts: [Fact], one: Decision, other: Decision) {
+  require is_thorough(one, facts) and is_thorough(other, facts) and one.verdict != other.verdict
+  claim book.objection(facts, one) is none or book.objection(facts, other) is none
+
+  never_bound_both_ways(book, facts)
+  is_bound_to_other = book.rulings.any(
+    it => it.is_in_force and it.precedent.binds(facts) and it.precedent.verdict == other.verdict
+  )
+  if is_bound_to_other {
+    accepts_any_unbound_verdict(book, facts, other)
+  } else {
+    accepts_any_unbound_verdict(book, facts, one)
+  }
 }
