@@ -1,0 +1,96 @@
+// Serves the built site on the loopback address, and opens a headless Chromium for a script to drive.
+import { spawn } from "node:child_process";
+import { once } from "node:events";
+import { mkdtemp, readFile, rm } from "node:fs/promises";
+import { createServer } from "node:http";
+import { tmpdir } from "node:os";
+import { extname, join } from "node:path";
+
+const types = { ".html": "text/html", ".css": "text/css", ".js": "text/javascript", ".svg": "image/svg+xml" };
+const timeLimit = 300_000;
+
+async function serve(folder) {
+  const server = createServer(async (request, response) => {
+    const { pathname } = new URL(request.url, "http://site");
+    const file = join(folder, pathname === "/" ? "index.html" : pathname);
+    const body = await readFile(file).catch(() => null);
+    response.writeHead(body ? 200 : 404, { "content-type": types[extname(file)] ?? "text/plain" }).end(body);
+  });
+  await once(server.listen(0, "127.0.0.1"), "listening");
+  return server;
+}
+
+// The DevTools protocol, as JSON messages that each end in a zero byte.
+function connect(chromium) {
+  const waiting = [];
+  let unread = "";
+  chromium.stdio[4].setEncoding("utf8").on("data", (chunk) => {
+    const messages = (unread + chunk).split("\0");
+    unread = messages.pop();
+    for (const reply of messages.map((text) => JSON.parse(text))) waiting[reply.id]?.(reply);
+  });
+  const ended = once(chromium, "close").then(() => ({ error: { message: "Chromium has stopped" } }));
+
+  return async (method, params, sessionId) => {
+    const id = waiting.length;
+    const replied = new Promise((resolve) => waiting.push(resolve));
+    chromium.stdio[3].write(JSON.stringify({ id, method, params, sessionId }) + "\0");
+    const { result, error } = await Promise.race([replied, ended]);
+    if (error) throw new Error(`${method}: ${error.message}`);
+    return result;
+  };
+}
+
+async function openTab(call, url) {
+  const { targetId } = await call("Target.createTarget", { url: "about:blank" });
+  const { sessionId } = await call("Target.attachToTarget", { targetId, flatten: true });
+  const send = (method, params) => call(method, params, sessionId);
+
+  // `code` is sent to the page as text, so it can only use its arguments.
+  async function run(code, ...values) {
+    const expression = `(${code})(...${JSON.stringify(values)})`;
+    const reply = await send("Runtime.evaluate", { expression, awaitPromise: true, returnByValue: true });
+    if (reply.exceptionDetails) throw new Error(reply.exceptionDetails.exception.description);
+    return reply.result.value;
+  }
+
+  async function until(code, ...values) {
+    for (let tries = 0; !(await run(code, ...values)); tries++) {
+      if (tries === 1000) throw new Error(`This never came true: ${code}, of ${JSON.stringify(values)}`);
+      await new Promise((resolve) => setTimeout(resolve, 20));
+    }
+  }
+
+  const shows = (selector) => until((wanted) => document.querySelector(wanted) !== null, selector);
+
+  async function click(selector) {
+    await shows(`${selector}:enabled`);
+    await run((wanted) => document.querySelector(wanted).click(), selector);
+  }
+
+  await send("Page.navigate", { url });
+  await shows("main");
+  return { send, run, until, shows, click };
+}
+
+export async function withPage(check) {
+  const server = await serve(process.env.SITE);
+  const profile = await mkdtemp(join(tmpdir(), "bowls-"));
+  const flags = ["--headless", "--remote-debugging-pipe", "--disable-background-networking", `--user-data-dir=${profile}`];
+
+  // This is the same switch that Stet's own page tests go by.
+  if (process.env.STET_NO_BROWSER_SANDBOX === "1") flags.push("--no-sandbox");
+  const chromium = spawn(process.env.CHROME_PATH ?? "chromium", flags, {
+    stdio: ["ignore", "ignore", "ignore", "pipe", "pipe"],
+    timeout: timeLimit,
+  });
+  const closed = once(chromium, "close");
+  try {
+    await check(await openTab(connect(chromium), `http://127.0.0.1:${server.address().port}/`));
+  } finally {
+    chromium.kill();
+    server.close();
+    await closed;
+    await rm(profile, { recursive: true, force: true, maxRetries: 10 });
+  }
+}
