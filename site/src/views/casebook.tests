@@ -30,3 +30,26 @@ test "the casebook has every ruling, and says what became of it" {
   expect tab.texts(css(".held"))[3]
     == "The bowl is dead because it left the green and the tea suffered, even though it arrived under its own steam and the Vicar saw it."
 }
+
+test "the printed casebook has every word in two columns, the whole chart and no buttons" {
+  set_time_limit(120s)
+  tab = open_season(season_of(eventful))
+  tab.click("Casebook")
+
+  // These are the widths of A4 inside its margins, upright and on its side.
+  tab.resize(each(718, 1046), 800)
+  entries = tab.texts(css(".entry"))
+  expect tab.texts(css("button")).has("Print the casebook")
+  expect tab.overflows_horizontally(css(".scroller"))
+
+  tab.set_printing(true)
+  expect tab.texts(css(".entry")) == entries
+  expect tab.texts(css("h1, h2")) == ["Rulings of the Bowls Club", "The Casebook"]
+  expect tab.texts(css("button")) == []
+  expect tab.is_visible(css(".knitting svg"))
+  expect not tab.overflows_horizontally(css("html, .scroller"))
+
+  boxes = tab.bounding_boxes(css(".entry"))
+  expect boxes.size == 8 and boxes[1].x >= boxes[0].x + boxes[0].width
+  for i, box in boxes { expect box.x == boxes[i % 2].x }
+}

@@ -1,0 +1,46 @@
+#!/usr/bin/env node
+// Printing a whole season's casebook, on the built site. A page test can't tell that the browser was
+// asked to print, or see where the sheets of paper end.
+import assert from "node:assert/strict";
+import { withPage } from "./support/chromium.mjs";
+
+const papers = { A4: [8.27, 11.69], Letter: [8.5, 11] };
+
+// A tagged PDF has a tree of the page's elements, which says what sheet each piece is on. This gives
+// the sheets that each list item is on.
+function sheetsOfEntries(pdf) {
+  const elements = new Map();
+  for (const [, id, body] of pdf.matchAll(/(\d+) 0 obj\s*<<\s*\/Type \/StructElem(.*?)endobj/gs)) {
+    const sheets = [...body.matchAll(/\/Pg (\d+)/g)].map((match) => match[1]);
+    elements.set(id, { isEntry: /\/S \/LI\b/.test(body), parent: body.match(/\/P (\d+)/)[1], sheets });
+  }
+
+  const ids = [...elements.keys()];
+  const sheetsUnder = (id) =>
+    elements.get(id).sheets.concat(ids.filter((child) => elements.get(child).parent === id).flatMap(sheetsUnder));
+  return ids.filter((id) => elements.get(id).isEntry).map((id) => [...new Set(sheetsUnder(id))]);
+}
+
+await withPage(async (page) => {
+  for (let dispute = 0; dispute < 12; dispute++) {
+    for (const control of [".for-dead .verdict", "#marks input", ".sign", ".announcement .primary"]) {
+      await page.click(control);
+    }
+  }
+
+  await page.click(".record ~ .primary");
+  await page.run(() => {
+    window.timesPrinted = 0;
+    window.print = () => window.timesPrinted++;
+  });
+  await page.click(".casebook header button");
+  assert.equal(await page.run(() => window.timesPrinted), 1, "the button asks the browser to print");
+
+  for (const [name, [paperWidth, paperHeight]] of Object.entries(papers)) {
+    const { data } = await page.send("Page.printToPDF", { paperWidth, paperHeight, generateTaggedPDF: true });
+    const entries = sheetsOfEntries(atob(data));
+    assert.equal(entries.length, 12, `${name}: every ruling is printed`);
+    assert.ok(new Set(entries.flat()).size > 1, `${name}: they take several sheets`);
+    assert.ok(entries.every((sheets) => sheets.length === 1), `${name}: none is split between sheets`);
+  }
+});
