@@ -1,5 +1,8 @@
 import json
+import random
+import ./argument { citations }
 import ./facts { Verdict }
+import ./model { Model, draw_season }
 import ./secretaries { insist, season_of }
 
 test "every dispute has two members, and something to be said for each" {
@@ -76,4 +79,27 @@ test "a season that the first release saved loads as the season that it was" {
   expect rulings.map(ruling => ruling.is_in_force) == [true, true, false, false, true]
   expect season.next_dispute() == 2
   expect json.encode(season) == first_release_save
+}
+
+test "a drawn season goes as it does in a plain model, and reads back the same" (seed: u32) {
+  var rng = random.new(seed), season = Season(), model = Model {}
+  for position, entry in draw_season(60, edit rng).entries {
+    facts = disputes[entry.dispute].facts
+    for side in Verdict.all {
+      expect citations(season.book.rulings, facts, side) == model.cited(facts, side)
+    }
+
+    for target in model.standing() {
+      expect season.book.relying_on(target) == model.reopened_with(target)
+    }
+
+    season.decide(entry.decision)
+    model.decide(entry.decision)
+    ruling = season.book.rulings[position]
+    expect (ruling.followed, ruling.distinguished) == (entry.followed, entry.distinguished)
+    expect season.book.rulings.map(it => it.is_in_force) == model.entries.map(it => it.stands)
+    expect season.next_dispute() == model.next_dispute()
+  }
+
+  expect json.try_decode<Season>(json.encode(season)) == season
 }

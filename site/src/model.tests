@@ -1,0 +1,123 @@
+// A plain model of a season, from README.md's words, with a Secretary who rules at random. It uses
+// the disputes and the Decision record, and none of the rules' code.
+import random { Rng }
+import ./argument { Decision }
+import ./disputes { disputes }
+import ./facts { Fact, Verdict }
+
+// `rests_on` has every ruling that this one relies on, however indirectly.
+pub data Entry {
+  dispute: Size,
+  decision: Decision,
+  followed: List<Size>,
+  distinguished: List<Size>,
+  rests_on: List<Size>,
+  stands: Bool = true,
+}
+
+pub data Model { entries: List<Entry> = [] }
+
+fn Entry.gone(self, facts: [Fact]) -> List<Fact> {
+  @decision.deciding.filter(fact => not facts.has(fact))
+}
+
+fn Entry.new_opposing(self, facts: [Fact]) -> List<Fact> {
+  facts.filter(fact => fact.favours != @decision.verdict and not disputes[@dispute].facts.has(fact))
+}
+
+pub fn Entry.force(self, facts: [Fact]) -> Text {
+  if not @gone(facts).is_empty() { return "A stretch" }
+  if @new_opposing(facts).is_empty() { "Binding" } else { "Arguable" }
+}
+
+pub fn Model.standing(self) -> List<Size> {
+  var found = List<Size>()
+  for position, entry in @entries {
+    if entry.stands { found.push(position) }
+  }
+
+  found
+}
+
+pub fn Model.next_dispute(self) -> Size? {
+  settled = @standing().map(position => disputes[@entries[position].dispute].incident)
+  disputes.find_where(dispute => not settled.has(dispute.incident))
+}
+
+pub fn Model.reopened_with(self, target: Size) -> List<Size> {
+  @standing().filter(position => @entries[position].rests_on.has(target))
+}
+
+pub fn Model.cited(self, facts: [Fact], side: Verdict) -> List<Size> {
+  theirs = @standing().filter(position => @entries[position].decision.verdict == side)
+  on_point = theirs.filter(position => @entries[position].gone(facts).is_empty())
+  if not on_point.is_empty() { return on_point }
+  for shared in reverse 1..=facts.size {
+    for position in theirs {
+      if facts.count(fact => @entries[position].decision.deciding.has(fact)) == shared { return [position] }
+    }
+  }
+
+  []
+}
+
+// Any verdict, on any of its facts. The loser's citations are answered in any order, and some are
+// overturned that could have been distinguished.
+pub fn Model.draw_decision(self, facts: [Fact], edit rng: Rng) -> Decision {
+  (verdict, loser) = if rng.chance(0.5) { (Verdict.counts, Verdict.dead) } else { (Verdict.dead, Verdict.counts) }
+  reasons = facts.filter(fact => fact.favours == verdict)
+  marks = 1 + rng.below(reasons.size)
+  var decision = Decision { verdict, deciding: rng.sample(reasons, marks) }
+  var against = @cited(facts, loser)
+  rng.shuffle(edit against)
+  for position in against {
+    cited = @entries[position]
+    if decision.overturns.any(target => cited.rests_on.has(target)) { continue }
+    has_marked_difference = not cited.new_opposing(decision.deciding).is_empty()
+    gone = rng.choice(cited.gone(facts))
+    if rng.chance(0.1) or (gone is none and not has_marked_difference) {
+      decision.overturns.push(position)
+    } else if not has_marked_difference and gone is some(fact) {
+      decision.missing.push(fact)
+    }
+  }
+
+  decision
+}
+
+pub fn Model.decide(edit self, decision: Decision) {
+  dispute = @next_dispute() else panic("the season is over")
+  facts = disputes[dispute].facts
+  followed = @standing().filter(position => {
+    earlier = @entries[position]
+    is_adopted = earlier.gone(decision.deciding).is_empty()
+    earlier.decision.verdict == decision.verdict and (is_adopted or earlier.force(facts) == "Binding")
+  })
+
+  against = @cited(facts, if decision.verdict == :counts { :dead } else { :counts })
+  for target in decision.overturns {
+    for position in @reopened_with(target) + [target] { @entries[position].stands = false }
+  }
+
+  distinguished = against.filter(position => @entries[position].stands)
+  rests_on = @standing().filter(position => followed.any(it => it == position or @entries[it].rests_on.has(position)))
+  @entries.push(Entry { dispute, decision, followed, distinguished, rests_on })
+}
+
+// A season that's played for `length` rulings, or to its end. Some Secretaries think again when a
+// decision would overturn anything, so that long chains can grow and seasons can finish.
+pub fn draw_season(length: Int, edit rng: Rng) -> Model {
+  var model = Model {}
+  second_thoughts = rng.below(4)
+  for _ in 0..length {
+    facts = disputes[model.next_dispute() else break].facts
+    var decision = model.draw_decision(facts, edit rng)
+    for _ in 0..second_thoughts {
+      if not decision.overturns.is_empty() { decision = model.draw_decision(facts, edit rng) }
+    }
+
+    model.decide(decision)
+  }
+
+  model
+}
