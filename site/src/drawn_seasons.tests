@@ -1,0 +1,196 @@
+// The page against the plain model, on drawn seasons. Page tests are slow, so the seeds are fixed.
+import json
+import random { Rng }
+import test_tabs { BrowserTab, css, open_blank_tab }
+import ./argument { Decision }
+import ./disputes { Dispute, disputes }
+import ./facts { Verdict }
+import ./model { Model, draw_season }
+
+with test_tabs
+
+// A season that's saved just before a decision or two, which are then made on the page.
+data Sitting { saved: Model, to_make: List<Decision> }
+
+// Most decisions reopen nothing, so this draws until it finds one that does, and later in the
+// season as the seed grows. For an odd seed, it has to reopen a result that only relied through
+// another.
+fn draw_sitting(seed: Int) -> Sitting {
+  var rng = random.new(seed)
+  loop {
+    var model = Model {}
+    decisions = draw_season(40, edit rng).entries.map(entry => entry.decision)
+    for position, decision in decisions {
+      is_wanted = decision.overturns.any(
+        target => model.reopened_with(target)
+          .any(later => seed % 2 == 0 or not model.entries[later].followed.has(target))
+      )
+      if is_wanted and position >= seed {
+        return Sitting {
+          saved: model,
+          to_make: decisions[position..min(position + 2, decisions.size)],
+        }
+      }
+
+      model.decide(decision)
+    }
+  }
+}
+
+// This is the longest of a few, since a season with no rehearings has little to get wrong.
+fn draw_long_season(seed: Int) -> Model {
+  var rng = random.new(seed), longest = Model {}
+  for _ in 0..=seed {
+    model = draw_season(40, edit rng)
+    if model.entries.size > longest.entries.size { longest = model }
+  }
+
+  longest
+}
+
+fn open_model(model: Model) -> BrowserTab {
+  tab = open_blank_tab()
+  tab.store(:local, "season", json.encode(model.entries.map(entry => entry.decision)))
+  tab.visit("/")
+  tab
+}
+
+fn name(model: Model, position: Size) -> Text {
+  "{disputes[model.entries[position].dispute].title} (No. {position + 1})"
+}
+
+fn expect_citations(tab: BrowserTab, model: Model, dispute: Dispute) {
+  for side in Verdict.all {
+    var names = List<Text>(), forces = List<Text>()
+    for force in ["Binding", "Arguable", "A stretch"] {
+      for position in model.cited(dispute.facts, side) {
+        if model.entries[position].force(dispute.facts) != force { continue }
+        names.push(name(model, position))
+        forces.push(force)
+      }
+    }
+
+    expect tab.texts(css(".party.for-{side.name} .citation h4")) == names
+    expect tab.texts(css(".party.for-{side.name} .force")) == forces
+  }
+}
+
+// Returns the names that the dialog listed.
+fn overturn(tab: BrowserTab, position: Size) -> List<Text> {
+  tab.click("Overturn No. {position + 1}")
+  listed = tab.texts(css(".reopened p")).map(line => "{line.cut_text(" followed ").0}")
+  tab.click("Overturn it")
+  listed
+}
+
+// Returns the names of all the rulings that the Secretary was told would fall.
+fn make(tab: BrowserTab, model: Model, decision: Decision) -> List<Text> {
+  tab.click(decision.verdict.wording)
+  for fact in decision.deciding { tab.click(fact.label) }
+  var warned_of = List<Text>()
+  for target in decision.overturns {
+    listed = overturn(tab, target)
+    expect listed == model.reopened_with(target).map(position => name(model, position))
+    warned_of += listed + [name(model, target)]
+  }
+
+  for position in model.standing() {
+    fact = model.entries[position].decision.deciding.first_where(it => decision.missing.has(it))
+      else continue
+    if tab.count(css("#citation-{position}.unanswered")) == 0 { continue }
+    tab.click("Point to a difference from No. {position + 1}")
+    tab.click("Then: {fact.label} decided it")
+  }
+
+  tab.click("Sign the ruling")
+  warned_of
+}
+
+test "the page cites what the model does, and signing reopens just what the dialogs listed" {
+  set_time_limit(120s)
+  sitting = draw_sitting(each(0..30))
+  var model = sitting.saved
+  tab = open_model(model)
+  for decision in sitting.to_make {
+    dispute = disputes[model.next_dispute() else panic("it was drawn for a dispute")]
+    expect tab.texts(css("h2")) == [dispute.title]
+    expect_citations(tab, model, dispute)
+
+    warned_of = make(tab, model, decision)
+    spared = model.standing().filter(position => not warned_of.has(name(model, position)))
+    expect tab.texts(css(".knot:not(.cut) .numeral"))
+      == (spared + [model.entries.size]).map(position => "{position + 1}")
+
+    model.decide(decision)
+    tab.click("Next business")
+  }
+}
+
+const long_seasons = 12
+
+fn expect_casebook(tab: BrowserTab, model: Model) {
+  tab.click("Casebook")
+  expect tab.texts(css(".standing")).map(line => line == "In force.")
+    == model.entries.map(entry => entry.stands)
+  for position, entry in model.entries {
+    lines = tab.texts(css(".entry:nth-child({position + 1}) .treatment"))
+    for earlier in 0..position {
+      about = lines.filter(line => line.contains(name(model, earlier)))
+      expect about.any(line => line.starts_with("Follows")) == entry.followed.has(earlier)
+      expect about.any(line => line.starts_with("Distinguishes"))
+        == entry.distinguished.has(earlier)
+      expect about.any(line => line.starts_with("Overturns {name(model, earlier)}"))
+        == entry.decision.overturns.has(earlier)
+    }
+  }
+
+  expect tab.count(css(".thread.strand-followed")) == model.entries.sum(it => it.followed.size)
+  expect tab.count(css(".thread.strand-distinguished"))
+    == model.entries.sum(it => it.distinguished.size)
+  expect tab.count(css(".thread.strand-overturned"))
+    == model.entries.sum(it => it.decision.overturns.size)
+}
+
+fn expect_trophy(tab: BrowserTab, model: Model) {
+  var held = List<Text>(), struck = List<Text>()
+  for entry in model.entries.sorted_by(it => it.dispute) {
+    dispute = disputes[entry.dispute]
+    winner = if entry.decision.verdict == :counts { dispute.bowler } else { dispute.opponent }
+    engraved = "{winner.engraved}{if entry.distinguished.is_empty() { "" } else { "*" }}"
+    if entry.stands { held.push(engraved) } else { struck.push(engraved) }
+  }
+
+  tab.click("Trophy")
+  expect tab.texts(css(".engraved:not(.struck)")) == held
+  expect tab.texts(css(".struck")) == struck
+}
+
+fn expect_meeting(tab: BrowserTab, model: Model) {
+  figures: List<Int> = if model.next_dispute() is not none {
+    []
+  } else {
+    [
+      model.entries.size,
+      model.entries.count(it => it.followed.size > 0),
+      model.entries.count(it => it.distinguished.size > 0),
+      Set.of(model.entries.flat_map(it => it.decision.overturns)).size,
+    ]
+  }
+
+  expect tab.texts(css(".record dd")) == figures.map(figure => "{figure}")
+}
+
+test "the meeting, the casebook, the chart and the trophy show the model's season" {
+  set_time_limit(120s)
+  model = draw_long_season(each(0..long_seasons))
+  tab = open_model(model)
+  expect_meeting(tab, model)
+  expect_casebook(tab, model)
+  expect_trophy(tab, model)
+}
+
+test "the long seasons include some that end after many rehearings, and some that don't end" {
+  seasons = List.filled_by(long_seasons, seed => draw_long_season(seed))
+  expect seasons.count(it => it.next_dispute() is none and it.entries.size >= 20) >= 4
+  expect seasons.any(it => it.next_dispute() is not none)
+}
