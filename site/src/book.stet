@@ -269,10 +269,13 @@ pub proof fn never_stuck(book: Book, facts: [Fact], one: Decision, other: Decisi
   require is_thorough(one, facts) and is_thorough(other, facts) and one.verdict != other.verdict
   claim book.objection(facts, one) is none or book.objection(facts, other) is none
 
+  // The case is bound one way at most.
   never_bound_both_ways(book, facts)
   is_bound_to_other = book.rulings.any(
     it => it.is_in_force and it.precedent.binds(facts) and it.precedent.verdict == other.verdict
   )
+
+  // The book accepts that verdict, or either if nothing binds.
   if is_bound_to_other {
     accepts_any_unbound_verdict(book, facts, other)
   } else {

@@ -54,7 +54,9 @@ pub fn Model.cited(self, facts: [Fact], side: Verdict) -> List<Size> {
   if not on_point.is_empty() { return on_point }
   for shared in reverse 1..=facts.size {
     for position in theirs {
-      if facts.count(fact => @entries[position].decision.deciding.has(fact)) == shared { return [position] }
+      if facts.count(fact => @entries[position].decision.deciding.has(fact)) == shared {
+        return [position]
+      }
     }
   }
 
@@ -64,7 +66,12 @@ pub fn Model.cited(self, facts: [Fact], side: Verdict) -> List<Size> {
 // Any verdict, on any of its facts. The loser's citations are answered in any order, and some are
 // overturned that could have been distinguished.
 pub fn Model.draw_decision(self, facts: [Fact], edit rng: Rng) -> Decision {
-  (verdict, loser) = if rng.chance(0.5) { (Verdict.counts, Verdict.dead) } else { (Verdict.dead, Verdict.counts) }
+  (verdict, loser) = if rng.chance(0.5) {
+    (Verdict.counts, Verdict.dead)
+  } else {
+    (Verdict.dead, Verdict.counts)
+  }
+
   reasons = facts.filter(fact => fact.favours == verdict)
   marks = 1 + rng.below(reasons.size)
   var decision = Decision { verdict, deciding: rng.sample(reasons, marks) }
@@ -91,7 +98,8 @@ pub fn Model.decide(edit self, decision: Decision) {
   followed = @standing().filter(position => {
     earlier = @entries[position]
     is_adopted = earlier.gone(decision.deciding).is_empty()
-    earlier.decision.verdict == decision.verdict and (is_adopted or earlier.force(facts) == "Binding")
+    earlier.decision.verdict == decision.verdict
+      and (is_adopted or earlier.force(facts) == "Binding")
   })
 
   against = @cited(facts, if decision.verdict == :counts { :dead } else { :counts })
@@ -100,7 +108,8 @@ pub fn Model.decide(edit self, decision: Decision) {
   }
 
   distinguished = against.filter(position => @entries[position].stands)
-  rests_on = @standing().filter(position => followed.any(it => it == position or @entries[it].rests_on.has(position)))
+  rests_on = @standing()
+    .filter(position => followed.any(it => it == position or @entries[it].rests_on.has(position)))
   @entries.push(Entry { dispute, decision, followed, distinguished, rests_on })
 }
 

@@ -108,6 +108,8 @@ pub fn Season.decide(edit self, decision: Decision) {
 
   dispute = @next_dispute() else fail SeasonOver {}
   @book.enter(dispute, disputes[dispute].facts, decision)
+
+  // No dispute has been skipped, since the old rulings are still there and this was the earliest.
   prove every position, was in before.book.rulings {
     @book.rulings[position].dispute == was.dispute
   }
