@@ -1,0 +1,144 @@
+#!/usr/bin/env python3
+"""Plants mistakes in a copy of the project, one at a time, and fails if any gets past its check.
+
+Run it from the project's top. Given words, it plants only the mistakes that have one in their name.
+"""
+import os
+import shutil
+import subprocess
+import sys
+import tempfile
+from pathlib import Path
+from typing import NamedTuple
+
+
+class Mistake(NamedTuple):
+    name: str
+    file: str
+    right: str
+    wrong: str
+    check: str
+
+
+def test(module):
+    return f"stet test site/src/{module}.tests"
+
+
+def prove(function):
+    return f"stet prove {function}"
+
+
+def script(name):
+    return f"stet build && SITE=site/tmp/site site/test/{name}.mjs"
+
+
+MISTAKES = [
+    # The first author didn't record the six that got past their tests. These are worked out from the
+    # tests that they then added.
+    Mistake("citations aren't in order of force", "views/citations.stet",
+            "Int(rulings[position].precedent.force(dispute.facts))", "position", test("views/citations")),
+    Mistake("the dialog names supports that aren't falling", "views/overturn.stet",
+            "falling.has(earlier)", "falling.has(earlier) or earlier < position", test("views/overturn")),
+    Mistake("reopened disputes count as still to come", "season.stet",
+            "current and not @has_heard(index)", "current and @result_of(index) is none", test("views/overturn")),
+    Mistake("the loser looks pleased", "art/scene.stet",
+            "given == side", "given != side", test("views/overturn")),
+    Mistake("a new winner is said to keep the prize", "views/announcement.stet",
+            "earlier_names.last()?.member == winner", "earlier_names.size > 0", test("views/overturn")),
+    Mistake("a rehearing names the first holder", "views/hearing.stet",
+            "index).last()", "index).first()", test("views/overturn")),
+
+    # Mistakes in the rules, which the proofs have to catch with no help from the tests.
+    Mistake("reliance needs both of its grounds", "argument.stet",
+            "cited.binds(facts) or cited", "cited.binds(facts) and cited", prove("Decision.relies_on")),
+    Mistake("a reopened ruling is said to be in force", "rulings.stet",
+            "  :reopened(by, cause.position)", "  if cause.position > 4 { :standing } else { :reopened(by, cause.position) }",
+            prove("fate")),
+    Mistake("a dispute is judged on another's facts", "season.stet",
+            "enter(dispute, disputes[dispute]", "enter(dispute, disputes[min(dispute, 10)]", prove("Season.decide")),
+    Mistake("a decision is saved without its missing facts", "season.stet",
+            "@decisions.push(decision)", "@decisions.push(Decision { ..decision, missing: [] })", prove("Season.decide")),
+    Mistake("loading skips a refused decision", "season.stet",
+            "season.decide(decision) catch _ { return none }", "season.decide(decision) catch _ { continue }",
+            prove("Season.from_stand_in")),
+    Mistake("a stretch is cited twice", "argument.stet",
+            "return [miss]", "return [miss, miss]", prove("citations")),
+    Mistake("a stretch has nothing in common", "argument.stet",
+            "and shared > most_shared", "and shared >= most_shared", prove("citations")),
+    Mistake("an arguable ruling is called binding", "precedent.stet",
+            "{ :arguable } else", "{ :binding } else", prove("Precedent.force")),
+    Mistake("a reopened ruling is recorded as distinguished", "book.stet",
+            "cited) is :distinguished(_)", "cited) is :distinguished(_) | :falls_with(_)", prove("Book.draft")),
+
+    # Mistakes on the page that only show in some seasons.
+    Mistake("the dialog forgets results after the twelfth", "views/overturn.stet",
+            "relying_on(position)", "relying_on(position).filter(later => later < 12)", test("drawn_seasons")),
+    Mistake("a card goes by facts that weren't marked", "views/citations.stet",
+            "force = cited.precedent.force(dispute.facts)",
+            "force = cited.precedent.force(if disputes[cited.dispute].facts_for(cited.precedent.verdict)"
+            ".all(fact => dispute.facts.has(fact)) { dispute.facts } else { List<Fact>() })", test("drawn_seasons")),
+    Mistake("two distinctions earn no asterisk", "honours.stet",
+            "not ruling.distinguished.is_empty()", "ruling.distinguished.size == 1", test("drawn_seasons")),
+    Mistake("a stale draft is signed", "desk.stet",
+            "latest != seen", "latest.book.rulings.size < seen.book.rulings.size", test("app") + " --only unheard"),
+
+    # Mistakes in the animation and in printing.
+    Mistake("the bowl rolls from half way", "art/scene.css",
+            "offset-distance: 0%", "offset-distance: 50%", script("rolling")),
+    Mistake("the bowl rolls despite reduced motion", "art/scene.css",
+            "(prefers-reduced-motion: no-preference)", "screen", script("rolling")),
+    Mistake("the bowl rolls only the first time", "views/hearing.stet",
+            "@replays += 1", "@replays *= 2", script("rolling")),
+    Mistake("printing splits an entry", "views/casebook.css",
+            "; break-inside: avoid", "", script("printing")),
+    Mistake("printing never starts", "views/casebook.stet",
+            "Window.print()", "desk.go_to_top()", script("printing")),
+    Mistake("printing shows a button", "views/casebook.css",
+            "button { display: none }", "", test("views/casebook")),
+    Mistake("printing cuts the chart off", "art/knitting.css",
+            " !important", "", test("views/casebook")),
+]
+
+
+def run(command):
+    return subprocess.run(command, shell=True, text=True, stdout=subprocess.PIPE, stderr=subprocess.STDOUT)
+
+
+def insist_on(command, complaint):
+    result = run(command)
+    if result.returncode != 0:
+        sys.exit(f"{result.stdout}\n{complaint}")
+
+
+def is_caught(mistake):
+    path = Path("site/src", mistake.file)
+    source = path.read_text()
+    if source.count(mistake.right) != 1:
+        sys.exit(f"{path} has no one place for this mistake: {mistake.name}")
+
+    insist_on(mistake.check, f"`{mistake.check}` fails with nothing planted.")
+    path.write_text(source.replace(mistake.right, mistake.wrong))
+    insist_on("stet check", f"This mistake doesn't compile: {mistake.name}")
+    result = run(mistake.check)
+    path.write_text(source)
+
+    print("caught:" if result.returncode else "MISSED:", mistake.name)
+    verdicts = [line for line in result.stdout.splitlines() if line.startswith(("test:", "prove:")) or "Error" in line]
+    print("  ", *verdicts[-1:], flush=True)
+    return result.returncode != 0
+
+
+def main(words):
+    chosen = [it for it in MISTAKES if not words or any(word in it.name for word in words)]
+    with tempfile.TemporaryDirectory() as folder:
+        # With saved/ there, any edit to the rules would be refused, whether it was a mistake or not.
+        shutil.copytree(".", folder, dirs_exist_ok=True, ignore=shutil.ignore_patterns(".git", "tmp", "saved"))
+        os.chdir(folder)
+        caught = sum(is_caught(mistake) for mistake in chosen)
+
+    print(f"{caught} of {len(chosen)} were caught.")
+    return 0 if caught == len(chosen) else 1
+
+
+if __name__ == "__main__":
+    sys.exit(main(sys.argv[1:]))
