@@ -84,7 +84,7 @@ fn overturn(tab: BrowserTab, position: Size) -> List<Text> {
 }
 
 // Returns the names of all the rulings that the Secretary was told would fall.
-fn make(tab: BrowserTab, model: Model, decision: Decision) -> List<Text> {
+fn draft(tab: BrowserTab, model: Model, decision: Decision) -> List<Text> {
   tab.click(decision.verdict.wording)
   for fact in decision.deciding { tab.click(fact.label) }
   var warned_of = List<Text>()
@@ -102,7 +102,6 @@ fn make(tab: BrowserTab, model: Model, decision: Decision) -> List<Text> {
     tab.click("Then: {fact.label} decided it")
   }
 
-  tab.click("Sign the ruling")
   warned_of
 }
 
@@ -116,12 +115,17 @@ test "the page cites what the model does, and signing reopens just what the dial
     expect tab.texts(css("h2")) == [dispute.title]
     expect_citations(tab, model, dispute)
 
-    warned_of = make(tab, model, decision)
+    warned_of = draft(tab, model, decision)
+    shown_as_followed = model.cited(dispute.facts, decision.verdict)
+      .filter(position => tab.texts(css("#citation-{position} .answer")) == ["Followed."])
+
+    tab.click("Sign the ruling")
     spared = model.standing().filter(position => not warned_of.has(name(model, position)))
     expect tab.texts(css(".knot:not(.cut) .numeral"))
       == (spared + [model.entries.size]).map(position => "{position + 1}")
 
     model.decide(decision)
+    expect model.entries.last()?.followed == shown_as_followed
     tab.click("Next business")
   }
 }
