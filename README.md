@@ -12,10 +12,11 @@ reputation. Signed rulings are saved in your browser, but an unsigned draft does
 The page is HTML and SVG, written in Stet. Stet's pages are experimental, and this one has been tried
 only in Chromium.
 
-    stet run --watch    # serves it at http://127.0.0.1:8080, with Node 22.15 or later
-    stet test           # a few of the tests need Chromium
+    stet run --watch          # serves it at http://127.0.0.1:8080, with Node 22.15 or later
+    stet test --scripts       # the scripts and a few of the tests need Chromium
     stet prove
-    stet release        # writes the site to site/dist
+    slow/plant_mistakes.py    # checks the checks, in about six minutes
+    stet release              # writes the site to site/dist
 
 ## The rules
 
@@ -27,7 +28,8 @@ The brief leaves the rest open, and this is how it's settled here.
 
 - **What's cited.** A member cites every ruling on their side whose deciding facts are all present.
   It's *binding*, or *arguable* if there's a new opposing fact. A member with none of those tries the
-  nearest miss, as *a stretch*. You can't sign until you've answered all the loser's citations.
+  nearest miss, as *a stretch*. That's the earliest of the rulings with the most deciding facts
+  present, if any has one. You can't sign until you've answered all the loser's citations.
 - **A real difference** is a deciding fact that's missing now, or a new opposing fact that you mark
   as having mattered.
 - **A result relies on a ruling** that went the same way, if that ruling bound it or you marked all
@@ -35,48 +37,90 @@ The brief leaves the rest open, and this is how it's settled here.
   chain, and a result that followed two rulings is reopened if either falls.
 - **Overturning** reopens the ruling's own dispute too. Reopened disputes are heard before new ones,
   and their old rulings can't be cited. A fallen ruling stays fallen, even if the one that overturned
-  it is overturned.
+  it is overturned. One that's both overturned and reopened by a decision counts as overturned.
 
 ## What's proved
 
 These hold for any facts and any run of decisions, and not just for these twelve disputes.
 
-- A ruling binds exactly as rule 1 says. So it binds any case that's at least as strong, and there's
-  a real difference to point to exactly when it doesn't bind.
-- Every citation is a ruling in the book, in force and on the member's side. None that binds is left
-  out.
-- The list for an overturning has exactly the standing results that followed the ruling, directly or
-  through another, once each. Signing takes those and the overturned rulings out of force, and
-  changes no other ruling.
+- **Rule 1.** A ruling binds exactly as the rule says, and is labelled "Binding" exactly then. So it
+  binds any case that's at least as strong, and there's a real difference to point to exactly when it
+  doesn't bind. It's labelled "A stretch" exactly when a deciding fact is missing.
+- **Rule 2.** Every citation is a ruling in the book, in force, on the member's side, cited once, and
+  with a deciding fact in common with the case. None whose deciding facts are all present is left
+  out. A member has one stretch at most, and has it just when the rule above says.
+- **Rule 3.** The list for an overturning has exactly the later standing results that relied on the
+  ruling, directly or through another, once each. "Relied on" is stated for this from the facts, the
+  verdicts and the marks, and calls none of the code. Entering the decision takes those and the
+  overturned rulings out of force, and changes no other ruling.
+- The fate that the casebook is given for a ruling is "standing" exactly when it's in force, and so
+  for every one that's cited. Otherwise it names the one later ruling that brought it down, and how.
+- A ruling distinguishes exactly those of the loser's citations that it leaves standing. It has given
+  a real difference from each, and none of them binds.
 - Nobody loses a case while a ruling that binds it their way stays in force, and no case could ever
   be bound both ways. No result is left standing on a ruling that has fallen.
 - Any verdict that nothing binds against is accepted, if there's a fact for it, you mark all such
-  facts, and you point out what's missing.
+  facts, and you point out what's missing. So if each side has a fact, you never have to overturn.
+
+These hold for any season of the twelve.
+
+- A decision is judged on the facts of the earliest dispute that has no result, so reopened disputes
+  come before new ones. It's refused just when it has no sound reason, leaves a loser's citation
+  unanswered, overturns a ruling that the loser didn't cite, or comes after the season's end. A
+  refusal changes nothing.
 - A dispute never has two standing results, and the season ends just when each has one.
-- The code that starts a new season runs only after you confirm it.
+- The decisions that a season gives to be saved are the ones that were made, and the ones in the book.
+  Loading them gives the same season.
+
+On the page, the code that starts a new season runs only after you confirm it, and the compiler checks
+that only that and signing write to the saved season. Both rest on Stet's experimental model of a page.
+
+### Where the proofs stop
+
+- At the views. No claim says what's drawn, or that clicks build the decision that you meant.
+- At the list of decisions. Its JSON and the browser's storage are only tested.
+- At the data. The claims take each dispute's facts, and the side that each fact favours, as given.
+- At a panic. The claims are about calls that return. An index or a sum that the compiler can't prove
+  safe, such as the position of a ruling that a view asks about, is checked at run time.
 
 ## What's only tested
 
-- That the page passes the right case to those rules, and shows their answers: the citations, the
-  list in the overturning dialog, a ruling's wording and reach, the casebook and its chart, the
-  trophy, and the figures at the general meeting.
-- That the definition of reliance above is the one in the code. The claims share that function, so a
-  separate model checks it on generated cases.
-- That a saved season reads back the same, and a damaged one gives a fresh season. Tests also cover
-  full storage, a second tab, double clicks, random clicks and a phone's width.
-- That a season can be finished from any point without more overturning.
+- That the page shows the rules' answers, and signs what you drafted. A plain model, which shares none
+  of the rules' code, draws seasons of up to forty rulings, with any facts marked.
+  - In thirty, a decision that reopens results is made by clicking. The cards and each overturning
+    dialog have to match the model, and signing has to bring down just what the dialogs said.
+  - In twelve, the casebook, the number of threads in the chart, the names and asterisks on the trophy,
+    and the figures at the general meeting have to match it.
+  - The rules themselves are compared with it on many more, of up to sixty rulings.
+- A ruling's wording and reach, where the chart's threads go, the reputation and the leading case, on
+  seasons picked by hand.
+- That a season reads back from its JSON, as does one that the first release saved. A save that can't
+  be read, or that has a decision which would be refused, gives a fresh season. Tests also cover full
+  storage, a second tab, a draft that has gone stale, double clicks, random clicks and a phone's width.
+- That every dispute has a fact for each side, and that a whole season can be finished from any point
+  without more overturning.
+- That each dispute's bowl rolls once along its trail from the mat to the jack, and again when asked,
+  and that it stays still for someone who prefers less motion.
+- That the button prints, and that the printed casebook has every entry, the whole chart and no
+  buttons. No entry of one full season is split between sheets of A4 or Letter.
 
-The drawings were checked by eye. The bowl's animation and the printed casebook have no tests.
+The drawings were only checked by eye.
+
+slow/plant_mistakes.py plants 26 mistakes, one at a time, and each is caught. Six stand for those that
+once got past the tests. The originals weren't recorded, so these were worked out from the tests that
+were added for them.
 
 ## Where things are
 
 In site/src, the rules are `precedent`, `rulings`, `argument`, `book` and `season`, best read in that
 order. The stories are in `disputes`, and `desk` has the saved season and the draft. The screens are
-in views/, and the drawings in art/.
+in views/, and the drawings in art/. The model is model.tests, and the scripts that drive the built site
+are in site/test.
 
 A season is saved as its decisions, and loaded by making them again. So saved/ has a copy of the
 rules, and after an edit to their code Stet tries to prove that old seasons still load the same. That
-can take ten minutes. See `stet doc SCHEMAS.confirm`.
+can take ten minutes. A new claim on the type `Book` or `Season` sets it off too, and has to be vouched
+for. See `stet doc SCHEMAS.confirm`.
 
 The page uses Stet's look, icons, tabs and dialogs. It leaves out extra/data_table, since nothing
 here is a table; extra/tree_view, since a ruling can hang on several others; extra/diff_view, since
