@@ -21,6 +21,16 @@ pub fn season_of(verdicts: [Verdict]) -> Season {
   season
 }
 
+// Every bowl is dead for a single reason, so each ruling reaches as far as it can.
+pub fn sweeping_season(length: Size) -> Season {
+  var season = Season()
+  for dispute in disputes[..length] {
+    season.decide(Decision { verdict: :dead, deciding: dispute.facts_for(:dead)[..1] })
+  }
+
+  season
+}
+
 // The first two bowls count. The Drainpipe (No. 3) overturns both, and the reheard Tea Tent (No. 4)
 // follows it. The reheard Spaniel (No. 5) overturns the Drainpipe in its turn, so the Tea Tent
 // (No. 6) and the Drainpipe (No. 7) count after all. Then the Mole (No. 8) is distinguished from

@@ -1,6 +1,6 @@
 import test_tabs { BrowserTab, css, open_tab }
 import ../playing { open_season, rule, sign_and_move_on }
-import ../secretaries { eventful, season_of }
+import ../secretaries { eventful, season_of, sweeping_season }
 
 with test_tabs
 
@@ -45,6 +45,15 @@ test "overturning lists the results that relied on a ruling, directly or not, an
   expect not tab.is_visible("Sign the ruling")
   tab.click("Overturn No. 6")
   expect tab.is_visible("No later result relies on it.")
+}
+
+test "a list that's longer than the window opens at its beginning" {
+  set_time_limit(120s)
+  tab = open_season(sweeping_season(11))
+  tab.resize(390, 664)
+  tab.click("Overturn No. 1")
+  expect tab.count(css(".reopened li")) == 5
+  expect tab.bounding_box(css("dialog h2")).y >= 0.0
 }
 
 test "reopened disputes come back in order, and nobody cites their old rulings" {
