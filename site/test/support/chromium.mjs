@@ -68,9 +68,16 @@ async function openTab(call, url) {
     await run((wanted) => document.querySelector(wanted).click(), selector);
   }
 
-  await send("Page.navigate", { url });
-  await shows("main");
-  return { send, run, until, shows, click };
+  // Each load has its own address, which tells the new page from the one that it replaces.
+  let loads = 0;
+  async function reload() {
+    const query = `?load=${++loads}`;
+    await send("Page.navigate", { url: url + query });
+    await until((wanted) => location.search === wanted && document.querySelector("main") !== null, query);
+  }
+
+  await reload();
+  return { send, run, until, shows, click, reload };
 }
 
 export async function withPage(check) {

@@ -1,0 +1,49 @@
+// Every screen of the page at its most crowded, for the scripts that check what can be seen.
+
+export const windows = [[1280, 800], [1366, 650], [640, 512], [844, 390], [390, 664], [320, 568]];
+
+// Each bowl is dead for a single reason, so all eleven rulings are cited in the Final.
+const reasons = "left_green left_green left_green animal tea animal left_green animal tea left_green left_green";
+const toTheFinal = JSON.stringify(reasons.split(" ").map((fact) => ({ verdict: "dead", deciding: [fact] })));
+
+const room = (number) => `[role=tab]:nth-child(${number})`;
+const mark = (number) => `#marks label:nth-of-type(${number}) input`;
+const overturn = (number) => `[aria-label="Overturn No. ${number}"]`;
+const compare = (number) => `[aria-label="Point to a difference from No. ${number}"]`;
+const everyMark = [".for-counts .verdict", ...[1, 2, 3, 4, 5].map(mark)];
+const signed = [".for-dead .verdict", mark(1), ".sign"];
+const overturned = [overturn(1), "dialog .danger", ...[1, 2, 3, 4, 5].map(mark), ".sign"];
+
+export const screens = [
+  { name: "the first dispute", save: "[]", clicks: [] },
+  { name: "the Final", clicks: [] },
+  { name: "a draft with no marks", clicks: [".for-counts .verdict"] },
+  { name: "a draft with citations to answer", clicks: [".for-counts .verdict", mark(1)] },
+  { name: "a draft with every mark", clicks: everyMark },
+  { name: "a difference to find", clicks: [compare(11)] },
+  { name: "a false difference", clicks: [compare(11), ".case button"] },
+  { name: "a long overturning", clicks: [overturn(1)] },
+  { name: "a short overturning", clicks: [overturn(11)] },
+  { name: "an announcement", clicks: overturned },
+  { name: "a rehearing", clicks: [...overturned, ".announcement .primary"] },
+  { name: "the casebook", clicks: [...overturned, room(2)] },
+  { name: "the trophy", clicks: [...overturned, room(3)] },
+  { name: "the general meeting", clicks: [...signed, ".announcement .primary"] },
+  { name: "a new season to confirm", clicks: ["footer .link"] },
+];
+
+// Lets the page draw, and skips to the end of whatever is moving.
+export async function settle(page) {
+  await page.run(async () => {
+    await new Promise(requestAnimationFrame);
+    for (const animation of document.getAnimations()) animation.finish();
+  });
+}
+
+export async function show(page, { save = toTheFinal, clicks }, [width, height]) {
+  await page.send("Emulation.setDeviceMetricsOverride", { width, height, deviceScaleFactor: 1, mobile: false });
+  await page.run((text) => localStorage.setItem("season", text), save);
+  await page.reload();
+  for (const control of clicks) await page.click(control);
+  await settle(page);
+}
