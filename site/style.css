@@ -62,7 +62,7 @@ h2 { font-size: 2rem; line-height: 1.1 }
 
 @media screen and (max-width: 760px) { .report { grid-template-columns: minmax(0, 1fr) } }
 dialog { background: var(--sheet); color: var(--ink) }
-dialog h2 { margin-bottom: 0.5rem; font-size: 1.5rem }
+dialog h2 { margin-bottom: 0.5rem; outline: none; font-size: 1.5rem }
 
 .cabinet {
   padding: 1rem 1rem 0;

@@ -27,7 +27,7 @@ pub view DifferenceDialog(dispute: Dispute, cited: Ruling, on.close) {
   rival = dispute.member_for(cited.precedent.verdict.opposite())
 
   <Dialog class="comparison" aria-label="Point to a difference" on.close={on.close()}>
-    <h2>"What’s different?"</h2>
+    <h2 tabindex="-1" autofocus>"What’s different?"</h2>
     <p>
       "To find for {rival.title}, point to a fact that decided the old case and is missing now, "
       "or to a new fact on {rival.title}’s side."

@@ -15,7 +15,8 @@ pub view OverturnDialog(position: Size, on.close) {
   reopened = desk.season.book.relying_on(position)
 
   <Dialog aria-label="Overturn a ruling" on.close={on.close()}>
-    <h2>"Overturn {wording.name(desk.rulings, position)}?"</h2>
+    // The focus would otherwise start on a button, and scroll past the list to get there.
+    <h2 tabindex="-1" autofocus>"Overturn {wording.name(desk.rulings, position)}?"</h2>
     <p>
       "Once you sign, nobody can cite it again, and {wording.result(ruling)} goes back on the table."
     </p>
