@@ -1,6 +1,6 @@
 import test_tabs { BrowserTab, css, open_tab, role }
 import ../playing { open_season, rule, sign_and_move_on }
-import ../secretaries { season_of }
+import ../secretaries { season_of, sweeping_season }
 
 with test_tabs
 
@@ -75,6 +75,17 @@ test "no fact tells a case apart from a ruling that binds it, and trying changes
   expect tab.has_text(role(:dialog), "it makes my case stronger")
   tab.press("escape")
   expect not tab.is_visible(role(:dialog)) and not tab.is_visible("Sign the ruling")
+}
+
+test "the member's reply doesn't hide the fact that the keyboard is on" {
+  set_time_limit(120s)
+  tab = open_season(sweeping_season(11))
+  tab.resize(1280, 800)
+  tab.click("Point to a difference from No. 1")
+  for _ in disputes[0].facts + disputes[11].facts {
+    tab.press("tab")
+    expect not tab.bounding_box(css(".case :focus")).overlaps(tab.bounding_box(css(".reply")))
+  }
 }
 
 // This goes by the brief's words, and shares no code with the page's own rule.

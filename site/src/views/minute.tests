@@ -1,7 +1,8 @@
 // These need a real layout, so they run in Chromium.
 import test_tabs { BrowserTab, css, wait }
+import ../disputes { disputes }
 import ../playing { open_season }
-import ../secretaries { eventful, season_of }
+import ../secretaries { eventful, season_of, sweeping_season }
 
 with test_tabs
 
@@ -35,4 +36,17 @@ test "the draft doesn't cover the facts to mark, and leads to a ruling that need
   tab.click("Show me")
   expect tab.is_focused(css(".unanswered"))
   expect is_above_the_draft(tab, ".unanswered")
+}
+
+test "a long draft doesn't hide the fact that the keyboard is on" {
+  set_time_limit(120s)
+  tab = open_season(sweeping_season(11))
+  tab.resize(320, 568)
+  tab.click("The bowl counts")
+  tab.focus("The bowl counts")
+  for _ in disputes[11].facts_for(:counts) {
+    tab.press("tab")
+    expect is_above_the_draft(tab, "#marks :focus")
+    tab.press("space")
+  }
 }
