@@ -28,6 +28,8 @@ body, #top { background: var(--paper); color: var(--ink) }
 
 /* The draft sticks to the bottom of the window, and mustn't hide whatever has the focus. */
 html { scroll-padding-bottom: 11rem }
+@media (max-width: 480px) { html { scroll-padding-bottom: 16rem } }
+
 button:where(:not(.primary, .danger, .link, [role="tab"])) { border: 1px solid var(--line); background: #faf3e0 }
 button:where(:not(.primary, .danger, .link, [role="tab"]):hover) { border-color: var(--faint-ink); background: #fff }
 small { color: var(--faint-ink) }

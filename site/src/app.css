@@ -32,6 +32,8 @@ main :global([role="tabpanel"]) { margin: 0; padding: 0 }
 
 .masthead :global([role="tab"][aria-selected="true"]) { background: var(--gold); color: var(--ink) }
 
+@media (max-width: 380px) { .masthead :global([role="tab"]) { padding-inline: 0.35rem; font-size: 0.9rem } }
+
 @media print {
   .masthead, #top { background: none }
   footer, .masthead :global([role="tablist"]) { display: none }

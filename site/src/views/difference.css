@@ -14,7 +14,9 @@
 
 .decided { background: var(--highlighter) }
 
-/* The member's reply stays in sight while a long list of facts scrolls. */
+/* The member's reply stays in sight while a long list of facts scrolls, and mustn't hide the focus. */
+.comparison { scroll-padding-bottom: 11rem }
+
 .reply {
   position: sticky;
   bottom: 0;
@@ -28,4 +30,7 @@
   box-shadow: 0 2rem var(--sheet);
 }
 
-@media (max-width: 480px) { h3 { font-size: 0.9rem } }
+@media (max-width: 480px) {
+  .comparison { scroll-padding-bottom: 15rem }
+  h3 { font-size: 0.9rem }
+}
