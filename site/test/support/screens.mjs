@@ -14,6 +14,8 @@ const everyMark = [".for-counts .verdict", ...[1, 2, 3, 4, 5].map(mark)];
 const signed = [".for-dead .verdict", mark(1), ".sign"];
 const overturned = [overturn(1), "dialog .danger", ...[1, 2, 3, 4, 5].map(mark), ".sign"];
 
+export const failedSave = { name: "a failed save", isStorageFull: true, clicks: signed };
+
 export const screens = [
   { name: "the first dispute", save: "[]", clicks: [] },
   { name: "the Final", clicks: [] },
@@ -32,18 +34,25 @@ export const screens = [
   { name: "a new season to confirm", clicks: ["footer .link"] },
 ];
 
+function refuseToSave() {
+  Storage.prototype.setItem = () => {
+    throw new DOMException("The storage is full.", "QuotaExceededError");
+  };
+}
+
 // Lets the page draw, and skips to the end of whatever is moving.
-export async function settle(page) {
+async function settle(page) {
   await page.run(async () => {
     await new Promise(requestAnimationFrame);
     for (const animation of document.getAnimations()) animation.finish();
   });
 }
 
-export async function show(page, { save = toTheFinal, clicks }, [width, height]) {
+export async function show(page, { save = toTheFinal, isStorageFull = false, clicks }, [width, height]) {
   await page.send("Emulation.setDeviceMetricsOverride", { width, height, deviceScaleFactor: 1, mobile: false });
-  await page.run((text) => localStorage.setItem("season", text), save);
+  await page.run((text) => (localStorage.season = text), save);
   await page.reload();
+  if (isStorageFull) await page.run(refuseToSave);
   for (const control of clicks) await page.click(control);
   await settle(page);
 }

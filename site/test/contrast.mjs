@@ -1,0 +1,39 @@
+#!/usr/bin/env node
+// The page's words stand out from what's behind them. A page test can't see colours.
+import assert from "node:assert/strict";
+import { withPage } from "./support/chromium.mjs";
+import { failedSave, show, windows } from "./support/screens.mjs";
+
+// This is WCAG's least ratio for large text.
+const leastContrast = 3;
+
+// Gives each piece of text that shows, with its ratio. It leaves out the drawings and disabled buttons.
+function measureText() {
+  const paint = new OffscreenCanvas(1, 1).getContext("2d", { willReadFrequently: true });
+  function luminance(layers) {
+    for (const colour of ["white", ...layers]) {
+      paint.fillStyle = colour;
+      paint.fillRect(0, 0, 1, 1);
+    }
+
+    const [r, g, b] = [...paint.getImageData(0, 0, 1, 1).data].map((part) => ((part / 255 + 0.055) / 1.055) ** 2.4);
+    return 0.2126 * r + 0.7152 * g + 0.0722 * b;
+  }
+
+  const behind = (element) => (element ? [...behind(element.parentElement), getComputedStyle(element).backgroundColor] : []);
+  const hasText = (element) => [...element.childNodes].some((node) => node instanceof Text && node.data.trim());
+  const showing = [...document.body.querySelectorAll("*")].filter(
+    (element) => hasText(element) && element.checkVisibility() && !element.closest("svg, :disabled, .sr-only"),
+  );
+  return showing.map((element) => {
+    const ground = behind(element);
+    const pair = [luminance(ground), luminance([...ground, getComputedStyle(element).color])];
+    return { text: element.textContent, contrast: (Math.max(...pair) + 0.05) / (Math.min(...pair) + 0.05) };
+  });
+}
+
+await withPage(async (page) => {
+  await show(page, failedSave, windows[0]);
+  const { contrast } = (await page.run(measureText)).find((it) => it.text === "Dismiss");
+  assert.ok(contrast >= leastContrast, `the notice's button can be read, but its contrast is ${contrast}`);
+});
