@@ -2,7 +2,7 @@
 // The page's words stand out from what's behind them. A page test can't see colours.
 import assert from "node:assert/strict";
 import { withPage } from "./support/chromium.mjs";
-import { failedSave, show, windows } from "./support/screens.mjs";
+import { screens, show, windows } from "./support/screens.mjs";
 
 // This is WCAG's least ratio for large text.
 const leastContrast = 3;
@@ -33,7 +33,18 @@ function measureText() {
 }
 
 await withPage(async (page) => {
-  await show(page, failedSave, windows[0]);
-  const { contrast } = (await page.run(measureText)).find((it) => it.text === "Dismiss");
-  assert.ok(contrast >= leastContrast, `the notice's button can be read, but its contrast is ${contrast}`);
+  const faults = [], read = new Set();
+  for (const scheme of ["light", "dark"]) {
+    await page.send("Emulation.setEmulatedMedia", { features: [{ name: "prefers-color-scheme", value: scheme }] });
+    for (const screen of screens) {
+      await show(page, screen, windows[0]);
+      for (const { text, contrast } of await page.run(measureText)) {
+        read.add(text);
+        if (contrast < leastContrast) faults.push(`${screen.name}, in ${scheme} mode: ${text}`);
+      }
+    }
+  }
+
+  assert.ok(read.has("Dismiss") && read.has("Pulp it"), "Stet's own notice and dialog were measured");
+  assert.deepEqual(faults, [], "these can't be read");
 });

@@ -14,8 +14,6 @@ const everyMark = [".for-counts .verdict", ...[1, 2, 3, 4, 5].map(mark)];
 const signed = [".for-dead .verdict", mark(1), ".sign"];
 const overturned = [overturn(1), "dialog .danger", ...[1, 2, 3, 4, 5].map(mark), ".sign"];
 
-export const failedSave = { name: "a failed save", isStorageFull: true, clicks: signed };
-
 export const screens = [
   { name: "the first dispute", save: "[]", clicks: [] },
   { name: "the Final", clicks: [] },
@@ -32,6 +30,7 @@ export const screens = [
   { name: "the trophy", clicks: [...overturned, room(3)] },
   { name: "the general meeting", clicks: [...signed, ".announcement .primary"] },
   { name: "a new season to confirm", clicks: ["footer .link"] },
+  { name: "a failed save", isStorageFull: true, clicks: signed },
 ];
 
 function refuseToSave() {
