@@ -30,8 +30,9 @@ body, #top { background: var(--paper); color: var(--ink) }
 html { scroll-padding-bottom: 11rem }
 @media (max-width: 480px) { html { scroll-padding-bottom: 16rem } }
 
-button:where(:not(.primary, .danger, .link, [role="tab"])) { border: 1px solid var(--line); background: #faf3e0 }
-button:where(:not(.primary, .danger, .link, [role="tab"]):hover) { border-color: var(--faint-ink); background: #fff }
+/* Stet's notices are outside #top, and have their own colours. */
+:where(#top) button:where(:not(.primary, .danger, .link, [role="tab"])) { border: 1px solid var(--line); background: #faf3e0 }
+:where(#top) button:where(:not(.primary, .danger, .link, [role="tab"]):hover) { border-color: var(--faint-ink); background: #fff }
 small { color: var(--faint-ink) }
 
 .for-counts { --side: var(--counts); --side-tint: #e4efd9 }
