@@ -141,3 +141,15 @@ test "a dispute that's reopened twice names its latest holder" {
   tab = open_season(season_of(eventful[..5]))
   expect tab.has_text(css(".aside"), "This was Major Blount’s Opening Singles.")
 }
+
+test "a draft that binds a reopened dispute doesn't say that it binds none of those to come" {
+  tab = open_season(season_of(eventful[..3]))
+  tab.click("Follow No. 3")
+  advice = tab.texts(css(".advice"))
+  sign_and_move_on(tab)
+  expect tab.has_text(
+    css(".position"),
+    "You are bound by The Drainpipe (No. 3) and The Tea Tent (No. 4)",
+  )
+  expect advice == ["As worded, this binds 0 of the 9 new disputes still to come."]
+}
