@@ -105,6 +105,19 @@ fn draft(tab: BrowserTab, model: Model, decision: Decision) -> List<Text> {
   warned_of
 }
 
+// What the draft of the latest ruling should have said that it binds, and out of which disputes.
+fn reach(model: Model) -> Text {
+  latest = model.entries.last() else panic("a ruling has been signed")
+  unheard = disputes.filter(
+    dispute => model.entries.all(entry => disputes[entry.dispute].incident != dispute.incident)
+  )
+
+  if unheard.is_empty() { return "There are no new disputes left for this to bind." }
+  bound = unheard.count(dispute => latest.force(dispute.facts) == "Binding")
+  noun = if unheard.size == 1 { "dispute" } else { "disputes" }
+  "As worded, this binds {bound} of the {unheard.size} new {noun} still to come."
+}
+
 test "the page cites what the model does, and signing reopens just what the dialogs listed" {
   set_time_limit(120s)
   sitting = draw_sitting(each(0..30))
@@ -119,6 +132,7 @@ test "the page cites what the model does, and signing reopens just what the dial
     shown_as_followed = model.cited(dispute.facts, decision.verdict)
       .filter(position => tab.texts(css("#citation-{position} .answer")) == ["Followed."])
 
+    advice = tab.texts(css(".advice"))
     tab.click("Sign the ruling")
     spared = model.standing().filter(position => not warned_of.has(name(model, position)))
     expect tab.texts(css(".knot:not(.cut) .numeral"))
@@ -126,6 +140,7 @@ test "the page cites what the model does, and signing reopens just what the dial
 
     model.decide(decision)
     expect model.entries.last()?.followed == shown_as_followed
+    expect advice == [reach(model)]
     tab.click("Next business")
   }
 }
