@@ -38,9 +38,9 @@ test "the draft follows the marks, and can't be signed without one" {
   tab.click("It arrived under its own steam")
 
   // Those are the Drainpipe and the Sprinkler, and the Vicar only saw the first.
-  expect tab.is_visible("As worded, this binds 2 of the 11 disputes still to come.")
+  expect tab.is_visible("As worded, this binds 2 of the 11 new disputes still to come.")
   tab.click("The Vicar saw it")
-  expect tab.is_visible("As worded, this binds 1 of the 11 disputes still to come.")
+  expect tab.is_visible("As worded, this binds 1 of the 11 new disputes still to come.")
   tab.click("It arrived under its own steam")
   expect tab.texts(css(".wording")) == [
     "The bowl counts because the Vicar saw it, even though it left the green and the tea suffered.",

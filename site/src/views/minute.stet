@@ -54,5 +54,5 @@ fn advice(objection: Objection, rulings: [Ruling]) -> Text {
 fn reach(precedent: Precedent, to_come: [Dispute]) -> Text {
   if to_come.is_empty() { return "There are no new disputes left for this to bind." }
   bound = to_come.count(dispute => precedent.binds(dispute.facts))
-  "As worded, this binds {bound} of the {to_come.size.with_noun("dispute", "disputes")} still to come."
+  "As worded, this binds {bound} of the {to_come.size.with_noun("new dispute", "new disputes")} still to come."
 }

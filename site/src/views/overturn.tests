@@ -131,7 +131,7 @@ test "a result that followed two rulings is reopened with either, and the list s
 test "a rehearing can move the prize, and its reach counts only disputes not yet heard" {
   tab = open_season(season_of(eventful[..3]))
   tab.click("Follow No. 3")
-  expect tab.is_visible("As worded, this binds 0 of the 9 disputes still to come.")
+  expect tab.is_visible("As worded, this binds 0 of the 9 new disputes still to come.")
   expect tab.texts(css(".party:has([data-mood=pleased]) h3")) == ["Major Blount"]
   tab.click("Sign the ruling")
   expect tab.texts(css("h2")) == ["Major Blount takes the Opening Singles"]
