@@ -1,5 +1,5 @@
 import json
-import test_tabs { css, open_tab }
+import test_tabs { css, open_tab, role }
 import ./disputes { disputes }
 import ./facts { Fact, Verdict }
 import ./playing { open_season, rule }
@@ -137,6 +137,14 @@ test "a damaged save gives a fresh season that can be played" {
   tab.reload()
   rule(tab, "The bowl counts", ["The Vicar saw it"])
   expect tab.texts(css("h2")) == ["The Spaniel"]
+}
+
+test "a player whose save was cut short is told that it couldn't be read" {
+  tab = open_season(season_of(eventful))
+  expect not tab.is_visible(role(:alert))
+  tab.store(:local, "season", json.encode(season_of(eventful)).first_bytes(200))
+  tab.reload()
+  expect tab.texts(role(:alert)) == ["Your saved season couldn’t be read, so this is a new one."]
 }
 
 test "the season goes on when the browser won't save it" {
