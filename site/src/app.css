@@ -15,6 +15,7 @@ hgroup { gap: 0 }
 h1 { color: var(--sheet); font-size: 1.6rem; line-height: 1.1 }
 hgroup p { margin: 0; color: var(--gold); font-size: 0.72rem; letter-spacing: 0.16em; text-transform: uppercase }
 main { padding-block: 1rem 2rem; outline: none }
+.aside { margin-bottom: 1rem }
 footer { padding-bottom: 1.5rem; text-align: center }
 #top { min-height: 100dvh }
 main :global([role="tabpanel"]) { margin: 0; padding: 0 }

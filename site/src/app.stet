@@ -57,6 +57,11 @@ view Page() {
       </tabs.Tabs>
     </header>
     <main id="business" tabindex="-1">
+      if desk.is_save_unreadable {
+        <p class="aside" role="alert">
+          "Your saved season couldn’t be read, so this is a new one."
+        </p>
+      }
       <tabs.Panel id="rooms">
         match @room {
           :committee => <Business/>

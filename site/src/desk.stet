@@ -10,6 +10,7 @@ live saved = storage.slot("season", Season(), on.outside_change: clear())
 
 pub live season = @saved.value
 pub live rulings = @season.book.rulings
+pub live is_save_unreadable = @saved.is_unreadable
 
 // There's no draft until a verdict has been chosen.
 pub var draft: Decision? = none
