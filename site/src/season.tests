@@ -62,6 +62,16 @@ test "a saved season that defies a binding ruling isn't loaded" {
   expect Season.from_stand_in([tea_tent, Decision { ..spaniel, overturns: [0] }]) is not none
 }
 
+test "a saved decision that overturns a ruling twice, or marks a fact twice, isn't loaded" {
+  tea_tent = Decision { verdict: :dead, deciding: [:tea] }
+  spaniel = Decision { verdict: :counts, deciding: [:vicar], overturns: [0] }
+  repeated = each(
+    Decision { ..spaniel, overturns: [0, 0] },
+    Decision { ..spaniel, deciding: [:vicar, :vicar] },
+  )
+  expect Season.from_stand_in([tea_tent, repeated]) is none
+}
+
 // This is how the first release saves a season. A round trip wouldn't notice a change to the rules
 // that made it load as a different one.
 const first_release_save =
