@@ -2,11 +2,19 @@
 import ./argument { Answer, Decision, citations }
 import ./facts { Fact, Verdict }
 import ./precedent { Precedent, relied_on }
-import ./rulings { Overturning, Ruling, fate, follow_properly, is_increasing, relying_on }
+import ./rulings {
+  Overturning, Ruling, fate, follow_properly, is_each_once, is_increasing, relying_on,
+}
 
 pub type Book { pub readonly rulings: List<Ruling> }
   claim every ruling in @rulings { ruling.precedent.is_reasoned() }
   claim follow_properly(@rulings)
+
+  // No reason and no overturning is counted twice.
+  claim every ruling in @rulings {
+    is_each_once(ruling.precedent.deciding)
+      and is_each_once(ruling.overturned.map(it => it.position))
+  }
 
   // A ruling is on record as following only those that it relied on, and all of those that stand.
   claim every later, ruling in @rulings {

@@ -26,6 +26,12 @@ pub spec fn is_increasing(positions: [Size]) -> Bool {
   }
 }
 
+pub spec fn is_each_once<T: Equal>(items: [T]) -> Bool {
+  every later in 0..items.size {
+    every earlier in 0..later { items[earlier] != items[later] }
+  }
+}
+
 // A ruling follows only earlier ones that went the same way.
 pub spec fn follow_properly(rulings: [Ruling]) -> Bool {
   every later in 0..rulings.size {
