@@ -2,7 +2,7 @@
 import json { Json }
 import ./facts { Fact, Verdict }
 import ./precedent { Precedent, relied_on }
-import ./rulings { Ruling, follow_properly, is_increasing, relying_on }
+import ./rulings { Ruling, follow_properly, is_each_once, is_increasing, relying_on }
 
 // The rulings cited by the member who wants the verdict `side`. That's every one whose deciding
 // facts are all present. A member who has none of those tries the nearest miss.
@@ -117,6 +117,21 @@ pub Decision is Json
 
 pub fn Decision.as_precedent(self, facts: [Fact]) -> Precedent {
   Precedent { facts, verdict: @verdict, deciding: @deciding }
+}
+
+// The page never drafts such a decision, but a save may have been written by hand.
+pub fn Decision.repeats_itself(self) -> Bool {
+  claim result == not (is_each_once(@deciding) and is_each_once(@overturns))
+
+  has_repeat(@deciding) or has_repeat(@overturns)
+}
+
+fn has_repeat<T: Equal>(items: [T]) -> Bool {
+  for position, item in items {
+    if items[..position].has(item) { return true }
+  }
+
+  false
 }
 
 pub spec fn Decision.defies(self, earlier: Precedent, facts: [Fact]) -> Bool {

@@ -66,7 +66,7 @@ pub spec fn Book.falls(self, decision: Decision, position: Size) -> Bool {
 }
 
 // Why a decision can't be entered as it stands.
-pub type Objection = no_reason | not_cited(position: Size) | unanswered(position: Size)
+pub type Objection = no_reason | repeated | not_cited(position: Size) | unanswered(position: Size)
 
 pub fn Book.objection(self, facts: [Fact], decision: Decision) -> Objection? {
   spec cited = citations(@rulings, facts, decision.verdict.opposite())
@@ -75,8 +75,8 @@ pub fn Book.objection(self, facts: [Fact], decision: Decision) -> Objection? {
   }
 
   spec overturns_only_cited = every position in decision.overturns { cited.has(position) }
-  claim (result is none)
-    == (decision.as_precedent(facts).is_reasoned() and has_answered and overturns_only_cited)
+  spec is_sound = decision.as_precedent(facts).is_reasoned() and not decision.repeats_itself()
+  claim (result is none) == (is_sound and has_answered and overturns_only_cited)
 
   // An acceptable decision brings down no ruling on its own side, and every one that it defies.
   claim every position, earlier in @rulings {
@@ -91,6 +91,7 @@ pub fn Book.objection(self, facts: [Fact], decision: Decision) -> Objection? {
   }
 
   if not decision.as_precedent(facts).is_reasoned() { return :no_reason }
+  if decision.repeats_itself() { return :repeated }
   against = citations(@rulings, facts, decision.verdict.opposite())
   for position in decision.overturns {
     if not against.has(position) { return :not_cited(position) }
@@ -248,10 +249,11 @@ pub proof fn never_bound_both_ways(book: Book, facts: [Fact]) {
   }
 }
 
-// A decision that overturns nothing, marks all the facts for its verdict, and points out whatever
+// A decision that overturns nothing, marks each fact for its verdict once, and points out whatever
 // is missing.
 spec fn is_thorough(decision: Decision, facts: [Fact]) -> Bool {
   decision.as_precedent(facts).is_reasoned()
+    and is_each_once(decision.deciding)
     and decision.overturns.is_empty()
     and (every fact in facts {
       fact.favours != decision.verdict or decision.deciding.has(fact)

@@ -46,6 +46,7 @@ fn go_to(objection: Objection) {
 fn advice(objection: Objection, rulings: [Ruling]) -> Text {
   match objection {
     :no_reason => "Mark at least one fact. The fewer you mark, the further the ruling can reach."
+    :repeated => "The draft names the same fact or ruling twice."
     :unanswered(position) => "You have yet to answer {wording.name(rulings, position)}."
     :not_cited(position) => "Nobody has cited {wording.number(position)} against you."
   }
