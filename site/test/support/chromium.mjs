@@ -80,24 +80,35 @@ async function openTab(call, url) {
   return { send, run, until, shows, click, reload };
 }
 
-export async function withPage(check) {
-  const server = await serve(process.env.SITE);
-  const profile = await mkdtemp(join(tmpdir(), "bowls-"));
+async function withChromium(profile, url, check) {
   const flags = ["--headless", "--remote-debugging-pipe", "--disable-background-networking", `--user-data-dir=${profile}`];
 
   // This is the same switch that Stet's own page tests go by.
   if (process.env.STET_NO_BROWSER_SANDBOX === "1") flags.push("--no-sandbox");
+
+  // It gets a process group of its own, so that all of its processes can be killed at once.
   const chromium = spawn(process.env.CHROME_PATH ?? "chromium", flags, {
     stdio: ["ignore", "ignore", "ignore", "pipe", "pipe"],
     timeout: timeLimit,
+    detached: true,
   });
   const closed = once(chromium, "close");
   try {
-    await check(await openTab(connect(chromium), `http://127.0.0.1:${server.address().port}/`));
+    await check(await openTab(connect(chromium), url));
   } finally {
-    chromium.kill();
-    server.close();
+    if (chromium.exitCode === null && chromium.signalCode === null) process.kill(-chromium.pid, "SIGKILL");
     await closed;
+  }
+}
+
+// Each check has its own run of the same browser, which is then killed as it would be by a crash.
+export async function withPage(...checks) {
+  const server = await serve(process.env.SITE);
+  const profile = await mkdtemp(join(tmpdir(), "bowls-"));
+  try {
+    for (const check of checks) await withChromium(profile, `http://127.0.0.1:${server.address().port}/`, check);
+  } finally {
+    server.close();
     await rm(profile, { recursive: true, force: true, maxRetries: 10 });
   }
 }
