@@ -72,6 +72,19 @@ test "a signed ruling is announced, and outlasts a reload" {
   expect tab.texts(css("h2")) == ["The Spaniel"]
 }
 
+test "a season that the first release left in the browser is carried on, and stays pulped" {
+  tab = open_tab("/")
+  tab.store(:local, "season", json.encode(season_of([:counts])))
+  tab.reload()
+  rule(tab, "The bowl counts", ["The Vicar saw it"])
+  tab.reload()
+  expect tab.texts(css("h2")) == ["The Drainpipe"]
+  tab.click("Start a new season")
+  tab.click("Pulp it")
+  tab.reload()
+  expect tab.texts(css("h2")) == ["The Tea Tent"]
+}
+
 test "a draft is dropped when another tab settles its dispute" {
   (tab, other) = (open_tab("/"), open_tab("/"))
   tab.click("The bowl counts")

@@ -1,24 +1,48 @@
 #!/usr/bin/env node
-// Signed rulings outlast a browser that's killed. A page test's browser never loses a write.
+// Whatever is saved outlasts a browser that's killed. A claim in app.stet says that only signing and
+// starting again save anything, so this does each. A page test's browser never loses a write.
+import assert from "node:assert/strict";
 import { setTimeout as sleep } from "node:timers/promises";
 import { withPage } from "./support/chromium.mjs";
 
 // The page can't tell when its write reaches the disk. Chromium keeps a plain one back for longer than this.
-const timeToWrite = 2000;
+const timeForDisk = 2000;
+
+const title = () => document.querySelector("h2").textContent;
 
 // What a crash took comes back a moment after the page opens.
-const reach = (page, title) => page.until((wanted) => document.querySelector("h2").textContent === wanted, title);
+const reach = (page, wanted) => page.until((text) => document.querySelector("h2").textContent === text, wanted);
+
+async function sign(page, rulings) {
+  for (let signed = 0; signed < rulings; signed++) {
+    for (const control of [".for-dead .verdict", "#marks input", ".sign", ".announcement .primary"]) {
+      await page.click(control);
+    }
+  }
+}
 
 await withPage(
-  async (page) => {
-    for (let dispute = 0; dispute < 4; dispute++) {
-      for (const control of [".for-dead .verdict", "#marks input", ".sign", ".announcement .primary"]) {
-        await page.click(control);
-      }
-    }
-
+  async function carryOnFromTheFirstRelease(page) {
+    await page.run(() => (localStorage.season = `[{"verdict":"dead","deciding":["tea"]}]`));
+    await page.reload();
+    await sign(page, 3);
     await reach(page, "The Trifle");
-    await sleep(timeToWrite);
+    await sleep(timeForDisk);
   },
-  (page) => reach(page, "The Trifle"),
+  async function signAfterACrash(page) {
+    await reach(page, "The Trifle");
+    await sign(page, 1);
+    await sleep(timeForDisk);
+  },
+  async function startAgain(page) {
+    await reach(page, "The Goose");
+    await page.click("footer .link");
+    await page.click("dialog .danger");
+    await reach(page, "The Tea Tent");
+    await sleep(timeForDisk);
+  },
+  async function findItStillPulped(page) {
+    await sleep(timeForDisk);
+    assert.equal(await page.run(title), "The Tea Tent", "the pulped season doesn't come back");
+  },
 );
