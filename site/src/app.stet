@@ -59,7 +59,7 @@ view Page() {
     <main id="business" tabindex="-1">
       if desk.is_save_unreadable {
         <p class="aside" role="alert">
-          "Your saved season couldn’t be read, so this is a new one."
+          "Your saved season couldn’t be read, and has been set aside."
         </p>
       }
       <tabs.Panel id="rooms">

@@ -101,9 +101,9 @@ test "a draft isn't signed into a season that has moved on unheard" {
 
   // This draft is for the Tea Tent, but the book would take it for the Spaniel too.
   elsewhere = json.encode(season_of([:counts]))
-  tab.store(:local, "season", elsewhere, is_heard: false)
+  tab.store(:unsent, "season", elsewhere, is_heard: false)
   tab.click("Sign the ruling")
-  expect tab.stored(:local, "season") == elsewhere
+  expect tab.stored(:unsent, "season") == elsewhere
   expect tab.texts(css("h2")) == ["The Spaniel"]
 }
 
@@ -143,7 +143,7 @@ test "an open dialog goes when another tab starts a new season" {
 test "a damaged save gives a fresh season that can be played" {
   tab = open_tab("/")
   tab.store(
-    :local,
+    :unsent,
     "season",
     each("jam", `[{"verdict":"dead","deciding":["tea"],"overturns":[7]}]`),
   )
@@ -155,9 +155,17 @@ test "a damaged save gives a fresh season that can be played" {
 test "a player whose save was cut short is told that it couldn't be read" {
   tab = open_season(season_of(eventful))
   expect not tab.is_visible(role(:alert))
-  tab.store(:local, "season", json.encode(season_of(eventful)).first_bytes(200))
+  tab.store(:unsent, "season", json.encode(season_of(eventful)).first_bytes(200))
   tab.reload()
-  expect tab.texts(role(:alert)) == ["Your saved season couldn’t be read, so this is a new one."]
+  expect tab.texts(role(:alert)) == ["Your saved season couldn’t be read, and has been set aside."]
+}
+
+test "the player is told of an unreadable save even when the first release's can stand in" {
+  tab = open_tab("/")
+  tab.store(:local, "season", json.encode(season_of([:counts])))
+  tab.store(:unsent, "season", "jam")
+  tab.reload()
+  expect tab.is_visible(role(:alert)) and tab.texts(css("h2")) == ["The Spaniel"]
 }
 
 test "the season goes on when the browser won't save it" {

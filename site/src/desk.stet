@@ -5,12 +5,19 @@ import ./facts { Fact, Verdict }
 import ./precedent { Precedent }
 import ./season { Season }
 
-// A draft belongs to one dispute, so it goes if another tab moves the season on.
-live saved = storage.slot("season", Season(), on.outside_change: clear())
+// The first release saved the season here. It's only read, and stands in until there's a newer
+// save that can be read.
+live inherited = storage.slot("season", Season(), on.outside_change: clear())
+
+// Only this area outlasts a browser that's killed. A draft belongs to one dispute, so it goes if
+// another tab moves the season on.
+live saved = storage.slot("season", @inherited.value, area: :unsent, on.outside_change: clear())
 
 pub live season = @saved.value
 pub live rulings = @season.book.rulings
-pub live is_save_unreadable = @saved.is_unreadable
+
+pub live is_save_unreadable =
+  @saved.is_unreadable or (@saved.found is none and @inherited.is_unreadable)
 
 // There's no draft until a verdict has been chosen.
 pub var draft: Decision? = none

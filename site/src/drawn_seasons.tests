@@ -1,7 +1,7 @@
 // The page against the plain model, on drawn seasons. Page tests are slow, so the seeds are fixed.
 import json
 import random { Rng }
-import test_tabs { BrowserTab, css, open_blank_tab, role }
+import test_tabs { BrowserTab, TabStorageArea, css, open_tab, role }
 import ./argument { Decision }
 import ./disputes { Dispute, disputes }
 import ./facts { Verdict }
@@ -50,9 +50,9 @@ fn draw_long_season(seed: Int) -> Model {
 }
 
 fn open_model(model: Model) -> BrowserTab {
-  tab = open_blank_tab()
-  tab.store(:local, "season", json.encode(model.entries.map(entry => entry.decision)))
-  tab.visit("/")
+  tab = open_tab("/")
+  tab.store(:unsent, "season", json.encode(model.entries.map(entry => entry.decision)))
+  tab.reload()
   tab
 }
 
@@ -240,9 +240,11 @@ test "whatever befalls a save, it loads whole, or the player is told and its tex
   set_time_limit(120s)
   var rng = random.new(each(0..4))
   (save, rulings) = damaged_save(each(Damage.all), edit rng)
-  tab = open_blank_tab()
-  tab.visit("/")
-  tab.store(:local, "season", save)
+  tab = open_tab("/")
+
+  // The first release saved in :local, which is never written over.
+  area = each(TabStorageArea.unsent, :local)
+  tab.store(area, "season", save)
 
   // Without the reload, it's another tab that has written it.
   if each(true, false) { tab.reload() }
@@ -254,5 +256,5 @@ test "whatever befalls a save, it loads whole, or the player is told and its tex
   tab.click("Committee room")
   rule(tab, "The bowl counts", ["The Vicar saw it"])
   expect not tab.is_visible(role(:alert))
-  expect tab.stored(:local, "season.unread") == save
+  expect tab.stored(area, if area == :local { "season" } else { "season.unread" }) == save
 }

@@ -17,7 +17,7 @@ pub fn sign_and_move_on(tab: BrowserTab) {
 pub fn open_season(season: Season) -> BrowserTab {
   tab = open_blank_tab()
   tab.visit("/")
-  tab.store(:local, "season", json.encode(season))
+  tab.store(:unsent, "season", json.encode(season))
   tab.reload()
   tab
 }

@@ -34,6 +34,12 @@ export const screens = [
   { name: "a failed save", isStorageFull: true, clicks: signed },
 ];
 
+// The newer save is under a key of Stet's choosing, and would come first.
+function saveAsTheFirstRelease(text) {
+  for (const key of Object.keys(localStorage).filter((it) => it.endsWith("season"))) localStorage.removeItem(key);
+  localStorage.season = text;
+}
+
 function refuseToSave() {
   Storage.prototype.setItem = () => {
     throw new DOMException("The storage is full.", "QuotaExceededError");
@@ -50,7 +56,7 @@ async function settle(page) {
 
 export async function show(page, { save = toTheFinal, isStorageFull = false, clicks }, [width, height]) {
   await page.send("Emulation.setDeviceMetricsOverride", { width, height, deviceScaleFactor: 1, mobile: false });
-  await page.run((text) => (localStorage.season = text), save);
+  await page.run(saveAsTheFirstRelease, save);
   await page.reload();
   if (isStorageFull) await page.run(refuseToSave);
   for (const control of clicks) await page.click(control);
