@@ -7,7 +7,7 @@ down everything you say.
 In each one, rule that the bowl counts or is dead, and mark the facts that mattered. Then answer
 whatever is cited against you: **follow** it, **point to a real difference**, or **overturn** it and
 reopen the old results. The season leaves an illustrated casebook, a much amended trophy and a
-reputation. Signed rulings are saved in your browser, but an unsigned draft doesn't outlast a reload.
+reputation. Signed rulings are saved in your browser, and you're told if a save fails or can't be read.
 
 The page is HTML and SVG, written in Stet. Stet's pages are experimental, and this one has been tried
 only in Chromium.
@@ -17,6 +17,16 @@ only in Chromium.
     stet prove
     slow/plant_mistakes.py    # checks the checks, in about six minutes
     stet release              # writes the site to site/dist
+
+## Questions for the owner
+
+- **Should an unsigned draft be kept?** A reload loses it without warning, and so does changing sides,
+  which Follow does on the other side's card. That's a few clicks in most disputes, and a dozen or two
+  in the Final. It could be saved for each side instead.
+- **Should a draft's reach count rehearings?** "This binds 0 of the 9 new disputes still to come" leaves
+  out reopened ones, so the ruling may still bind the very next hearing.
+- **Should a long chart be split when it's printed?** It's shrunk to one line of the sheet, and can't be
+  read at forty rulings. The entries say the same in words.
 
 ## The rules
 
@@ -58,16 +68,17 @@ These hold for any facts and any run of decisions, and not just for these twelve
 - A ruling distinguishes exactly those of the loser's citations that it leaves standing. It has given
   a real difference from each, and none of them binds.
 - Nobody loses a case while a ruling that binds it their way stays in force, and no case could ever
-  be bound both ways. No result is left standing on a ruling that has fallen.
+  be bound both ways. No result is left standing on a ruling that has fallen, and no ruling counts a
+  reason or an overturning twice.
 - Any verdict that nothing binds against is accepted, if there's a fact for it, you mark all such
   facts, and you point out what's missing. So if each side has a fact, you never have to overturn.
 
 These hold for any season of the twelve.
 
 - A decision is judged on the facts of the earliest dispute that has no result, so reopened disputes
-  come before new ones. It's refused just when it has no sound reason, leaves a loser's citation
-  unanswered, overturns a ruling that the loser didn't cite, or comes after the season's end. A
-  refusal changes nothing.
+  come before new ones. It's refused just when it has no sound reason, marks a fact or overturns a
+  ruling twice, leaves a loser's citation unanswered, overturns a ruling that the loser didn't cite, or
+  comes after the season's end. A refusal changes nothing.
 - A dispute never has two standing results, and the season ends just when each has one.
 - The decisions that a season gives to be saved are the ones that were made, and the ones in the book.
   Loading them gives the same season.
@@ -87,16 +98,20 @@ that only that and signing write to the saved season. Both rest on Stet's experi
 
 - That the page shows the rules' answers, and signs what you drafted. A plain model, which shares none
   of the rules' code, draws seasons of up to forty rulings, with any facts marked.
-  - In thirty, a decision that reopens results is made by clicking. The cards and each overturning
-    dialog have to match the model, and signing has to bring down just what the dialogs said.
+  - In thirty, a decision that reopens results is made by clicking. The cards, the draft's reach and
+    each overturning dialog have to match the model, and signing has to bring down just what the dialogs
+    said.
   - In twelve, the casebook, the number of threads in the chart, the names and asterisks on the trophy,
     and the figures at the general meeting have to match it.
   - The rules themselves are compared with it on many more, of up to sixty rulings.
-- A ruling's wording and reach, where the chart's threads go, the reputation and the leading case, on
+- A ruling's wording, where the chart's threads go, the reputation and the leading case, on
   seasons picked by hand.
-- That a season reads back from its JSON, as does one that the first release saved. A save that can't
-  be read, or that has a decision which would be refused, gives a fresh season. Tests also cover full
-  storage, a second tab, a draft that has gone stale, double clicks, random clicks and a phone's width.
+- That a season reads back from its JSON, as does one that the first release saved. If a save can't
+  be read, or has a decision which would be refused, the page says so and keeps its text.
+- That signing and starting again both outlast a browser that's killed two seconds later. Tests also
+  cover full storage, a second tab, a draft that has gone stale, double clicks and random clicks.
+- That the rooms fit a phone. In six sizes of window, each dialog opens at its heading, and the control
+  that the keyboard is on is in sight. Text outside the drawings stands out from its background.
 - That every dispute has a fact for each side, and that a whole season can be finished from any point
   without more overturning.
 - That each dispute's bowl rolls once along its trail from the mat to the jack, and again when asked,
@@ -121,6 +136,9 @@ A season is saved as its decisions, and loaded by making them again. So saved/ h
 rules, and after an edit to their code Stet tries to prove that old seasons still load the same. That
 can take ten minutes. A new claim on the type `Book` or `Season` sets it off too, and has to be vouched
 for. See `stet doc SCHEMAS.confirm`.
+
+The first release saved in the area `:local`, and the page now saves in `:unsent`. It still reads the
+older save when there's no newer one that can be read, and never changes it.
 
 The page uses Stet's look, icons, tabs and dialogs. It leaves out extra/data_table, since nothing
 here is a table; extra/tree_view, since a ruling can hang on several others; extra/diff_view, since
