@@ -1,5 +1,5 @@
 import test_tabs { BrowserTab, css, open_tab }
-import ../playing { open_season, rule, sign_and_move_on }
+import ../playing { open_season, overturn, rule, sign_and_move_on }
 import ../secretaries { eventful, season_of, sweeping_season }
 
 with test_tabs
@@ -24,11 +24,6 @@ fn at_the_tortoise() -> BrowserTab {
   }
 
   tab
-}
-
-fn overturn(tab: BrowserTab, number: Int) {
-  tab.click("Overturn No. {number}")
-  tab.click("Overturn it")
 }
 
 test "overturning lists the results that relied on a ruling, directly or not, and no others" {
