@@ -106,17 +106,22 @@ fn draft(tab: BrowserTab, model: Model, decision: Decision) -> List<Text> {
   warned_of
 }
 
-// What the draft of the latest ruling should have said that it binds, and out of which disputes.
+// What the draft of the latest ruling should have said that it binds, out of every dispute that the
+// signing left without a result.
 fn reach(model: Model) -> Text {
   latest = model.entries.last() else panic("a ruling has been signed")
-  unheard = disputes.filter(
-    dispute => model.entries.all(entry => disputes[entry.dispute].incident != dispute.incident)
-  )
+  var parts = List<Text>()
+  for (noun, waiting) in [("new dispute", model.unheard()), ("rehearing", model.to_rehear())] {
+    if waiting.is_empty() { continue }
+    bound = waiting.count(index => latest.force(disputes[index].facts) == "Binding")
+    parts.push("{bound} of the {waiting.size} {noun}{if waiting.size == 1 { "" } else { "s" }}")
+  }
 
-  if unheard.is_empty() { return "There are no new disputes left for this to bind." }
-  bound = unheard.count(dispute => latest.force(dispute.facts) == "Binding")
-  noun = if unheard.size == 1 { "dispute" } else { "disputes" }
-  "As worded, this binds {bound} of the {unheard.size} new {noun} still to come."
+  match parts {
+    [only] => "As worded, this binds {only} still to come."
+    [first, second] => "As worded, this binds {first} still to come, and {second}."
+    else => "There are no new disputes left for this to bind."
+  }
 }
 
 test "the page cites what the model does, and signing reopens just what the dialogs listed" {

@@ -44,6 +44,23 @@ pub fn Model.next_dispute(self) -> Size? {
   disputes.find_where(dispute => not settled.has(dispute.incident))
 }
 
+// The disputes that have been heard, or else those that haven't, among those with no result.
+fn Model.waiting(self, was_heard: Bool) -> List<Size> {
+  var found = List<Size>()
+  for dispute in 0..disputes.size {
+    hearings = @entries.filter(entry => entry.dispute == dispute)
+    if hearings.all(entry => not entry.stands) and hearings.is_empty() != was_heard {
+      found.push(dispute)
+    }
+  }
+
+  found
+}
+
+pub fn Model.unheard(self) -> List<Size> { @waiting(false) }
+
+pub fn Model.to_rehear(self) -> List<Size> { @waiting(true) }
+
 pub fn Model.reopened_with(self, target: Size) -> List<Size> {
   @standing().filter(position => @entries[position].rests_on.has(target))
 }
