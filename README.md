@@ -23,8 +23,6 @@ only in Chromium.
 - **Should an unsigned draft be kept?** A reload loses it without warning, and so does changing sides,
   which Follow does on the other side's card. That's a few clicks in most disputes, and a dozen or two
   in the Final. It could be saved for each side instead.
-- **Should a draft's reach count rehearings?** "This binds 0 of the 9 new disputes still to come" leaves
-  out reopened ones, so the ruling may still bind the very next hearing.
 - **Should a long chart be split when it's printed?** It's shrunk to one line of the sheet, and can't be
   read at forty rulings. The entries say the same in words.
 
@@ -48,6 +46,10 @@ The brief leaves the rest open, and this is how it's settled here.
 - **Overturning** reopens the ruling's own dispute too. Reopened disputes are heard before new ones,
   and their old rulings can't be cited. A fallen ruling stays fallen, even if the one that overturned
   it is overturned. One that's both overturned and reopened by a decision counts as overturned.
+- **A draft's reach** counts the new disputes and the rehearings apart. A rehearing is a dispute that
+  has been heard and would have no result once the draft is signed, whether it's already waiting or
+  the draft overturns or reopens it. Each counts once, and the dispute on the table never does. One
+  counts as bound exactly when the ruling, if still in force, would be cited there as Binding.
 
 ## What's proved
 
@@ -82,6 +84,10 @@ These hold for any season of the twelve.
 - A dispute never has two standing results, and the season ends just when each has one.
 - The decisions that a season gives to be saved are the ones that were made, and the ones in the book.
   Loading them gives the same season.
+- Every draft that can be signed has a reach. It has each dispute that would be left with no result,
+  once, as new or as a rehearing, and never the one on the table. It counts one as bound exactly when
+  the ruling would be cited there as Binding, at once or in any later book where it's still in force.
+  Putting those counts into words is only tested.
 
 On the page, the code that starts a new season runs only after you confirm it, and the compiler checks
 that only that and signing write to the saved season. Both rest on Stet's experimental model of a page.

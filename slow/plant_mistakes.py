@@ -39,8 +39,8 @@ MISTAKES = [
             "Int(rulings[position].precedent.force(dispute.facts))", "position", test("views/citations")),
     Mistake("the dialog names supports that aren't falling", "views/overturn.stet",
             "falling.has(earlier)", "falling.has(earlier) or earlier < position", test("views/overturn")),
-    Mistake("reopened disputes count as still to come", "season.stet",
-            "current and not @has_heard(index)", "current and @result_of(index) is none", test("views/overturn")),
+    Mistake("reopened disputes count as new", "reach.stet",
+            "heard.push(dispute) } else", "unheard.push(dispute) } else", test("views/overturn")),
     Mistake("the loser looks pleased", "art/scene.stet",
             "given == side", "given != side", test("views/overturn")),
     Mistake("a new winner is said to keep the prize", "views/announcement.stet",

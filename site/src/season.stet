@@ -1,7 +1,7 @@
 // One season: the casebook, and which dispute is on the table.
 import ./argument { Decision }
 import ./book { Book }
-import ./disputes { Dispute, disputes }
+import ./disputes { disputes }
 import ./rulings { Ruling }
 
 pub type Season { pub readonly book: Book, decisions: List<Decision> }
@@ -67,16 +67,6 @@ pub fn Season.next_dispute(self) -> Size? {
   }
 
   none
-}
-
-// The disputes that are waiting behind `current`, and have never been heard.
-pub fn Season.still_to_come(self, current: Size) -> List<Dispute> {
-  var found = List<Dispute>()
-  for index, dispute in disputes {
-    if index != current and not @has_heard(index) { found.push(dispute) }
-  }
-
-  found
 }
 
 pub data SeasonOver {}
@@ -148,8 +138,8 @@ pub Season is StandIn {
   }
 }
 
-// `decide`, in a form that a claim can call.
-fn Season.after(self, decision: Decision) -> Season? {
+// `decide` on a copy, which is a form that a claim can call.
+pub fn Season.after(self, decision: Decision) -> Season? {
   var next = self
   next.decide(decision) catch _ { return none }
   next

@@ -3,8 +3,8 @@ import icons { Icon }
 import ../argument { Decision }
 import ../book { Objection }
 import ../desk
-import ../disputes { Dispute, disputes }
-import ../precedent { Precedent }
+import ../disputes { disputes }
+import ../reach { Reach, Tally, reach_of }
 import ../rulings { Ruling }
 import ../wording
 
@@ -26,8 +26,8 @@ pub view Minute(index: Size, draft: Decision) {
         if objection is some(problem) {
           <span>{advice(problem, desk.rulings)}</span>
           <button class="link" on.click={go_to(problem)}>"Show me"</button>
-        } else {
-          {reach(precedent, desk.season.still_to_come(index))}
+        } else if reach_of(desk.season, draft) is some(reach) {
+          {describe(reach)}
         }
       </p>
     </div>
@@ -52,8 +52,17 @@ fn advice(objection: Objection, rulings: [Ruling]) -> Text {
   }
 }
 
-fn reach(precedent: Precedent, to_come: [Dispute]) -> Text {
-  if to_come.is_empty() { return "There are no new disputes left for this to bind." }
-  bound = to_come.count(dispute => precedent.binds(dispute.facts))
-  "As worded, this binds {bound} of the {to_come.size.with_noun("new dispute", "new disputes")} still to come."
+fn describe(reach: Reach) -> Text {
+  new = share(reach.new, "new dispute", "new disputes")
+  rehearings = share(reach.rehearings, "rehearing", "rehearings")
+  match (reach.new.waiting.is_empty(), reach.rehearings.waiting.is_empty()) {
+    (true, true) => "There are no new disputes left for this to bind."
+    (true, false) => "As worded, this binds {rehearings} still to come."
+    (false, true) => "As worded, this binds {new} still to come."
+    (false, false) => "As worded, this binds {new} still to come, and {rehearings}."
+  }
+}
+
+fn share(tally: Tally, one: Str, many: Str) -> Text {
+  "{tally.bound.size} of the {tally.waiting.size.with_noun(one, many)}"
 }
