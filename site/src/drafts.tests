@@ -1,0 +1,56 @@
+import test_tabs { BrowserTab, css }
+import ./playing { at_the_drainpipe, overturn }
+
+with test_tabs
+
+// Drafts a dead bowl that overturns No. 1, and then looks at the other verdict.
+fn with_both_drafts() -> BrowserTab {
+  tab = at_the_drainpipe()
+  tab.click("The bowl is dead")
+  tab.click("It left the green")
+  overturn(tab, 1)
+  tab.click("The bowl counts")
+  tab.click("The shot was called")
+  tab
+}
+
+test "a look at the other verdict leaves the draft as it was" {
+  tab = with_both_drafts()
+  expect tab.texts(css(".answer")) == ["Followed.", "Followed."]
+  expect tab.texts(css(".advice"))
+    == ["As worded, this binds 0 of the 9 new disputes still to come."]
+
+  tab.click("The bowl is dead")
+  expect tab.is_checked("It left the green")
+  expect tab.texts(css("#citation-0 .answer")) == ["Overturned when you sign."]
+  expect not tab.is_disabled("Sign the ruling")
+}
+
+test "signing enters just the draft on show, and the next hearing starts with neither" {
+  tab = with_both_drafts()
+  tab.click("The bowl is dead")
+  tab.click("The bowl counts")
+  tab.click("Sign the ruling")
+  expect tab.texts(css(".holding"))
+    == ["The bowl counts because the shot was called, even though it left the green."]
+  tab.click("Casebook")
+  expect tab.is_visible("3 rulings, with 3 still in force.")
+
+  tab.click("Committee room")
+  tab.click("Next business")
+  expect tab.texts(css("h2")) == ["The Mole"]
+  expect_no_drafts(tab)
+}
+
+fn expect_no_drafts(tab: BrowserTab) {
+  expect not tab.is_visible("Sign the ruling")
+  for verdict in each(
+    ["The bowl counts", "The bowl is dead"],
+    ["The bowl is dead", "The bowl counts"],
+  ) {
+    tab.click(verdict)
+    expect tab.texts(css(".wording")) == ["{verdict} because…"]
+    expect tab.count(css("#marks :checked")) == 0
+    expect tab.texts(css(".party:not(.chosen) .answer")).all(answer => answer == "Your answer?")
+  }
+}
