@@ -49,7 +49,7 @@ fn draw_long_season(seed: Int) -> Model {
   longest
 }
 
-fn open_model(model: Model) -> BrowserTab {
+pub fn open_model(model: Model) -> BrowserTab {
   tab = open_tab("/")
   tab.store(:unsent, "season", json.encode(model.entries.map(entry => entry.decision)))
   tab.reload()
@@ -108,7 +108,7 @@ fn draft(tab: BrowserTab, model: Model, decision: Decision) -> List<Text> {
 
 // What the draft of the latest ruling should have said that it binds, out of every dispute that the
 // signing left without a result.
-fn reach(model: Model) -> Text {
+pub fn reach(model: Model) -> Text {
   latest = model.entries.last() else panic("a ruling has been signed")
   var parts = List<Text>()
   for (noun, waiting) in [("new dispute", model.unheard()), ("rehearing", model.to_rehear())] {

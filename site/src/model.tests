@@ -17,11 +17,11 @@ pub data Entry {
 
 pub data Model { entries: List<Entry> = [] }
 
-fn Entry.gone(self, facts: [Fact]) -> List<Fact> {
+pub fn Entry.gone(self, facts: [Fact]) -> List<Fact> {
   @decision.deciding.filter(fact => not facts.has(fact))
 }
 
-fn Entry.new_opposing(self, facts: [Fact]) -> List<Fact> {
+pub fn Entry.new_opposing(self, facts: [Fact]) -> List<Fact> {
   facts.filter(fact => fact.favours != @decision.verdict and not disputes[@dispute].facts.has(fact))
 }
 
