@@ -20,9 +20,6 @@ only in Chromium.
 
 ## Questions for the owner
 
-- **Should an unsigned draft be kept?** A reload loses it without warning, and so does changing sides,
-  which Follow does on the other side's card. That's a few clicks in most disputes, and a dozen or two
-  in the Final. It could be saved for each side instead.
 - **Should a long chart be split when it's printed?** It's shrunk to one line of the sheet, and can't be
   read at forty rulings. The entries say the same in words.
 
@@ -50,6 +47,10 @@ The brief leaves the rest open, and this is how it's settled here.
   has been heard and would have no result once the draft is signed, whether it's already waiting or
   the draft overturns or reopens it. Each counts once, and the dispute on the table never does. One
   counts as bound exactly when the ruling, if still in force, would be cited there as Binding.
+- **Each side has its own draft** while the dispute is on the table, with its marks, differences and
+  overturnings. A card's button that changes sides adds to that side's draft. Only the draft on show
+  affects the cards and the reach, and signing enters just that one. Both go when a ruling is signed, a
+  new season starts or another tab moves the season on. Drafts aren't saved, so a reload loses them.
 
 ## What's proved
 

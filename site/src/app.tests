@@ -49,7 +49,7 @@ test "the draft follows the marks, and can't be signed without one" {
   expect tab.is_disabled("Sign the ruling")
 }
 
-test "changing sides clears the marks, and choosing the same side again doesn't" {
+test "each side has its own marks, and choosing a side again keeps them" {
   tab = open_tab("/")
   tab.click("The bowl counts")
   tab.click("The Vicar saw it")
@@ -58,7 +58,7 @@ test "changing sides clears the marks, and choosing the same side again doesn't"
   tab.click("The bowl is dead")
   expect tab.texts(css(".wording")) == ["The bowl is dead because…"]
   tab.click("The bowl counts")
-  expect not tab.is_checked("The Vicar saw it")
+  expect tab.is_checked("The Vicar saw it")
 }
 
 test "a signed ruling is announced, and outlasts a reload" {

@@ -1,4 +1,4 @@
-// The Secretary's desk: the saved season, and the decision that's being drafted.
+// The Secretary's desk: the saved season, and the decisions that are being drafted.
 import storage
 import ./argument { Decision }
 import ./facts { Fact, Verdict }
@@ -19,17 +19,26 @@ pub live rulings = @season.book.rulings
 pub live is_save_unreadable =
   @saved.is_unreadable or (@saved.found is none and @inherited.is_unreadable)
 
-// There's no draft until a verdict has been chosen.
+// The draft on show. There's none until a verdict has been chosen.
 pub var draft: Decision? = none
+
+// The other side's draft, as it was left. Nothing but `choose` reads it.
+var set_aside: Decision? = none
 
 // Whether the latest ruling is being read out, in place of the next dispute.
 pub var is_announcing = false
 
-fn clear() { (@draft, @is_announcing) = (none, false) }
+fn clear() { (@draft, @set_aside, @is_announcing) = (none, none, false) }
 
-// Changing sides starts the draft again, since its marks and answers were for the other verdict.
 pub fn choose(verdict: Verdict) {
-  if @draft?.verdict != verdict { @draft = Decision { verdict } }
+  // Choosing never loses the draft that was on show, and going back to a side shows its own.
+  claim if old @draft is some(was) { @draft == was or @set_aside == was }
+  claim if old @draft?.verdict != verdict and old @set_aside?.verdict == verdict {
+    @draft == old @set_aside
+  }
+
+  if @draft?.verdict == verdict { return }
+  (@draft, @set_aside) = (@set_aside else Decision { verdict }, @draft)
 }
 
 pub fn mark(fact: Fact, has_mattered: Bool) {
@@ -67,6 +76,9 @@ pub fn let_stand(position: Size) {
 }
 
 pub fn sign() {
+  // Neither draft outlasts its hearing.
+  claim if succeeds and old @draft is not none { @draft is none and @set_aside is none }
+
   decision = @draft else return
   seen = @season
   was_entered = @saved.change(latest => {
@@ -76,8 +88,9 @@ pub fn sign() {
     true
   })
 
-  (@draft, @is_announcing) = (none, was_entered)
   go_to_top()
+  clear()
+  @is_announcing = was_entered
 }
 
 pub fn move_on() {

@@ -1,5 +1,5 @@
-import test_tabs { BrowserTab, css }
-import ./playing { at_the_drainpipe, overturn }
+import test_tabs { BrowserTab, css, open_tab }
+import ./playing { at_the_drainpipe, overturn, rule }
 
 with test_tabs
 
@@ -39,6 +39,34 @@ test "signing enters just the draft on show, and the next hearing starts with ne
   tab.click("Committee room")
   tab.click("Next business")
   expect tab.texts(css("h2")) == ["The Mole"]
+  expect_no_drafts(tab)
+}
+
+test "a card's button that changes sides adds to that side's draft" {
+  tab = at_the_drainpipe()
+  tab.click("The bowl counts")
+  tab.click("The shot was called")
+  tab.click("The bowl is dead")
+  tab.click("Follow No. 1")
+  expect tab.texts(css("#marks label:has(:checked)")) == ["The Vicar saw it", "The shot was called"]
+}
+
+test "both drafts go when a new season starts" {
+  tab = with_both_drafts()
+  tab.click("Start a new season")
+  tab.click("Pulp it")
+  expect_no_drafts(tab)
+}
+
+test "both drafts go when another tab moves the season on, even if this one only hears on signing" {
+  tab = with_both_drafts()
+  if each(true, false) {
+    rule(open_tab("/"), "The bowl counts", ["The Vicar saw it"])
+  } else {
+    tab.store(:unsent, "season", "[]", is_heard: false)
+    tab.click("Sign the ruling")
+  }
+
   expect_no_drafts(tab)
 }
 

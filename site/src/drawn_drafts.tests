@@ -99,7 +99,12 @@ fn Desk.against(self, position: Size) -> Verdict {
   if @model.entries[position].decision.verdict == :counts { :dead } else { :counts }
 }
 
-fn Desk.saved(self) -> Text { json.encode(@model.entries.map(entry => entry.decision)) }
+fn Desk.decisions(self) -> List<Decision> { @model.entries.map(entry => entry.decision) }
+
+// The order of the marks means nothing.
+fn with_marks_sorted(decisions: [Decision]) -> List<Decision> {
+  decisions.map(it => Decision { ..it, deciding: it.deciding.sorted_by(fact => Int(fact)) })
+}
 
 // Makes the move both on the page and in the model.
 fn Desk.make(edit self, move: Move, tab: BrowserTab, edit rng: Rng) {
@@ -139,7 +144,8 @@ fn Desk.make(edit self, move: Move, tab: BrowserTab, edit rng: Rng) {
     :sign => {
       sign_and_move_on(tab)
       @model.decide(@draft() else panic("there's a draft to sign"))
-      expect tab.stored(:unsent, "season") == @saved()
+      saved = json.decode<List<Decision>>(tab.stored(:unsent, "season") else panic("it's saved"))
+      expect with_marks_sorted(saved) == with_marks_sorted(@decisions())
       self = Desk { model: @model }
     }
     :start_again => {
@@ -149,7 +155,7 @@ fn Desk.make(edit self, move: Move, tab: BrowserTab, edit rng: Rng) {
     }
     :rule_in_another_tab => {
       @model.decide(@model.draw_decision(@facts(), edit rng))
-      tab.store(:unsent, "season", @saved())
+      tab.store(:unsent, "season", json.encode(@decisions()))
       self = Desk { model: @model }
     }
   }

@@ -90,7 +90,7 @@ test "an overturning can be taken back until it's signed" {
   tab.click("Let No. 1 stand")
   expect tab.is_disabled("Sign the ruling")
 
-  // Changing sides takes it back too.
+  // Nor does it happen if the other side's draft is the one that's signed.
   overturn(tab, 1)
   rule(tab, "The bowl is dead", ["An animal took part"])
   expect tab.texts(css("h2")) == ["The Drainpipe"]
