@@ -82,6 +82,20 @@ MISTAKES = [
     Mistake("a stale draft is signed", "desk.stet",
             "latest != seen", "latest.book.rulings.size < seen.book.rulings.size", test("app") + " --only unheard"),
 
+    # Mistakes in drafting.
+    Mistake("letting one ruling stand spares those before it", "desk.stet",
+            "other != position", "other > position", test("views/overturn")),
+    Mistake("following drops the facts that were marked", "desk.stet",
+            "for fact in cited.deciding { mark(fact, true) }",
+            "if edit @draft is some(draft) { draft.deciding = cited.deciding }",
+            test("views/citations") + " --only following"),
+    Mistake("the other side's draft outlasts its hearing", "desk.stet",
+            "(none, none, false)", "(none, @set_aside, false)", test("drawn_drafts")),
+    Mistake("a draft that's set aside loses its differences", "desk.stet",
+            "{ verdict }, @draft)", "{ verdict }, @draft.map(it => Decision { ..it, missing: [] }))", test("drawn_drafts")),
+    Mistake("the other side's draft is signed", "desk.stet",
+            "decision = @draft else return", "decision = @set_aside else (@draft else return)", test("drafts")),
+
     # Mistakes in the animation and in printing.
     Mistake("the bowl rolls from half way", "art/scene.css",
             "offset-distance: 0%", "offset-distance: 50%", script("rolling")),

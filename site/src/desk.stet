@@ -72,6 +72,12 @@ pub fn overturn(position: Size) {
 }
 
 pub fn let_stand(position: Size) {
+  // It withdraws that overturning, and changes nothing else in either draft.
+  claim @set_aside == old @set_aside
+  claim if old @draft is some(was) {
+    @draft == Decision { ..was, overturns: was.overturns.filter(it => it != position) }
+  }
+
   if edit @draft is some(draft) { draft.overturns.retain(other => other != position) }
 }
 

@@ -28,6 +28,19 @@ test "following a ruling takes its verdict and its reasons" {
   expect tab.has_text(css(".opening"), "You ruled against me in The Tea Tent.")
 }
 
+test "following a ruling adds its reasons to those that are already marked" {
+  tab = open_tab("/")
+  rule(tab, "The bowl counts", ["It arrived under its own steam"])
+  rule(tab, "The bowl is dead", ["The tea suffered"])
+  rule(tab, "The bowl counts", ["It arrived under its own steam"])
+  tab.click("The bowl counts")
+  tab.click("The committee was to blame")
+  tab.click("Follow No. 1")
+  expect tab.texts(css(".wording")) == [
+    "The bowl counts because it arrived under its own steam and the committee was to blame, even though an animal took part.",
+  ]
+}
+
 test "a member sees through a false difference, and has to accept a real one" {
   tab = at_the_spaniel()
   tab.click("Point to a difference from No. 1")

@@ -1,5 +1,5 @@
 import test_tabs { BrowserTab, css, open_tab }
-import ../playing { open_season, overturn, rule, sign_and_move_on }
+import ../playing { at_the_drainpipe, open_season, overturn, rule, sign_and_move_on }
 import ../secretaries { eventful, season_of, sweeping_season }
 
 with test_tabs
@@ -94,6 +94,17 @@ test "an overturning can be taken back until it's signed" {
   overturn(tab, 1)
   rule(tab, "The bowl is dead", ["An animal took part"])
   expect tab.texts(css("h2")) == ["The Drainpipe"]
+}
+
+test "letting a ruling stand withdraws that overturning and no other" {
+  tab = at_the_drainpipe()
+  tab.click("The bowl is dead")
+  tab.click("It left the green")
+  overturn(tab, 2)
+  overturn(tab, 1)
+  tab.click("Let No. 2 stand")
+  expect tab.texts(css(".answer"))
+    == ["Overturned when you sign.", "Reopened with No. 1, on which it relied."]
 }
 
 test "a cited ruling that falls with an overturned one needs no answer of its own" {
