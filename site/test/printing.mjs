@@ -3,8 +3,7 @@
 // asked to print, or see where the sheets of paper end.
 import assert from "node:assert/strict";
 import { withPage } from "./support/chromium.mjs";
-
-const papers = { A4: [8.27, 11.69], Letter: [8.5, 11] };
+import { papers } from "./support/pdf.mjs";
 
 // A tagged PDF has a tree of the page's elements, which says what sheet each piece is on. This gives
 // the sheets that each list item is on.
