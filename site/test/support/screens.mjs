@@ -1,12 +1,12 @@
 // Every screen of the page at its most crowded, for the scripts that check what can be seen.
+import { sweeping } from "./seasons.mjs";
 
 export const windows = [[1280, 800], [1366, 650], [640, 512], [844, 390], [390, 664], [320, 568]];
 
-// Each bowl is dead for a single reason, so all eleven rulings are cited in the Final.
-const reasons = "left_green left_green left_green animal tea animal left_green animal tea left_green left_green";
-const toTheFinal = JSON.stringify(reasons.split(" ").map((fact) => ({ verdict: "dead", deciding: [fact] })));
+// All eleven rulings are cited in the Final.
+const toTheFinal = JSON.stringify(sweeping(11));
 
-const room = (number) => `[role=tab]:nth-child(${number})`;
+export const room = (number) => `[role=tab]:nth-child(${number})`;
 const mark = (number) => `#marks label:nth-of-type(${number}) input`;
 const overturn = (number) => `[aria-label="Overturn No. ${number}"]`;
 const compare = (number) => `[aria-label="Point to a difference from No. ${number}"]`;

@@ -7,3 +7,28 @@ export const seesaw = (length) =>
     deciding: [position % 2 ? "vicar" : "tea"],
     overturns: position ? [position - 1] : [],
   }));
+
+// The Mole and the Goose overturn each other in turn, and each ruling on the Mole distinguishes
+// Nos. 1 and 3. So those two gather threads from the whole season.
+export function wellThumbed(length) {
+  const opening = [
+    { verdict: "counts", deciding: ["own_steam"] },
+    { verdict: "dead", deciding: ["tea"] },
+    { verdict: "counts", deciding: ["own_steam"] },
+    { verdict: "dead", deciding: ["animal"] },
+    { verdict: "dead", deciding: ["dressed"] },
+    { verdict: "counts", deciding: ["committee"], overturns: [3] },
+  ];
+  const [mole, goose] = [opening[3], opening[5]];
+  return Array.from(
+    { length },
+    (_, position) => opening[position] ?? { ...(position % 2 ? goose : mole), overturns: [position - 1] },
+  );
+}
+
+// Each bowl is dead for a single reason, so the rulings follow one another wherever they can.
+export const sweeping = (length) =>
+  "left_green left_green left_green animal tea animal left_green animal tea left_green left_green left_green"
+    .split(" ")
+    .slice(0, length)
+    .map((fact) => ({ verdict: "dead", deciding: [fact] }));
