@@ -18,11 +18,6 @@ only in Chromium.
     slow/plant_mistakes.py    # checks the checks, in about six minutes
     stet release              # writes the site to site/dist
 
-## Questions for the owner
-
-- **Should a long chart be split when it's printed?** It's shrunk to one line of the sheet, and can't be
-  read at forty rulings. The entries say the same in words.
-
 ## The rules
 
 1. An earlier ruling binds when a new case has all its deciding facts and no new opposing ones.
@@ -51,6 +46,9 @@ The brief leaves the rest open, and this is how it's settled here.
   overturnings. A card's button that changes sides adds to that side's draft. Only the draft on show
   affects the cards and the reach, and signing enters just that one. Both go when a ruling is signed, a
   new season starts or another tab moves the season on. Drafts aren't saved, so a reload loses them.
+- **The chart** is printed in rows of eight, over as many sheets as it takes, with names of 7 points or
+  more on A4 and Letter. A thread between two rows hangs from each of its knots and ends in a tag, such
+  as "Overturned by No. 9" at one end and "Overturns No. 8" at the other.
 
 ## What's proved
 
@@ -125,6 +123,9 @@ that only that and signing write to the saved season. Both rest on Stet's experi
   and that it stays still for someone who prefers less motion.
 - That the button prints, and that the printed casebook has every entry, the whole chart and no
   buttons. No entry of one full season is split between sheets of A4 or Letter.
+- That the printed chart has each knot once, whole and at 7 points or more, in seasons of 1 to 500
+  rulings. That's read from PDFs on A4 and Letter, upright, on their side and with margins of an inch.
+  Each thread can be traced from both of its knots, and in three drawn seasons the tags match the model.
 
 The drawings were only checked by eye.
 

@@ -110,7 +110,13 @@ MISTAKES = [
     Mistake("printing shows a button", "views/casebook.css",
             "button { display: none }", "", test("views/casebook")),
     Mistake("printing cuts the chart off", "art/knitting.css",
-            " !important", "", test("views/casebook")),
+            ".scroller { display: none }", "", test("views/casebook")),
+    Mistake("the printed rows are too long to read", "art/knitting.stet",
+            "printed_row_length = 8", "printed_row_length = 12", script("printed_chart")),
+    Mistake("a tag is parted from its knot", "art/knitting.css",
+            "; break-inside: avoid", "", script("printed_chart")),
+    Mistake("a thread has a tag at only one end", "art/knitting.stet",
+            "!= (first <= it.to < end)", "and it.to < first", script("printed_chart")),
 ]
 
 

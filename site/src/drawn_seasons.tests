@@ -7,6 +7,7 @@ import ./disputes { Dispute, disputes }
 import ./facts { Verdict }
 import ./model { Model, draw_season }
 import ./playing { rule }
+import ./wording { listed }
 
 with test_tabs
 
@@ -169,10 +170,11 @@ fn expect_casebook(tab: BrowserTab, model: Model) {
     }
   }
 
-  expect tab.count(css(".thread.strand-followed")) == model.entries.sum(it => it.followed.size)
-  expect tab.count(css(".thread.strand-distinguished"))
+  expect tab.count(css(".scroller .thread.strand-followed"))
+    == model.entries.sum(it => it.followed.size)
+  expect tab.count(css(".scroller .thread.strand-distinguished"))
     == model.entries.sum(it => it.distinguished.size)
-  expect tab.count(css(".thread.strand-overturned"))
+  expect tab.count(css(".scroller .thread.strand-overturned"))
     == model.entries.sum(it => it.decision.overturns.size)
 }
 
@@ -212,6 +214,50 @@ test "the meeting, the casebook, the chart and the trophy show the model's seaso
   expect_meeting(tab, model)
   expect_casebook(tab, model)
   expect_trophy(tab, model)
+}
+
+// What the tag on a printed knot should say, in rows of eight.
+fn tag(model: Model, position: Size) -> List<Text> {
+  var lines = List<Text>()
+  for kind, (active, passive) in [
+    ("Follows", "Followed by"), ("Distinguishes", "Distinguished by"),
+    ("Overturns", "Overturned by"),
+  ] {
+    uses = model.entries.map(it => [it.followed, it.distinguished, it.decision.overturns][kind])
+    var earlier = List<Text>(), later = List<Text>()
+    for other in 0..uses.size {
+      if other / 8 == position / 8 { continue }
+      if uses[position].has(other) { earlier.push("{other + 1}") }
+      if uses[other].has(position) { later.push("{other + 1}") }
+    }
+
+    for (words, numbers) in [(active, earlier), (passive, later)] {
+      match numbers {
+        [] => continue
+        [only] => lines.push("{words} No. {only}")
+        else => lines.push("{words} Nos. {listed(numbers)}")
+      }
+    }
+  }
+
+  lines
+}
+
+test "on paper, each of the model's threads is drawn within a row, or tagged at both ends" {
+  set_time_limit(120s)
+  model = draw_long_season(each(3, 7, 11))
+  tab = open_model(model)
+  tab.click("Casebook")
+  tab.set_printing(true)
+  var within_rows = 0
+  for position, entry in model.entries {
+    place = ".printed-row:nth-of-type({position / 8 + 2}) .tags > :nth-child({position % 8 + 1})"
+    expect tab.texts(css("{place} p")) == tag(model, position)
+    uses = entry.followed + entry.distinguished + entry.decision.overturns
+    within_rows += uses.count(other => other / 8 == position / 8)
+  }
+
+  expect tab.count(css(".printed-row .thread")) == within_rows
 }
 
 test "the long seasons include some that end after many rehearings, and some that don't end" {

@@ -7,6 +7,13 @@ import ./rulings { Ruling, fate }
 
 pub fn number(position: Size) -> Text { "No. {position + 1}" }
 
+pub fn numbers(positions: [Size]) -> Text {
+  "{if positions.size == 1 { "No." } else { "Nos." }} {listed(positions.map(it => "{it + 1}"))}"
+}
+
+expect numbers([0]) == "No. 1"
+expect numbers([8, 10, 12]) == "Nos. 9, 11 and 13"
+
 pub fn name(rulings: [Ruling], position: Size) -> Text {
   "{disputes[rulings[position].dispute].title} ({number(position)})"
 }

@@ -6,7 +6,7 @@ h3 { flex-grow: 1; color: var(--ink) }
 
 .scroller { overflow-x: auto }
 svg { display: block; width: 100%; text-anchor: middle }
-.thread { fill: none; stroke: currentColor; stroke-width: 2; stroke-linecap: round }
+.thread, .loose-end { fill: none; stroke: currentColor; stroke-width: 2; stroke-linecap: round }
 .strand-followed { color: #35608f }
 .strand-distinguished { color: var(--faint-ink); stroke-width: 1.3; stroke-dasharray: 4 5 }
 .strand-overturned { color: var(--dead); stroke-width: 3.5 }
@@ -19,4 +19,15 @@ svg { display: block; width: 100%; text-anchor: middle }
 .cut .name { fill: var(--faint-ink); text-decoration: line-through }
 .to-come { fill: none; stroke: var(--line); stroke-width: 2; stroke-dasharray: 3 4 }
 
-@media print { svg { min-width: 0 !important } }
+.printed-row { padding-block: 0.5rem; border-top: 1px solid var(--line); break-inside: avoid }
+
+/* A long name at the end of a row is a little wider than its place. */
+.printed-row svg { overflow: visible }
+.loose-end { stroke-linecap: butt }
+.tags { display: grid; grid-auto-columns: minmax(0, 1fr); grid-auto-flow: column; align-items: start }
+.tag { margin-inline: 1px; padding: 2px; border: 1px solid var(--faint-ink); border-radius: 3px }
+.tag p { font-size: 7.5pt; line-height: 1.25; text-align: center }
+.tag b { display: block; font-weight: normal; font-style: italic }
+
+@media screen { .printed-row { display: none } }
+@media print { .scroller { display: none } figcaption { break-after: avoid } }

@@ -1,14 +1,19 @@
 // The rulings as a row of bowls, with a thread from each to the earlier ones that it dealt with.
+// On paper it's split into short rows, and a thread between two of them has a tag at each end.
 import ../disputes { disputes }
 import ../rulings { Ruling }
+import ../wording
 
 const spacing = 90
 
+// With this many, the names are over 7 points on A4, even inside margins of an inch.
+const printed_row_length = 8
+
 // Threads that follow go over the row, and the others go under its labels.
-table Strand    | label: Str      | start: Int | direction: Int {
-  followed      | "Followed"      | -18        | -1
-  distinguished | "Distinguished" | 42         | 1
-  overturned    | "Overturned"    | 42         | 1
+table Strand    | label: Str      | verb: Str       | start: Int | direction: Int {
+  followed      | "Followed"      | "Follows"       | -18        | -1
+  distinguished | "Distinguished" | "Distinguishes" | 42         | 1
+  overturned    | "Overturned"    | "Overturns"     | 42         | 1
 }
 
 data Thread { strand: Strand, from: Size, to: Size }
@@ -41,12 +46,44 @@ fn room_for(all: [Thread], direction: Int) -> Int {
     else 0
 }
 
+// The threads of one kind that join a knot to other rows, and the rulings at their far ends.
+data LooseEnd { strand: Strand, words: Text, others: List<Size> }
+
+fn loose_ends(crossing: [Thread], position: Size) -> List<LooseEnd> {
+  var found = List<LooseEnd>()
+  for strand in Strand.all {
+    earlier = crossing.filter(it => it.strand == strand and it.from == position).map(it => it.to)
+    later = crossing.filter(it => it.strand == strand and it.to == position).map(it => it.from)
+    found.push(LooseEnd { strand, words: strand.verb, others: earlier.sorted() })
+    found.push(LooseEnd { strand, words: "{strand.label} by", others: later })
+  }
+
+  found.filter(end => not end.others.is_empty())
+}
+
+// A stretch of the chart, which has room for `length` knots. `loose` has a list for each of them,
+// or is empty if this is the whole chart.
+data Row { first: Size, length: Size, threads: List<Thread>, loose: List<List<LooseEnd>> = [] }
+
+fn printed_row(all: [Thread], first: Size) -> Row {
+  end = first + printed_row_length
+  crossing = all.filter(it => (first <= it.from < end) != (first <= it.to < end))
+  Row {
+    first,
+    length: printed_row_length,
+    threads: all.filter(it => first <= it.to and it.from < end),
+    loose: List.filled_by(printed_row_length, i => loose_ends(crossing, first + i)),
+  }
+}
+
+// Each dispute with no result has an empty place after the rulings.
+fn places(rulings: [Ruling]) -> Size {
+  rulings.size + disputes.size - rulings.count(ruling => ruling.is_in_force)
+}
+
 pub view Knitting(rulings: List<Ruling>) {
   all = threads(rulings)
-  to_come = disputes.size - rulings.count(ruling => ruling.is_in_force)
-  width = (rulings.size + to_come) * spacing
-  above = 26 + room_for(all, -1)
-  below = 48 + room_for(all, 1)
+  length = places(rulings)
 
   <figure class="knitting sheet">
     <figcaption>
@@ -56,22 +93,61 @@ pub view Knitting(rulings: List<Ruling>) {
       }
     </figcaption>
     <div class="scroller">
-      <svg
-        viewBox="0 {-above} {width} {above + below}"
-        style.min-width="{width * 3 / 4}px"
-        role="img"
-        aria-label="A chart of which rulings followed, distinguished and overturned which"
-      >
-        for i, thread in all key i {
-          <path class="thread strand-{thread.strand.name}" d={thread.path()}/>
-        }
-        for position, ruling in rulings key position { <Knot position={position} ruling={ruling}/> }
-        for position in rulings.size..rulings.size + to_come {
-          <circle class="to-come" cx={x_of(position)} r="16"/>
-        }
-      </svg>
+      <div style.min-width="{length * spacing * 3 / 4}px">
+        <Drawing rulings={rulings} row={Row { first: 0, length, threads: all }}/>
+      </div>
     </div>
+    for first in 0..length by printed_row_length {
+      <PrintedRow rulings={rulings} row={printed_row(all, first)}/>
+    }
   </figure>
+}
+
+view PrintedRow(rulings: List<Ruling>, row: Row) {
+  <div class="printed-row">
+    <Drawing rulings={rulings} row={row}/>
+
+    // A tag can name any number of rulings, so it's text that wraps, and not part of the drawing.
+    <div class="tags">
+      for i, ends in row.loose key i {
+        <div class.tag={not ends.is_empty()}>
+          for end in ends key end.words {
+            <p class="strand-{end.strand.name}">
+              <b>{end.words}</b>" {wording.numbers(end.others)}"
+            </p>
+          }
+        </div>
+      }
+    </div>
+  </div>
+}
+
+view Drawing(rulings: List<Ruling>, row: Row) {
+  above = 26 + room_for(row.threads, -1)
+  below = 48 + room_for(row.threads, 1) + if row.loose.all(it => it.is_empty()) { 0 } else { 14 }
+
+  <svg
+    viewBox="{row.first * spacing} {-above} {row.length * spacing} {above + below}"
+    role="img"
+    aria-label="A chart of which rulings followed, distinguished and overturned which"
+  >
+    for i, thread in row.threads key i {
+      <path class="thread strand-{thread.strand.name}" d={thread.path()}/>
+    }
+    for i, ends in row.loose key i {
+      for j, end in ends key j {
+        x = x_of(row.first + i) + 4 * (2 * j + 1 - ends.size)
+        <path class="loose-end strand-{end.strand.name}" d="M{x} 42V{below}"/>
+      }
+    }
+    for position in row.first..min(row.first + row.length, places(rulings)) {
+      if rulings.get(position) is some(ruling) {
+        <Knot position={position} ruling={ruling}/>
+      } else {
+        <circle class="to-come" cx={x_of(position)} r="16"/>
+      }
+    }
+  </svg>
 }
 
 view Knot(position: Size, ruling: Ruling) {

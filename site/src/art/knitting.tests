@@ -4,7 +4,7 @@ import ../secretaries { eventful, season_of }
 
 fn joins(tab: BrowserTab, strand: Str, from: Int, to: Int) -> Bool {
   ends = "[d^='M{from * 90 - 45} '][d*=' {to * 90 - 45} ']"
-  tab.count(css(".thread.strand-{strand}{ends}")) == 1
+  tab.count(css(".scroller .thread.strand-{strand}{ends}")) == 1
 }
 
 test "the chart has a thread for each use of an earlier ruling, and no others" with test_tabs {
@@ -13,8 +13,8 @@ test "the chart has a thread for each use of an earlier ruling, and no others" w
   for (from, to) in [(4, 3), (6, 5), (7, 5), (7, 6)] { expect joins(tab, "followed", from, to) }
   for (from, to) in [(3, 1), (3, 2), (5, 3)] { expect joins(tab, "overturned", from, to) }
   expect joins(tab, "distinguished", 8, 6)
-  expect tab.count(css(".thread")) == 8
+  expect tab.count(css(".scroller .thread")) == 8
   expect tab.texts(css(".cut .numeral")) == ["1", "2", "3", "4"]
   expect tab.texts(css(".knot.for-dead .name")) == ["Drainpipe", "Tea Tent", "Mole"]
-  expect tab.count(css(".to-come")) == 8
+  expect tab.count(css(".scroller .to-come")) == 8
 }

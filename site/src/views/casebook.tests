@@ -46,8 +46,8 @@ test "the printed casebook has every word in two columns, the whole chart and no
   expect tab.texts(css(".entry")) == entries
   expect tab.texts(css("h1, h2")) == ["Rulings of the Bowls Club", "The Casebook"]
   expect tab.texts(css("button")) == []
-  expect tab.is_visible(css(".knitting svg"))
-  expect not tab.overflows_horizontally(css("html, .scroller"))
+  expect tab.texts(css(".knot .numeral")) == ["1", "2", "3", "4", "5", "6", "7", "8"]
+  expect not tab.overflows_horizontally(css("html, .knitting"))
 
   boxes = tab.bounding_boxes(css(".entry"))
   expect boxes.size == 8 and boxes[1].x >= boxes[0].x + boxes[0].width

@@ -34,8 +34,8 @@ function readRuns(content, lettersOfFont) {
     if (operator === "cm") frame = times(words.map(Number), frame);
     if (operator === "Tf") [letters, fontSize] = [lettersOfFont(words[0]), Number(words[1])];
     if (operator === "Tm") {
-      const [, , slant, rise, x, y] = times(words.map(Number), frame);
-      runs.push({ text: "", size: fontSize * Math.hypot(slant, rise), x, y });
+      const [, , slant, rise, , y] = times(words.map(Number), frame);
+      runs.push({ text: "", size: fontSize * Math.hypot(slant, rise), y });
     }
 
     if (operator === "Tj") {
@@ -46,8 +46,7 @@ function readRuns(content, lettersOfFont) {
   return runs;
 }
 
-// Gives each run of text with its sheet, its size, and where it starts from the sheet's bottom left
-// corner. Those are in points.
+// Gives each run of text with its sheet, and with its size and its height up that sheet in points.
 export function readText(pdf) {
   const objects = new Map([...pdf.matchAll(/^(\d+) 0 obj\n(.*?)\nendobj$/gms)].map(([, id, body]) => [id, body]));
   const follow = (object, key) => objects.get(object.match(new RegExp(`${key} (\\d+) 0 R`))[1]);
