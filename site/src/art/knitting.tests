@@ -1,4 +1,4 @@
-import test_tabs { BrowserTab, css }
+import test_tabs { BrowserTab, css, wait }
 import ../playing { open_season }
 import ../secretaries { eventful, season_of }
 
@@ -17,4 +17,15 @@ test "the chart has a thread for each use of an earlier ruling, and no others" w
   expect tab.texts(css(".cut .numeral")) == ["1", "2", "3", "4"]
   expect tab.texts(css(".knot.for-dead .name")) == ["Drainpipe", "Tea Tent", "Mole"]
   expect tab.count(css(".scroller .to-come")) == 8
+}
+
+test "on a phone, the Casebook's chart opens with the latest ruling in sight" with test_tabs {
+  set_time_limit(120s)
+  tab = open_season(season_of(eventful))
+  tab.resize(390, 800)
+  tab.click("Casebook")
+  wait(100ms)
+  frame = tab.bounding_box(css(".scroller"))
+  latest = tab.bounding_boxes(css(".scroller .knot"))[7]
+  expect frame.x <= latest.x and latest.x + latest.width <= frame.x + frame.width
 }
