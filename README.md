@@ -48,7 +48,8 @@ The brief leaves the rest open, and this is how it's settled here.
   new season starts or another tab moves the season on. Drafts aren't saved, so a reload loses them.
 - **The chart** is printed in rows of eight, over as many sheets as it takes, with names of 7 points or
   more on A4 and Letter. A thread between two rows hangs from each of its knots and ends in a tag, such
-  as "Overturned by No. 9" at one end and "Overturns No. 8" at the other.
+  as "Overturned by No. 9" at one end and "Overturns No. 8" at the other. On screen it's one row,
+  which opens with the latest ruling between its edges, and doesn't move the page.
 
 ## What's proved
 
@@ -121,6 +122,8 @@ that only that and signing write to the saved season. Both rest on Stet's experi
   without more overturning.
 - That each dispute's bowl rolls once along its trail from the mat to the jack, and again when asked,
   and that it stays still for someone who prefers less motion.
+- That the chart opens at the latest ruling and scrolls back to the first, in forty announcements at two
+  widths and in the Casebook at seven.
 - That the button prints, and that the printed casebook has every entry, the whole chart and no
   buttons. No entry of one full season is split between sheets of A4 or Letter.
 - That the printed chart has each knot once, whole and at 7 points or more, in seasons of 1 to 500

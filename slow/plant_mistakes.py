@@ -96,13 +96,15 @@ MISTAKES = [
     Mistake("the other side's draft is signed", "desk.stet",
             "decision = @draft else return", "decision = @set_aside else (@draft else return)", test("drafts")),
 
-    # Mistakes in the animation and in printing.
+    # Mistakes in the animation, the chart and printing.
     Mistake("the bowl rolls from half way", "art/scene.css",
             "offset-distance: 0%", "offset-distance: 50%", script("rolling")),
     Mistake("the bowl rolls despite reduced motion", "art/scene.css",
             "(prefers-reduced-motion: no-preference)", "screen", script("rolling")),
     Mistake("the bowl rolls only the first time", "views/hearing.stet",
             "@replays += 1", "@replays *= 2", script("rolling")),
+    Mistake("a wide window scrolls short of the latest ruling", "art/knitting.stet",
+            "widest_frame = 1100", "widest_frame = 9000", script("latest_ruling")),
     Mistake("printing splits an entry", "views/casebook.css",
             "; break-inside: avoid", "", script("printing")),
     Mistake("printing never starts", "views/casebook.stet",

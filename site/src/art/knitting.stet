@@ -6,6 +6,9 @@ import ../wording
 
 const spacing = 90
 
+// However wide the window, app.css keeps the chart to about this many pixels.
+const widest_frame = 1100
+
 // With this many, the names are over 7 points on A4, even inside margins of an inch.
 const printed_row_length = 8
 
@@ -81,7 +84,17 @@ fn places(rulings: [Ruling]) -> Size {
   rulings.size + disputes.size - rulings.count(ruling => ruling.is_in_force)
 }
 
+// This is the scale of a chart that has to scroll, since it's shrunk no further than that.
+fn in_pixels(units: Int) -> Int { units * 3 / 4 }
+
 pub view Knitting(rulings: List<Ruling>) {
+  // The latest ruling opens near the middle. Scrolling it into view would move the page as well.
+  task show_latest {
+    middle = min(Window.size().0, widest_frame) / 2
+    await next_draw()
+    Window.scroll("chart", max(in_pixels(x_of(rulings.size - 1)) - middle, 0), 0)
+  }
+
   all = threads(rulings)
   length = places(rulings)
 
@@ -92,8 +105,8 @@ pub view Knitting(rulings: List<Ruling>) {
         <span class="key strand-{strand.name}">{strand.label}</span>
       }
     </figcaption>
-    <div class="scroller">
-      <div style.min-width="{length * spacing * 3 / 4}px">
+    <div id="chart" class="scroller">
+      <div style.min-width="{in_pixels(length * spacing)}px">
         <Drawing rulings={rulings} row={Row { first: 0, length, threads: all }}/>
       </div>
     </div>
