@@ -20,6 +20,11 @@ export const screens = [
   { name: "a draft with no marks", clicks: [".for-counts .verdict"] },
   { name: "a draft with citations to answer", clicks: [".for-counts .verdict", mark(1)] },
   { name: "a draft with every mark", clicks: everyMark },
+  {
+    name: "a draft that reaches new disputes and rehearings",
+    save: JSON.stringify(sweeping(10)),
+    clicks: [overturn(1), "dialog .danger", ...[1, 2, 3, 4].map(mark)],
+  },
   { name: "a difference to find", clicks: [compare(11)] },
   { name: "a false difference", clicks: [compare(11), ".case button"] },
   { name: "a long overturning", clicks: [overturn(1)] },
