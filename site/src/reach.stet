@@ -4,7 +4,6 @@ import ./argument { Decision, citations }
 import ./book { Book }
 import ./disputes { disputes }
 import ./facts { Fact }
-import ./precedent { Precedent }
 import ./rulings { is_increasing }
 import ./season { Season }
 
@@ -38,7 +37,7 @@ pub fn reach_of(season: Season, draft: Decision) -> Reach? {
   }
 
   signed = try season.after(draft)
-  precedent = signed.book.rulings[season.book.rulings.size].precedent
+  latest = season.book.rulings.size
   var unheard = List<Size>(), heard = List<Size>()
   for dispute in 0..disputes.size {
     invariant is_increasing(unheard) and is_increasing(heard)
@@ -52,10 +51,15 @@ pub fn reach_of(season: Season, draft: Decision) -> Reach? {
     if season.has_heard(dispute) { heard.push(dispute) } else { unheard.push(dispute) }
   }
 
-  Reach { new: tally(precedent, unheard), rehearings: tally(precedent, heard) }
+  Reach { new: tally(signed.book, latest, unheard), rehearings: tally(signed.book, latest, heard) }
 }
 
-fn tally(precedent: Precedent, take waiting: List<Size>) -> Tally {
+fn tally(book: Book, position: Size, take waiting: List<Size>) -> Tally {
+  proved require position < book.rulings.size and book.rulings[position].is_in_force
+  proved require is_increasing(waiting)
+  claim result.waiting == old waiting and result.is_true_of(book, position)
+
+  precedent = book.rulings[position].precedent
   bound = waiting.filter(dispute => precedent.binds(disputes[dispute].facts))
   Tally { waiting, bound }
 }

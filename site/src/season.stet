@@ -45,6 +45,9 @@ pub fn Season.result_of(self, dispute: Size) -> Size? {
 }
 
 pub fn Season.has_heard(self, dispute: Size) -> Bool {
+  // A ruling that has fallen was a hearing too.
+  claim result == any ruling in @book.rulings { ruling.dispute == dispute }
+
   @book.rulings.any(ruling => ruling.dispute == dispute)
 }
 
