@@ -15,7 +15,7 @@ only in Chromium.
     stet run --watch          # serves it at http://127.0.0.1:8080, with Node 22.15 or later
     stet test --scripts       # the scripts and a few of the tests need Chromium
     stet prove
-    slow/plant_mistakes.py    # checks the checks, in about six minutes
+    slow/plant_mistakes.py    # checks the checks, in about ten minutes
     stet release              # writes the site to site/dist
 
 ## The rules
@@ -90,7 +90,10 @@ These hold for any season of the twelve.
   Putting those counts into words is only tested.
 
 On the page, the code that starts a new season runs only after you confirm it, and the compiler checks
-that only that and signing write to the saved season. Both rest on Stet's experimental model of a page.
+that only that and signing write to the saved season. Choosing a verdict never loses the draft that was
+on show, and brings back that side's if it was set aside. Letting a ruling stand withdraws that
+overturning and changes nothing else, and signing leaves neither draft behind. All of these rest on
+Stet's experimental model of a page. That signing enters just the draft on show is only tested.
 
 ### Where the proofs stop
 
@@ -109,6 +112,9 @@ that only that and signing write to the saved season. Both rest on Stet's experi
     said.
   - In twelve, the casebook, the number of threads in the chart, the names and asterisks on the trophy,
     and the figures at the general meeting have to match it.
+  - In sixteen, forty moves are made at random with every button that drafts, on both sides, and with
+    some signings, new seasons and rulings from another tab. After each, the marks, the cards and the
+    reach have to be those of the model's draft on show, and signing has to save just that draft.
   - The rules themselves are compared with it on many more, of up to sixty rulings.
 - A ruling's wording, where the chart's threads go, the reputation and the leading case, on
   seasons picked by hand.
@@ -132,16 +138,16 @@ that only that and signing write to the saved season. Both rest on Stet's experi
 
 The drawings were only checked by eye.
 
-slow/plant_mistakes.py plants 26 mistakes, one at a time, and each is caught. Six stand for those that
+slow/plant_mistakes.py plants 35 mistakes, one at a time, and each is caught. Six stand for those that
 once got past the tests. The originals weren't recorded, so these were worked out from the tests that
 were added for them.
 
 ## Where things are
 
 In site/src, the rules are `precedent`, `rulings`, `argument`, `book` and `season`, best read in that
-order. The stories are in `disputes`, and `desk` has the saved season and the draft. The screens are
-in views/, and the drawings in art/. The model is model.tests, and the scripts that drive the built site
-are in site/test.
+order. `reach` works out what a draft would bind. The stories are in `disputes`, and `desk` has the
+saved season and the two drafts. The screens are in views/, and the drawings in art/. The model is
+model.tests, and the scripts that drive the built site are in site/test.
 
 A season is saved as its decisions, and loaded by making them again. So saved/ has a copy of the
 rules, and after an edit to their code Stet tries to prove that old seasons still load the same. That
