@@ -7,7 +7,9 @@ down everything you say.
 In each one, rule that the bowl counts or is dead, and mark the facts that mattered. Then answer
 whatever is cited against you: **follow** it, **point to a real difference**, or **overturn** it and
 reopen the old results. The season leaves an illustrated casebook, a much amended trophy and a
-reputation. Signed rulings are saved in your browser, and you're told if a save fails or can't be read.
+reputation. You can then stand for another, up to five in all, and the losers come back with disputes
+aimed at your own rulings. Signed rulings are saved in your browser, and you're told if a save fails or
+can't be read.
 
 The page is HTML and SVG, written in Stet. Stet's pages are experimental, and this one has been tried
 only in Chromium.
@@ -23,6 +25,10 @@ only in Chromium.
 1. An earlier ruling binds when a new case has all its deciding facts and no new opposing ones.
 2. Members cite only real rulings that are still in force.
 3. Overturning a ruling lists exactly the later results that relied on it.
+4. Those three hold across seasons just as they do within one.
+5. Once a season opens, nothing short of pulping changes its disputes or their facts.
+6. As a season opens, each try-on is bound by its ruling, no loophole is bound by any ruling in force,
+   and no two disputes have the same facts.
 
 The brief leaves the rest open, and this is how it's settled here.
 
@@ -44,12 +50,39 @@ The brief leaves the rest open, and this is how it's settled here.
   counts as bound exactly when the ruling, if still in force, would be cited there as Binding.
 - **Each side has its own draft** while the dispute is on the table, with its marks, differences and
   overturnings. A card's button that changes sides adds to that side's draft. Only the draft on show
-  affects the cards and the reach, and signing enters just that one. Both go when a ruling is signed, a
-  new season starts or another tab moves the season on. Drafts aren't saved, so a reload loses them.
+  affects the cards and the reach, and signing enters just that one. Both go when a ruling is signed, the
+  casebook is pulped or another tab moves the season on. Drafts aren't saved, so a reload loses them.
 - **The chart** is printed in rows of eight, over as many sheets as it takes, with names of 7 points or
   more on A4 and Letter. A thread between two rows hangs from each of its knots and ends in a tag, such
   as "Overturned by No. 9" at one end and "Overturns No. 8" at the other. On screen it's one row,
   which opens with the latest ruling between its edges, and doesn't move the page.
+- **Choosing a knot** picks out its threads, to earlier rulings and later ones, and the knots at their
+  far ends. It fades the rest, and offers to go to the casebook entry. Choosing it again restores them.
+  The choice isn't saved or printed.
+
+### Later seasons
+
+- **Standing again** is offered at the general meeting, unless nobody has a dispute to bring or the
+  fifth season has ended. It keeps the casebook and the trophy, and is saved as a signing is. "Pulp the
+  casebook" wipes everything, after asking.
+- **Each member aims one dispute** at a ruling in force that they lost. A ruling's *bare case* is its
+  deciding facts and the facts that were against it. A *try-on* has just that, and its two members swap
+  sides. A *loophole* has one new opposing fact as well, and they keep their sides.
+- **They choose in turn,** and are heard in that order: Mrs Pargeter, Major Blount, Lady Thrupp, Mr
+  Okafor, Dr Nair, Young Kevin. The first, third and fifth prefer try-ons, and the others loopholes. Each
+  takes the first that they find of that kind, or else of the other, or brings none. They search their
+  defeats from the highest number down, and try extra facts in the Final's order. They skip the facts
+  of any other dispute, from any season, and a loophole that a ruling in force binds.
+- **A dispute is still heard if its ruling has fallen.** The hearing says so, and the member who
+  brought it stops arguing from that ruling.
+- **There's one casebook.** Results from any season can be reopened, and are reheard first, earliest
+  dispute first, on their old facts. A season ends when every dispute so far has a result.
+- **A rehearing belongs to the season that it's signed in,** for the casebook's headings and for the
+  meeting's figures and reputation. Its name goes on the dispute's old plate. "Were overturned" counts
+  what that season's rulings overturned, however old. The leading case comes from the whole book.
+- **A dispute's title, prize and date** go by its season and who brought it. Its story and its picture
+  are put together from its facts.
+- **The trophy** gains a tier for each season. Its names are never under 12 pixels.
 
 ## What's proved
 
