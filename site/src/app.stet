@@ -24,12 +24,12 @@ fn enter(next: Room) {
   desk.go_to_top()
 }
 
-action offer_new_season() {
+action offer_to_pulp() {
   skip if running
 
-  detail = "The casebook will be pulped, and the trophy polished blank."
+  detail = "Every season’s rulings will go, and the trophy will be polished blank."
   if await dialog.confirm(
-    "Start a new season?",
+    "Pulp the casebook?",
     detail: detail,
     accept: "Pulp it",
     is_destructive: true,
@@ -72,7 +72,7 @@ view Page() {
     </main>
     if not desk.rulings.is_empty() {
       <footer>
-        <button class="link" on.click={offer_new_season()}>"Start a new season"</button>
+        <button class="link" on.click={offer_to_pulp()}>"Pulp the casebook"</button>
       </footer>
     }
     <dialog.ConfirmDialog/>

@@ -79,7 +79,7 @@ test "a season that the first release left in the browser is carried on, and sta
   rule(tab, "The bowl counts", ["The Vicar saw it"])
   tab.reload()
   expect tab.texts(css("h2")) == ["The Drainpipe"]
-  tab.click("Start a new season")
+  tab.click("Pulp the casebook")
   tab.click("Pulp it")
   tab.reload()
   expect tab.texts(css("h2")) == ["The Tea Tent"]
@@ -107,14 +107,14 @@ test "a draft isn't signed into a season that has moved on unheard" {
   expect tab.texts(css("h2")) == ["The Spaniel"]
 }
 
-test "a new season has to be confirmed, and leaves nothing behind" {
+test "pulping has to be confirmed, and leaves nothing behind" {
   tab = open_season(season_of([:counts]))
   tab.click("The bowl counts")
   tab.click("Trophy")
-  tab.click("Start a new season")
+  tab.click("Pulp the casebook")
   tab.click("Cancel")
   expect tab.count(css(".engraved")) == 1
-  tab.click("Start a new season")
+  tab.click("Pulp the casebook")
   tab.click("Pulp it")
   expect tab.texts(css("h2")) == ["The Tea Tent"]
   expect not tab.is_visible("Sign the ruling")
@@ -131,11 +131,11 @@ test "a double click signs once" {
   expect tab.count(css(".entry")) == 1
 }
 
-test "an open dialog goes when another tab starts a new season" {
+test "an open dialog goes when another tab pulps the casebook" {
   tab = open_season(season_of([:dead]))
   tab.click("Overturn No. 1")
   other = open_tab("/")
-  other.click("Start a new season")
+  other.click("Pulp the casebook")
   other.click("Pulp it")
   expect tab.texts(css("h2")) == ["The Tea Tent"]
 }

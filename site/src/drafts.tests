@@ -51,9 +51,9 @@ test "a card's button that changes sides adds to that side's draft" {
   expect tab.texts(css("#marks label:has(:checked)")) == ["The Vicar saw it", "The shot was called"]
 }
 
-test "both drafts go when a new season starts" {
+test "both drafts go when the casebook is pulped" {
   tab = with_both_drafts()
-  tab.click("Start a new season")
+  tab.click("Pulp the casebook")
   tab.click("Pulp it")
   expect_no_drafts(tab)
 }

@@ -149,7 +149,7 @@ fn Desk.make(edit self, move: Move, tab: BrowserTab, edit rng: Rng) {
       self = Desk { model: @model }
     }
     :start_again => {
-      tab.click("Start a new season")
+      tab.click("Pulp the casebook")
       tab.click("Pulp it")
       self = Desk { model: Model {} }
     }

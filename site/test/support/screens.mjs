@@ -34,7 +34,7 @@ export const screens = [
   { name: "the casebook", clicks: [...overturned, room(2)] },
   { name: "the trophy", clicks: [...overturned, room(3)] },
   { name: "the general meeting", clicks: [...signed, ".announcement .primary"] },
-  { name: "a new season to confirm", clicks: ["footer .link"] },
+  { name: "a pulping to confirm", clicks: ["footer .link"] },
   { name: "an unreadable save", save: "jam", clicks: [] },
   { name: "a failed save", isStorageFull: true, clicks: signed },
 ];
