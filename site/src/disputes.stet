@@ -1,5 +1,6 @@
 // The season's twelve disputes, in the order that they come up. Each of the later ones remixes the
 // facts of earlier ones, so that whichever way those went, something comes back to bite.
+import ./challenges { Case }
 import ./facts { Fact, Verdict }
 import ./members { Member }
 
@@ -216,3 +217,10 @@ pub const disputes: List<Dispute> = [
     protest: "So do I, dear.",
   },
 ]
+
+pub const first_cases: List<Case> = disputes.map(it => Case {
+  season: 1,
+  bowler: it.bowler,
+  opponent: it.opponent,
+  facts: it.facts,
+})

@@ -31,6 +31,14 @@ pub fn sweeping_season(length: Size) -> Season {
   season
 }
 
+// Every bowl counts, for the first reason that there is, until the season ends.
+pub fn play_leniently(edit season: Season) {
+  while season.next_dispute() is some(next) {
+    deciding = disputes[next].facts.filter(fact => fact.favours == :counts)[..1]
+    season.decide(Decision { verdict: :counts, deciding, missing: Fact.all })
+  }
+}
+
 // The first two bowls count. The Drainpipe (No. 3) overturns both, and the reheard Tea Tent (No. 4)
 // follows it. The reheard Spaniel (No. 5) overturns the Drainpipe in its turn, so the Tea Tent
 // (No. 6) and the Drainpipe (No. 7) count after all. Then the Mole (No. 8) is distinguished from
