@@ -218,9 +218,5 @@ pub const disputes: List<Dispute> = [
   },
 ]
 
-pub const first_cases: List<Case> = disputes.map(it => Case {
-  season: 1,
-  bowler: it.bowler,
-  opponent: it.opponent,
-  facts: it.facts,
-})
+pub const first_cases: List<Case> =
+  disputes.map(it => Case { season: 1, bowler: it.bowler, opponent: it.opponent, facts: it.facts })

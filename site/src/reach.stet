@@ -2,12 +2,12 @@
 // them it would bind.
 import ./argument { Decision, citations }
 import ./book { Book }
-import ./disputes { disputes }
+import ./challenges { Case }
 import ./facts { Fact }
 import ./rulings { is_increasing }
 import ./season { Season }
 
-// Both lists have positions in `disputes`.
+// Both lists have positions in the season's `cases`.
 pub data Tally { waiting: List<Size>, bound: List<Size> }
 
 pub data Reach { new: Tally, rehearings: Tally }
@@ -19,7 +19,7 @@ pub fn reach_of(season: Season, draft: Decision) -> Reach? {
   // Each dispute that would have no result counts once, as a rehearing if it has been heard.
   claim if result is some(reach) and season.after(draft) is some(signed) {
     every dispute: Size {
-      is_waiting = dispute < disputes.size and signed.result_of(dispute) is none
+      is_waiting = dispute < season.cases.size and signed.result_of(dispute) is none
       reach.new.waiting.has(dispute) == (is_waiting and not season.has_heard(dispute))
         and reach.rehearings.waiting.has(dispute) == (is_waiting and season.has_heard(dispute))
     }
@@ -32,14 +32,14 @@ pub fn reach_of(season: Season, draft: Decision) -> Reach? {
 
   claim if result is some(reach) and season.after(draft) is some(signed) {
     position = season.book.rulings.size
-    reach.new.is_true_of(signed.book, position)
-      and reach.rehearings.is_true_of(signed.book, position)
+    reach.new.is_true_of(signed.book, position, season.cases)
+      and reach.rehearings.is_true_of(signed.book, position, season.cases)
   }
 
   signed = try season.after(draft)
   latest = season.book.rulings.size
   var unheard = List<Size>(), heard = List<Size>()
-  for dispute in 0..disputes.size {
+  for dispute in 0..season.cases.size {
     invariant is_increasing(unheard) and is_increasing(heard)
     invariant every seen: Size {
       is_waiting = seen < dispute and signed.result_of(seen) is none
@@ -51,25 +51,28 @@ pub fn reach_of(season: Season, draft: Decision) -> Reach? {
     if season.has_heard(dispute) { heard.push(dispute) } else { unheard.push(dispute) }
   }
 
-  Reach { new: tally(signed.book, latest, unheard), rehearings: tally(signed.book, latest, heard) }
+  Reach {
+    new: tally(signed.book, latest, season.cases, unheard),
+    rehearings: tally(signed.book, latest, season.cases, heard),
+  }
 }
 
-fn tally(book: Book, position: Size, take waiting: List<Size>) -> Tally {
+fn tally(book: Book, position: Size, cases: [Case], take waiting: List<Size>) -> Tally {
   proved require position < book.rulings.size and book.rulings[position].is_in_force
   proved require is_increasing(waiting)
-  claim result.waiting == old waiting and result.is_true_of(book, position)
+  claim result.waiting == old waiting and result.is_true_of(book, position, cases)
 
   precedent = book.rulings[position].precedent
-  bound = waiting.filter(dispute => precedent.binds(disputes[dispute].facts))
+  bound = waiting.filter(dispute => precedent.binds(cases[dispute].facts))
   Tally { waiting, bound }
 }
 
 // No dispute is counted twice, and one counts as bound exactly when the ruling at `position` would
 // be cited there as Binding.
-spec fn Tally.is_true_of(self, book: Book, position: Size) -> Bool {
+spec fn Tally.is_true_of(self, book: Book, position: Size, cases: [Case]) -> Bool {
   is_increasing(@waiting) and is_increasing(@bound) and every dispute: Size {
     @bound.has(dispute)
-      == (@waiting.has(dispute) and is_cited_as_binding(book, position, disputes[dispute].facts))
+      == (@waiting.has(dispute) and is_cited_as_binding(book, position, cases[dispute].facts))
   }
 }
 

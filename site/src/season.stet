@@ -1,10 +1,24 @@
-// One season: the casebook, and which dispute is on the table.
+// The current season, with all that it inherits: the casebook, and every dispute so far.
 import ./argument { Decision }
 import ./book { Book }
-import ./disputes { disputes }
+import ./challenges { Case, are_all_different, with_challenges }
+import ./disputes { first_cases }
 import ./rulings { Ruling }
 
-pub type Season { pub readonly book: Book, decisions: List<Decision> }
+pub const last_season = 5
+
+// What the Secretary does is to sign a decision, or to stand again, which is none. So a save from
+// before there were later seasons is a list of steps too.
+pub type Step = Decision?
+
+// A dispute is named by its position in `cases`. `openings` has, for each season, the size of the
+// book when it opened.
+pub type Season {
+  pub readonly book: Book,
+  pub readonly cases: List<Case>,
+  pub readonly openings: List<Size>,
+  steps: List<Step>,
+}
   // A dispute never has two results standing at once.
   claim every i, one in @book.rulings {
     every j, other in @book.rulings {
@@ -13,8 +27,10 @@ pub type Season { pub readonly book: Book, decisions: List<Decision> }
   }
 
   // The decisions that are saved are those in the book, and each was made on its dispute's facts.
-  claim @decisions.size == @book.rulings.size
-  claim every position, ruling in @book.rulings { is_record_of(ruling, @decisions[position]) }
+  claim decisions_in(@steps).size == @book.rulings.size
+  claim every position, ruling in @book.rulings {
+    is_record_of(ruling, decisions_in(@steps)[position], @cases)
+  }
 
   // No dispute is skipped.
   claim every ruling in @book.rulings {
@@ -23,15 +39,42 @@ pub type Season { pub readonly book: Book, decisions: List<Decision> }
     }
   }
 
-spec fn is_record_of(ruling: Ruling, decision: Decision) -> Bool {
-  ruling.dispute < disputes.size
-    and ruling.precedent.facts == disputes[ruling.dispute].facts
+  // No two disputes have the same facts, and each has something to be said for both sides.
+  claim are_all_different(@cases)
+  claim every case in @cases { case.is_contested() }
+
+  claim 1 <= @openings.size <= last_season
+
+  // Disputes are only ever added, and only as a season opens.
+  claim every method { keeps_disputes(old self, self) }
+
+spec fn keeps_disputes(was: Season, now: Season) -> Bool {
+  (now.number() > was.number() or now.cases.size == was.cases.size)
+    and now.cases.size >= was.cases.size
+    and every dispute, case in was.cases { now.cases[dispute] == case }
+}
+
+spec fn decisions_in(steps: [Step]) -> [Decision] { steps.filter_map(step => step) }
+
+spec fn is_record_of(ruling: Ruling, decision: Decision, cases: [Case]) -> Bool {
+  ruling.dispute < cases.size
+    and ruling.precedent.facts == cases[ruling.dispute].facts
     and ruling.precedent.verdict == decision.verdict
     and ruling.precedent.deciding == decision.deciding
     and ruling.overturned.map(it => it.position) == decision.overturns
 }
 
-pub fn Season.new() -> Season { Season { book: Book(), decisions: [] } }
+pub fn Season.new() -> Season {
+  Season { book: Book(), cases: first_cases, openings: [0], steps: [] }
+}
+
+pub fn Season.number(self) -> Size { @openings.size }
+
+// The positions in the book of the first ruling signed in season `number`, and of the one after its
+// last.
+pub fn Season.span(self, number: Size) -> (Size, Size) {
+  (@openings[number - 1], @openings.get(number) else @book.rulings.size)
+}
 
 // The position of the ruling that settles a dispute. A reopened dispute has none.
 pub fn Season.result_of(self, dispute: Size) -> Size? {
@@ -54,10 +97,10 @@ pub fn Season.has_heard(self, dispute: Size) -> Bool {
 // The earliest dispute with no result, so reopened ones are heard before anything new.
 pub fn Season.next_dispute(self) -> Size? {
   // The season isn't over until every dispute has a result that stands.
-  claim (result is none) == every dispute in 0..disputes.size { @result_of(dispute) is not none }
+  claim (result is none) == every dispute in 0..@cases.size { @result_of(dispute) is not none }
   claim if result is some(dispute) { @result_of(dispute) is none }
   claim if result is some(dispute) {
-    dispute < disputes.size and every earlier in 0..dispute { @result_of(earlier) is not none }
+    dispute < @cases.size and every earlier in 0..dispute { @result_of(earlier) is not none }
   }
 
   // Nobody whose result was reopened waits behind a new dispute.
@@ -65,7 +108,7 @@ pub fn Season.next_dispute(self) -> Size? {
     every ruling in @book.rulings { @result_of(ruling.dispute) is not none }
   }
 
-  for dispute in 0..disputes.size {
+  for dispute in 0..@cases.size {
     if @result_of(dispute) is none { return dispute }
   }
 
@@ -81,15 +124,15 @@ pub fn Season.decide(edit self, decision: Decision) {
   // changes nothing.
   claim succeeds
     == (before.next_dispute() is some(next)
-      and before.book.objection(disputes[next].facts, decision) is none)
+      and before.book.objection(before.cases[next].facts, decision) is none)
   claim if fails { identical(self, before) }
 
   // It judges the next dispute on that dispute's facts, and saves the decision as it was made.
   claim if succeeds and before.next_dispute() is some(next) {
-    @book.rulings.last() == before.book.draft(next, disputes[next].facts, decision)
+    @book.rulings.last() == before.book.draft(next, before.cases[next].facts, decision)
   }
 
-  claim if succeeds { @decisions == before.decisions + [decision] }
+  claim if succeeds { @steps == before.steps + [some(decision)] }
 
   // It takes the overturned rulings and their lists out of force, and changes no other ruling.
   claim if succeeds {
@@ -100,7 +143,7 @@ pub fn Season.decide(edit self, decision: Decision) {
   }
 
   dispute = @next_dispute() else fail SeasonOver {}
-  @book.enter(dispute, disputes[dispute].facts, decision)
+  @book.enter(dispute, @cases[dispute].facts, decision)
 
   // No dispute has been skipped, since the old rulings are still there and this was the earliest.
   prove every position, was in before.book.rulings {
@@ -121,46 +164,90 @@ pub fn Season.decide(edit self, decision: Decision) {
     any other in @book.rulings { other.dispute == earlier }
   }
 
-  @decisions.push(decision)
+  @steps.push(decision)
 }
 
-// A season is saved as its decisions. Loading makes them again, so it refuses any that break the
-// rules.
-pub Season is StandIn {
-  fn stand_in(self) -> List<Decision> { @decisions }
+// Why the Secretary can't stand again.
+pub type Bar = unfinished | served_in_full | no_disputes
 
-  fn from_stand_in(take decisions: List<Decision>) -> Season? {
-    claim result == replayed(old decisions)
+pub fn Season.bar(self) -> Bar? {
+  if @next_dispute() is not none { return :unfinished }
+  if @number() == last_season { return :served_in_full }
+  if @next_cases().size == @cases.size { :no_disputes } else { none }
+}
+
+fn Season.next_cases(self) -> List<Case> { with_challenges(@book.rulings, @cases, @number() + 1) }
+
+pub fn Season.stand_again(edit self) {
+  spec before = old self
+  spec is_over = before.next_dispute() is none
+
+  // It's allowed just when a season before the fifth has ended, and somebody has a dispute.
+  claim succeeds
+    == (is_over and before.number() < 5 and before.next_cases().size > before.cases.size)
+  claim succeeds == (before.bar() is none)
+  claim if fails { identical(self, before) }
+
+  // The casebook is kept, and the new season has just what the members bring to it.
+  claim @book == before.book
+  claim if succeeds {
+    @cases == with_challenges(@book.rulings, before.cases, @number())
+      and @openings == before.openings + [@book.rulings.size]
+      and @steps == before.steps + [none]
+  }
+
+  claim every dispute in before.cases.size..@cases.size {
+    @cases[dispute].season == @number()
+      and @cases[dispute].is_well_aimed(@book.rulings, before.cases)
+  }
+
+  if @bar() is some(bar) { fail bar }
+  @cases = @next_cases()
+  @openings.push(@book.rulings.size)
+  @steps.push(none)
+}
+
+// A season is saved as the steps that led to it. Loading takes them again, so it refuses any that
+// break the rules.
+pub Season is StandIn {
+  fn stand_in(self) -> List<Step> { @steps }
+
+  fn from_stand_in(take steps: List<Step>) -> Season? {
+    claim result == replayed(old steps)
 
     var season = Season()
-    for decision in decisions {
-      season.decide(decision) catch _ { return none }
+    for step in steps {
+      season.repeat(step) catch _ { return none }
     }
 
     season
   }
 }
 
-// `decide` on a copy, which is a form that a claim can call.
-pub fn Season.after(self, decision: Decision) -> Season? {
+fn Season.repeat(edit self, step: Step) {
+  if step is some(decision) { @decide(decision) } else { @stand_again() }
+}
+
+// `repeat` on a copy, which is a form that a claim can call.
+pub fn Season.after(self, take step: Step) -> Season? {
   var next = self
-  next.decide(decision) catch _ { return none }
+  next.repeat(step) catch _ { return none }
   next
 }
 
-// The season that's reached by making these decisions in turn, if they're all accepted.
-spec fn replayed(decisions: [Decision]) -> Season? {
-  last = decisions.last() else return Season()
-  earlier = replayed(decisions[..decisions.size - 1]) else return none
+// The season that's reached by taking these steps in turn, if they're all accepted.
+spec fn replayed(steps: [Step]) -> Season? {
+  last = steps.last() else return Season()
+  earlier = replayed(steps[..steps.size - 1]) else return none
   earlier.after(last)
 }
 
-// Any season that can be played is saved as just the decisions that were made, and loads from them
-// as it was.
-pub proof fn loads_as_it_was_played(decisions: [Decision]) {
-  claim if replayed(decisions) is some(season) {
-    season.stand_in() == decisions and Season.from_stand_in(season.stand_in()) == season
+// Any season that can be played is saved as just the steps that were taken, and loads from them as
+// it was.
+pub proof fn loads_as_it_was_played(steps: [Step]) {
+  claim if replayed(steps) is some(season) {
+    season.stand_in() == steps and Season.from_stand_in(season.stand_in()) == season
   }
 
-  if decisions.size > 0 { loads_as_it_was_played(decisions[..decisions.size - 1]) }
+  if steps.size > 0 { loads_as_it_was_played(steps[..steps.size - 1]) }
 }

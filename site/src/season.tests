@@ -1,9 +1,10 @@
 import json
 import random
 import ./argument { citations }
+import ./disputes { disputes }
 import ./facts { Verdict }
 import ./model { Model, draw_season }
-import ./secretaries { insist, season_of }
+import ./secretaries { insist, lenient_seasons, season_of }
 
 test "every dispute has two members, and something to be said for each" {
   dispute = disputes[each(0..disputes.size)]
@@ -112,4 +113,29 @@ test "a drawn season goes as it does in a plain model, and reads back the same" 
   }
 
   expect json.try_decode<Season>(json.encode(season)) == season
+}
+
+test "lenient play goes on for five seasons, and no more" {
+  var season = lenient_seasons(5)
+  expect [1, 2, 3, 4, 5].map(number => season.cases.count(it => it.season == number))
+    == [12, 6, 6, 4, 3]
+  expect season.span(5) == (28, 31)
+  expect season.stand_again() fails :served_in_full
+}
+
+test "the Secretary can't stand again in the middle of a season" {
+  var season = lenient_seasons(1)
+  season.stand_again()
+  expect season.stand_again() fails :unfinished
+  expect season.number() == 2 and season.span(2) == (12, 12)
+}
+
+test "standing again is saved before anything more is signed, and is only loaded where it's allowed" {
+  var season = lenient_seasons(1)
+  finished = json.encode(season)
+  season.stand_again()
+  expect json.encode(season) == finished.replace("}]", "},null]")
+  expect json.try_decode<Season>(json.encode(season)) == season
+  expect json.try_decode<Season>(finished.replace("}]", "},null,null]")) is none
+  expect json.try_decode<Season>("[null]") is none
 }

@@ -6,9 +6,10 @@ import ./season { Season }
 
 // Marks every fact on the winning side, distinguishes what can be, and overturns the rest.
 pub fn insist(edit season: Season, verdict: Verdict) {
-  dispute = disputes[season.next_dispute() else return]
-  var decision = Decision { verdict, deciding: dispute.facts_for(verdict), missing: Fact.all }
-  while season.book.objection(dispute.facts, decision) is some(:unanswered(position)) {
+  facts = season.cases[season.next_dispute() else return].facts
+  deciding = facts.filter(fact => fact.favours == verdict)
+  var decision = Decision { verdict, deciding, missing: Fact.all }
+  while season.book.objection(facts, decision) is some(:unanswered(position)) {
     decision.overturns.push(position)
   }
 
@@ -34,9 +35,21 @@ pub fn sweeping_season(length: Size) -> Season {
 // Every bowl counts, for the first reason that there is, until the season ends.
 pub fn play_leniently(edit season: Season) {
   while season.next_dispute() is some(next) {
-    deciding = disputes[next].facts.filter(fact => fact.favours == :counts)[..1]
+    deciding = season.cases[next].facts.filter(fact => fact.favours == :counts)[..1]
     season.decide(Decision { verdict: :counts, deciding, missing: Fact.all })
   }
+}
+
+// Plays that many seasons leniently, and stops at the last one's meeting.
+pub fn lenient_seasons(count: Size) -> Season {
+  var season = Season()
+  play_leniently(edit season)
+  for _ in 1..count {
+    season.stand_again()
+    play_leniently(edit season)
+  }
+
+  season
 }
 
 // The first two bowls count. The Drainpipe (No. 3) overturns both, and the reheard Tea Tent (No. 4)
