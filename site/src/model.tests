@@ -1,13 +1,16 @@
-// A plain model of a season, from README.md's words, with a Secretary who rules at random. It uses
-// the disputes and the Decision record, and none of the rules' code.
+// A plain model of the seasons, from README.md's words, with a Secretary who rules at random. It
+// uses the first disputes and the Decision record, and none of the rules' code.
 import random { Rng }
 import ./argument { Decision }
 import ./disputes { disputes }
 import ./facts { Fact, Verdict }
+import ./members { Member }
 
 // `rests_on` has every ruling that this one relies on, however indirectly.
 pub data Entry {
+  season: Size,
   dispute: Size,
+  facts: List<Fact>,
   decision: Decision,
   followed: List<Size>,
   distinguished: List<Size>,
@@ -15,14 +18,32 @@ pub data Entry {
   stands: Bool = true,
 }
 
-pub data Model { entries: List<Entry> = [] }
+// `aim` has who brought the dispute, its kind and the position of its ruling.
+pub data Listing {
+  season: Size,
+  bowler: Member,
+  opponent: Member,
+  facts: List<Fact>,
+  aim: (Member, Text, Size)? = none,
+}
+
+const first_listings: List<Listing> =
+  disputes.map(it => Listing { season: 1, bowler: it.bowler, opponent: it.opponent, facts: it.facts })
+
+// `steps` is what would be saved.
+pub data Model {
+  season: Size = 1,
+  listings: List<Listing> = first_listings,
+  entries: List<Entry> = [],
+  steps: List<Decision?> = [],
+}
 
 pub fn Entry.gone(self, facts: [Fact]) -> List<Fact> {
   @decision.deciding.filter(fact => not facts.has(fact))
 }
 
 pub fn Entry.new_opposing(self, facts: [Fact]) -> List<Fact> {
-  facts.filter(fact => fact.favours != @decision.verdict and not disputes[@dispute].facts.has(fact))
+  facts.filter(fact => fact.favours != @decision.verdict and not @facts.has(fact))
 }
 
 pub fn Entry.force(self, facts: [Fact]) -> Text {
@@ -40,14 +61,13 @@ pub fn Model.standing(self) -> List<Size> {
 }
 
 pub fn Model.next_dispute(self) -> Size? {
-  settled = @standing().map(position => disputes[@entries[position].dispute].incident)
-  disputes.find_where(dispute => not settled.has(dispute.incident))
+  (@to_rehear() + @unheard()).first()
 }
 
 // The disputes that have been heard, or else those that haven't, among those with no result.
 fn Model.waiting(self, was_heard: Bool) -> List<Size> {
   var found = List<Size>()
-  for dispute in 0..disputes.size {
+  for dispute in 0..@listings.size {
     hearings = @entries.filter(entry => entry.dispute == dispute)
     if hearings.all(entry => not entry.stands) and hearings.is_empty() != was_heard {
       found.push(dispute)
@@ -111,7 +131,7 @@ pub fn Model.draw_decision(self, facts: [Fact], edit rng: Rng) -> Decision {
 
 pub fn Model.decide(edit self, decision: Decision) {
   dispute = @next_dispute() else panic("the season is over")
-  facts = disputes[dispute].facts
+  facts = @listings[dispute].facts
   followed = @standing().filter(position => {
     earlier = @entries[position]
     is_adopted = earlier.gone(decision.deciding).is_empty()
@@ -127,7 +147,47 @@ pub fn Model.decide(edit self, decision: Decision) {
   distinguished = against.filter(position => @entries[position].stands)
   rests_on = @standing()
     .filter(position => followed.any(it => it == position or @entries[it].rests_on.has(position)))
-  @entries.push(Entry { dispute, decision, followed, distinguished, rests_on })
+  @entries.push(Entry { season: @season, dispute, facts, decision, followed, distinguished, rests_on })
+  @steps.push(decision)
+}
+
+// Every try-on or every loophole that a member could think of, in the order that they would.
+fn Model.ideas(self, member: Member, kind: Str) -> List<Listing> {
+  var ideas = List<Listing>()
+  for position in @standing().reversed() {
+    entry = @entries[position]
+    Listing { bowler, opponent, .. } = @listings[entry.dispute]
+    if member != (if entry.decision.verdict == :dead { bowler } else { opponent }) { continue }
+    bare = entry.decision.deciding + entry.facts.filter(it => it.favours != entry.decision.verdict)
+    idea = Listing { season: @season + 1, bowler, opponent, facts: bare, aim: (member, kind, position) }
+    if kind == "try-on" {
+      ideas.push(Listing { ..idea, bowler: opponent, opponent: bowler })
+      continue
+    }
+
+    for extra in entry.new_opposing(disputes[11].facts) {
+      if @standing().any(it => @entries[it].force(bare + [extra]) == "Binding") { continue }
+      ideas.push(Listing { ..idea, facts: bare + [extra] })
+    }
+  }
+
+  ideas.map(it => Listing { ..it, facts: disputes[11].facts.filter(fact => it.facts.has(fact)) })
+}
+
+// Returns false if the offer wouldn't be made.
+pub fn Model.stand_again(edit self) -> Bool {
+  if @next_dispute() is not none or @season == 5 { return false }
+  for turn, member in [Member.pargeter, :blount, :thrupp, :okafor, :nair, :kevin] {
+    kinds = if turn % 2 == 0 { ["try-on", "loophole"] } else { ["loophole", "try-on"] }
+    ideas = kinds.flat_map(kind => @ideas(member, kind))
+    fresh = ideas.first_where(idea => @listings.all(it => it.facts != idea.facts)) else continue
+    @listings.push(fresh)
+  }
+
+  if @next_dispute() is none { return false }
+  @season += 1
+  @steps.push(none)
+  true
 }
 
 // A season that's played for `length` rulings, or to its end. Some Secretaries think again when a
@@ -136,10 +196,28 @@ pub fn draw_season(length: Int, edit rng: Rng) -> Model {
   var model = Model {}
   second_thoughts = rng.below(4)
   for _ in 0..length {
-    facts = disputes[model.next_dispute() else break].facts
+    facts = model.listings[model.next_dispute() else break].facts
     var decision = model.draw_decision(facts, edit rng)
     for _ in 0..second_thoughts {
       if not decision.overturns.is_empty() { decision = model.draw_decision(facts, edit rng) }
+    }
+
+    model.decide(decision)
+  }
+
+  model
+}
+
+// Up to `length` rulings, by a Secretary who stands again whenever they can. They overturn so
+// seldom that most seasons end.
+pub fn draw_seasons(length: Int, edit rng: Rng) -> Model {
+  var model = Model {}
+  for _ in 0..length {
+    if model.next_dispute() is none and not model.stand_again() { break }
+    facts = model.listings[model.next_dispute() else panic("a season has a dispute")].facts
+    var decision = model.draw_decision(facts, edit rng)
+    while not decision.overturns.is_empty() and rng.chance(0.85) {
+      decision = model.draw_decision(facts, edit rng)
     }
 
     model.decide(decision)

@@ -3,7 +3,7 @@ import random
 import ./argument { citations }
 import ./disputes { disputes }
 import ./facts { Verdict }
-import ./model { Model, draw_season }
+import ./model { Listing, Model, draw_season, draw_seasons }
 import ./secretaries { insist, lenient_seasons, season_of }
 
 test "every dispute has two members, and something to be said for each" {
@@ -92,12 +92,27 @@ test "a season that the first release saved loads as the season that it was" {
   expect json.encode(season) == first_release_save
 }
 
-test "a drawn season goes as it does in a plain model, and reads back the same" (seed: u32) {
-  var rng = random.new(seed), season = Season(), model = Model {}
-  for position, entry in draw_season(60, edit rng).entries {
-    facts = disputes[entry.dispute].facts
+fn as_listing(case: Case) -> Listing {
+  aim = case.challenge.map(it => (it.member, "{it.kind().label}", it.target))
+  Listing {
+    season: case.season,
+    bowler: case.bowler,
+    opponent: case.opponent,
+    facts: case.facts,
+    aim,
+  }
+}
+
+fn expect_to_go_as(drawn: Model) {
+  var season = Season(), model = Model {}
+  for position, entry in drawn.entries {
+    if entry.season > model.season {
+      season.stand_again()
+      expect model.stand_again()
+    }
+
     for side in Verdict.all {
-      expect citations(season.book.rulings, facts, side) == model.cited(facts, side)
+      expect citations(season.book.rulings, entry.facts, side) == model.cited(entry.facts, side)
     }
 
     for target in model.standing() {
@@ -110,9 +125,30 @@ test "a drawn season goes as it does in a plain model, and reads back the same" 
     expect (ruling.followed, ruling.distinguished) == (entry.followed, entry.distinguished)
     expect season.book.rulings.map(it => it.is_in_force) == model.entries.map(it => it.stands)
     expect season.next_dispute() == model.next_dispute()
+    expect season.cases.map(as_listing) == model.listings
   }
 
+  expect json.encode(season) == json.encode(model.steps)
   expect json.try_decode<Season>(json.encode(season)) == season
+  expect (season.bar() is none) == model.stand_again()
+}
+
+test "a drawn season goes as it does in a plain model, and reads back the same" (seed: u32) {
+  var rng = random.new(seed)
+  expect_to_go_as(draw_season(60, edit rng))
+}
+
+test "so does a drawn run of seasons, with the same disputes brought to each" (seed: u32) {
+  set_time_limit(120s)
+  var rng = random.new(seed)
+  expect_to_go_as(draw_seasons(80, edit rng))
+}
+
+test "the drawn runs reach the fifth season, and reopen results from earlier ones" {
+  var rng = random.new(1)
+  runs = List.filled_by(20, _ => draw_seasons(80, edit rng))
+  expect runs.count(run => run.season == 5) >= 10
+  expect runs.count(run => run.entries.any(it => it.season > run.listings[it.dispute].season)) >= 10
 }
 
 test "lenient play goes on for five seasons, and no more" {
