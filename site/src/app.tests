@@ -1,6 +1,6 @@
 import json
 import test_tabs { css, open_tab, role }
-import ./disputes { disputes }
+import ./disputes { first_disputes }
 import ./facts { Fact, Verdict }
 import ./playing { open_season, rule }
 import ./secretaries { eventful, season_of }
@@ -27,7 +27,7 @@ test "each picture shows the Vicar, the call and the rest only where they're fac
   ]
   for (selector, fact) in drawn {
     expect tab.count(css(".hearing > .report {selector}"))
-      == disputes[index].facts.count(it => it == fact)
+      == first_disputes[index].facts.count(it => it == fact)
   }
 }
 

@@ -1,6 +1,7 @@
 // The Secretary's desk: the saved season, and the decisions that are being drafted.
 import storage
 import ./argument { Decision }
+import ./disputes { first_disputes }
 import ./facts { Fact, Verdict }
 import ./precedent { Precedent }
 import ./season { Season }
@@ -15,6 +16,7 @@ live saved = storage.slot("season", @inherited.value, area: :unsent, on.outside_
 
 pub live season = @saved.value
 pub live rulings = @season.book.rulings
+pub live disputes = first_disputes
 
 pub live is_save_unreadable =
   @saved.is_unreadable or (@saved.found is none and @inherited.is_unreadable)

@@ -1,6 +1,7 @@
-// The season's twelve disputes, in the order that they come up. Each of the later ones remixes the
-// facts of earlier ones, so that whichever way those went, something comes back to bite.
-import ./challenges { Case }
+// The first season's twelve disputes, in the order that they come up. Each of the later ones
+// remixes the facts of earlier ones, so that whichever way those went, something comes back to
+// bite.
+import ./challenges { Case, Challenge }
 import ./facts { Fact, Verdict }
 import ./members { Member }
 
@@ -18,9 +19,13 @@ pub type Incident =
   | brook
   | final
 
+// Only the first season's disputes happen by chance.
+pub type Origin = incident(Incident) | challenge(Challenge)
+
 // The bowler takes the prize if the bowl counts, and the opponent does if it's dead.
 pub data Dispute {
-  incident: Incident,
+  season: Size = 1,
+  origin: Origin,
   title: Text,
   date: Text,
   prize: Text,
@@ -44,9 +49,9 @@ pub fn Dispute.facts_for(self, verdict: Verdict) -> List<Fact> {
   @facts.filter(fact => fact.favours == verdict)
 }
 
-pub const disputes: List<Dispute> = [
+pub const first_disputes: List<Dispute> = [
   Dispute {
-    incident: :tea_tent,
+    origin: :incident(:tea_tent),
     title: "The Tea Tent",
     date: "24 April",
     prize: "Opening Singles",
@@ -60,7 +65,7 @@ pub const disputes: List<Dispute> = [
     protest: "That bowl has been through the refreshments.",
   },
   Dispute {
-    incident: :spaniel,
+    origin: :incident(:spaniel),
     title: "The Spaniel",
     date: "8 May",
     prize: "Spring Open",
@@ -74,7 +79,7 @@ pub const disputes: List<Dispute> = [
     protest: "There are paw prints in the egg and cress.",
   },
   Dispute {
-    incident: :drainpipe,
+    origin: :incident(:drainpipe),
     title: "The Drainpipe",
     date: "22 May",
     prize: "Veterans’ Match",
@@ -88,7 +93,7 @@ pub const disputes: List<Dispute> = [
     protest: "I had understood this to be a lawn game.",
   },
   Dispute {
-    incident: :mole,
+    origin: :incident(:mole),
     title: "The Mole",
     date: "5 June",
     prize: "Whitsun Stakes",
@@ -102,7 +107,7 @@ pub const disputes: List<Dispute> = [
     protest: "I can’t measure a shot that I can’t see, and the mole won’t say.",
   },
   Dispute {
-    incident: :trifle,
+    origin: :incident(:trifle),
     title: "The Trifle",
     date: "19 June",
     prize: "Midsummer Open",
@@ -116,7 +121,7 @@ pub const disputes: List<Dispute> = [
     protest: "That is no longer a bowl. It is a pudding.",
   },
   Dispute {
-    incident: :goose,
+    origin: :incident(:goose),
     title: "The Goose",
     date: "3 July",
     prize: "Captain’s Prize",
@@ -130,7 +135,7 @@ pub const disputes: List<Dispute> = [
     protest: "It was three yards short when she sat down!",
   },
   Dispute {
-    incident: :bus,
+    origin: :incident(:bus),
     title: "The Number 14 Bus",
     date: "17 July",
     prize: "Jubilee Match",
@@ -144,7 +149,7 @@ pub const disputes: List<Dispute> = [
     protest: "The bowl has been to Kettering.",
   },
   Dispute {
-    incident: :tortoise,
+    origin: :incident(:tortoise),
     title: "The Tortoise",
     date: "31 July",
     prize: "Club Handicap",
@@ -158,7 +163,7 @@ pub const disputes: List<Dispute> = [
     protest: "This is bowls, sir, not the cavalry.",
   },
   Dispute {
-    incident: :sprinkler,
+    origin: :incident(:sprinkler),
     title: "The Sprinkler",
     date: "14 August",
     prize: "August Singles",
@@ -172,7 +177,7 @@ pub const disputes: List<Dispute> = [
     protest: "The scones are now nine parts water.",
   },
   Dispute {
-    incident: :balloons,
+    origin: :incident(:balloons),
     title: "The Balloons",
     date: "28 August",
     prize: "Gala Challenge",
@@ -186,7 +191,7 @@ pub const disputes: List<Dispute> = [
     protest: "I only clapped because it was pretty.",
   },
   Dispute {
-    incident: :brook,
+    origin: :incident(:brook),
     title: "The Brook",
     date: "11 September",
     prize: "Harvest Stakes",
@@ -200,7 +205,7 @@ pub const disputes: List<Dispute> = [
     protest: "If I had wanted a regatta, I should have gone to Henley.",
   },
   Dispute {
-    incident: :final,
+    origin: :incident(:final),
     title: "The Final",
     date: "25 September",
     prize: "Championship",
@@ -218,5 +223,9 @@ pub const disputes: List<Dispute> = [
   },
 ]
 
-pub const first_cases: List<Case> =
-  disputes.map(it => Case { season: 1, bowler: it.bowler, opponent: it.opponent, facts: it.facts })
+pub const first_cases: List<Case> = first_disputes.map(it => Case {
+  season: it.season,
+  bowler: it.bowler,
+  opponent: it.opponent,
+  facts: it.facts,
+})

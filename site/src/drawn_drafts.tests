@@ -3,7 +3,7 @@ import json
 import random { Rng }
 import test_tabs { BrowserTab, css }
 import ./argument { Decision }
-import ./disputes { disputes }
+import ./disputes { first_disputes }
 import ./drawn_seasons { open_model, reach }
 import ./facts { Fact, Verdict }
 import ./model { Model, draw_season }
@@ -26,7 +26,7 @@ type Move =
   | rule_in_another_tab
 
 fn Desk.facts(self) -> List<Fact> {
-  disputes[@model.next_dispute() else panic("the season is over")].facts
+  first_disputes[@model.next_dispute() else panic("the season is over")].facts
 }
 
 fn Desk.draft(self) -> Decision? { @drafts.get(try @shown) }

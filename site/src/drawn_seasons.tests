@@ -3,7 +3,7 @@ import json
 import random { Rng }
 import test_tabs { BrowserTab, TabStorageArea, css, open_tab, role }
 import ./argument { Decision }
-import ./disputes { Dispute, disputes }
+import ./disputes { Dispute, first_disputes }
 import ./facts { Verdict }
 import ./model { Model, draw_season }
 import ./playing { rule }
@@ -58,7 +58,7 @@ pub fn open_model(model: Model) -> BrowserTab {
 }
 
 fn name(model: Model, position: Size) -> Text {
-  "{disputes[model.entries[position].dispute].title} (No. {position + 1})"
+  "{first_disputes[model.entries[position].dispute].title} (No. {position + 1})"
 }
 
 fn expect_citations(tab: BrowserTab, model: Model, dispute: Dispute) {
@@ -114,7 +114,7 @@ pub fn reach(model: Model) -> Text {
   var parts = List<Text>()
   for (noun, waiting) in [("new dispute", model.unheard()), ("rehearing", model.to_rehear())] {
     if waiting.is_empty() { continue }
-    bound = waiting.count(index => latest.force(disputes[index].facts) == "Binding")
+    bound = waiting.count(index => latest.force(first_disputes[index].facts) == "Binding")
     parts.push("{bound} of the {waiting.size} {noun}{if waiting.size == 1 { "" } else { "s" }}")
   }
 
@@ -131,7 +131,7 @@ test "the page cites what the model does, and signing reopens just what the dial
   var model = sitting.saved
   tab = open_model(model)
   for decision in sitting.to_make {
-    dispute = disputes[model.next_dispute() else panic("it was drawn for a dispute")]
+    dispute = first_disputes[model.next_dispute() else panic("it was drawn for a dispute")]
     expect tab.texts(css("h2")) == [dispute.title]
     expect_citations(tab, model, dispute)
 
@@ -181,7 +181,7 @@ fn expect_casebook(tab: BrowserTab, model: Model) {
 fn expect_trophy(tab: BrowserTab, model: Model) {
   var held = List<Text>(), struck = List<Text>()
   for entry in model.entries.sorted_by(it => it.dispute) {
-    dispute = disputes[entry.dispute]
+    dispute = first_disputes[entry.dispute]
     winner = if entry.decision.verdict == :counts { dispute.bowler } else { dispute.opponent }
     engraved = "{winner.engraved}{if entry.distinguished.is_empty() { "" } else { "*" }}"
     if entry.stands { held.push(engraved) } else { struck.push(engraved) }

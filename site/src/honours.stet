@@ -1,22 +1,22 @@
 // Who holds what, and what the engraver has been put through.
-import ./disputes { Incident, disputes }
+import ./disputes { Dispute }
 import ./members { Member }
 import ./rulings { Ruling }
 
-pub fn winner(ruling: Ruling) -> Member {
+pub fn winner(disputes: [Dispute], ruling: Ruling) -> Member {
   disputes[ruling.dispute].member_for(ruling.precedent.verdict)
 }
 
-pub fn loser(ruling: Ruling) -> Member {
+pub fn loser(disputes: [Dispute], ruling: Ruling) -> Member {
   disputes[ruling.dispute].member_for(ruling.precedent.verdict.opposite())
 }
 
 pub data Engraving { member: Member, is_struck: Bool, has_asterisk: Bool }
 
 // Nothing comes off brass, so a plate keeps every name that was ever put on it.
-pub fn plate(rulings: [Ruling], dispute: Size) -> List<Engraving> {
+pub fn plate(disputes: [Dispute], rulings: [Ruling], dispute: Size) -> List<Engraving> {
   rulings.filter(ruling => ruling.dispute == dispute).map(ruling => Engraving {
-    member: winner(ruling),
+    member: winner(disputes, ruling),
     is_struck: not ruling.is_in_force,
     has_asterisk: not ruling.distinguished.is_empty(),
   })
@@ -24,13 +24,14 @@ pub fn plate(rulings: [Ruling], dispute: Size) -> List<Engraving> {
 
 pub fn names_struck(rulings: [Ruling]) -> Int { rulings.count(ruling => not ruling.is_in_force) }
 
-pub fn prizes(rulings: [Ruling], member: Member) -> List<Text> {
-  won = rulings.filter(ruling => ruling.is_in_force and winner(ruling) == member)
+pub fn prizes(disputes: [Dispute], rulings: [Ruling], member: Member) -> List<Text> {
+  won = rulings.filter(ruling => ruling.is_in_force and winner(disputes, ruling) == member)
   won.sorted_by(ruling => ruling.dispute).map(ruling => disputes[ruling.dispute].prize)
 }
 
 // By custom, whatever helped a bowl to count is soldered on to the trophy.
-pub fn ornaments(rulings: [Ruling]) -> List<Incident> {
+// These are the disputes that did so.
+pub fn ornaments(rulings: [Ruling]) -> List<Size> {
   counted = rulings.filter(ruling => ruling.is_in_force and ruling.precedent.verdict == :counts)
-  counted.map(ruling => disputes[ruling.dispute].incident)
+  counted.map(ruling => ruling.dispute)
 }

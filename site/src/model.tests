@@ -2,7 +2,7 @@
 // uses the first disputes and the Decision record, and none of the rules' code.
 import random { Rng }
 import ./argument { Decision }
-import ./disputes { disputes }
+import ./disputes { first_disputes }
 import ./facts { Fact, Verdict }
 import ./members { Member }
 
@@ -27,8 +27,12 @@ pub data Listing {
   aim: (Member, Text, Size)? = none,
 }
 
-const first_listings: List<Listing> =
-  disputes.map(it => Listing { season: 1, bowler: it.bowler, opponent: it.opponent, facts: it.facts })
+const first_listings: List<Listing> = first_disputes.map(it => Listing {
+  season: 1,
+  bowler: it.bowler,
+  opponent: it.opponent,
+  facts: it.facts,
+})
 
 // `steps` is what would be saved.
 pub data Model {
@@ -60,9 +64,7 @@ pub fn Model.standing(self) -> List<Size> {
   found
 }
 
-pub fn Model.next_dispute(self) -> Size? {
-  (@to_rehear() + @unheard()).first()
-}
+pub fn Model.next_dispute(self) -> Size? { (@to_rehear() + @unheard()).first() }
 
 // The disputes that have been heard, or else those that haven't, among those with no result.
 fn Model.waiting(self, was_heard: Bool) -> List<Size> {
@@ -147,7 +149,16 @@ pub fn Model.decide(edit self, decision: Decision) {
   distinguished = against.filter(position => @entries[position].stands)
   rests_on = @standing()
     .filter(position => followed.any(it => it == position or @entries[it].rests_on.has(position)))
-  @entries.push(Entry { season: @season, dispute, facts, decision, followed, distinguished, rests_on })
+  @entries.push(Entry {
+    season: @season,
+    dispute,
+    facts,
+    decision,
+    followed,
+    distinguished,
+    rests_on,
+  })
+
   @steps.push(decision)
 }
 
@@ -159,19 +170,29 @@ fn Model.ideas(self, member: Member, kind: Str) -> List<Listing> {
     Listing { bowler, opponent, .. } = @listings[entry.dispute]
     if member != (if entry.decision.verdict == :dead { bowler } else { opponent }) { continue }
     bare = entry.decision.deciding + entry.facts.filter(it => it.favours != entry.decision.verdict)
-    idea = Listing { season: @season + 1, bowler, opponent, facts: bare, aim: (member, kind, position) }
+    idea = Listing {
+      season: @season + 1,
+      bowler,
+      opponent,
+      facts: bare,
+      aim: (member, kind, position),
+    }
+
     if kind == "try-on" {
       ideas.push(Listing { ..idea, bowler: opponent, opponent: bowler })
       continue
     }
 
-    for extra in entry.new_opposing(disputes[11].facts) {
+    for extra in entry.new_opposing(first_disputes[11].facts) {
       if @standing().any(it => @entries[it].force(bare + [extra]) == "Binding") { continue }
       ideas.push(Listing { ..idea, facts: bare + [extra] })
     }
   }
 
-  ideas.map(it => Listing { ..it, facts: disputes[11].facts.filter(fact => it.facts.has(fact)) })
+  ideas.map(it => Listing {
+    ..it,
+    facts: first_disputes[11].facts.filter(fact => it.facts.has(fact)),
+  })
 }
 
 // Returns false if the offer wouldn't be made.

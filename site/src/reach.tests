@@ -1,5 +1,5 @@
 import test_tabs { css, open_tab }
-import ./disputes { disputes }
+import ./disputes { first_disputes }
 import ./facts { Verdict }
 import ./playing { at_the_drainpipe, open_season, overturn, rule, sign_and_move_on }
 import ./secretaries { season_of }
@@ -34,12 +34,12 @@ test "the reach counts a rehearing that the draft doesn't bind" {
 
 test "with no new disputes left, the reach is of the rehearings alone" {
   tab = open_tab("/")
-  for dispute in disputes[..11] {
+  for dispute in first_disputes[..11] {
     rule(tab, "The bowl is dead", dispute.facts_for(:dead).map(fact => fact.label))
   }
 
   tab.click("The bowl counts")
-  for fact in disputes[11].facts_for(:counts) {
+  for fact in first_disputes[11].facts_for(:counts) {
     if fact != :vicar { tab.click(fact.label) }
   }
 

@@ -1,20 +1,20 @@
 import json
 import random
 import ./argument { citations }
-import ./disputes { disputes }
+import ./disputes { first_disputes }
 import ./facts { Verdict }
 import ./model { Listing, Model, draw_season, draw_seasons }
 import ./secretaries { insist, lenient_seasons, season_of }
 
 test "every dispute has two members, and something to be said for each" {
-  dispute = disputes[each(0..disputes.size)]
+  dispute = first_disputes[each(0..first_disputes.size)]
   expect dispute.bowler != dispute.opponent
   expect Verdict.all.all(verdict => not dispute.facts_for(verdict).is_empty())
 }
 
 test "however narrowly the Tea Tent is decided, it binds one of the next two disputes" {
-  expect season_of([:dead]).book.rulings[0].precedent.binds(disputes[1].facts)
-  expect season_of([:counts]).book.rulings[0].precedent.binds(disputes[2].facts)
+  expect season_of([:dead]).book.rulings[0].precedent.binds(first_disputes[1].facts)
+  expect season_of([:counts]).book.rulings[0].precedent.binds(first_disputes[2].facts)
 }
 
 test "reopened disputes are heard again, oldest first, before anything new" {
@@ -35,7 +35,7 @@ test "nothing can be decided once the season is over" {
 
 // The verdict that the next dispute is bound to, or either if it's open.
 fn verdict_by_the_book(season: Season, dispute: Size) -> Verdict {
-  facts = disputes[dispute].facts
+  facts = first_disputes[dispute].facts
   binding = season.book.rulings.first_where(it => it.is_in_force and it.precedent.binds(facts))
   binding?.precedent.verdict else :counts
 }
@@ -44,7 +44,7 @@ test "whatever has gone before, the season can be finished with no more overturn
   verdicts: [Verdict; 20],
 ) {
   var season = season_of(verdicts)
-  for _ in disputes {
+  for _ in first_disputes {
     insist(edit season, verdict_by_the_book(season, season.next_dispute() else break))
   }
 

@@ -1,6 +1,6 @@
 // Ways for a test to play a season without the page.
 import ./argument { Decision }
-import ./disputes { disputes }
+import ./disputes { first_disputes }
 import ./facts { Fact, Verdict }
 import ./season { Season }
 
@@ -25,7 +25,7 @@ pub fn season_of(verdicts: [Verdict]) -> Season {
 // Every bowl is dead for a single reason, so each ruling reaches as far as it can.
 pub fn sweeping_season(length: Size) -> Season {
   var season = Season()
-  for dispute in disputes[..length] {
+  for dispute in first_disputes[..length] {
     season.decide(Decision { verdict: :dead, deciding: dispute.facts_for(:dead)[..1] })
   }
 

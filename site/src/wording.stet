@@ -1,5 +1,5 @@
 // How rulings are put into words.
-import ./disputes { disputes }
+import ./disputes { Dispute }
 import ./facts { Fact }
 import ./honours { winner }
 import ./precedent { Precedent }
@@ -14,12 +14,12 @@ pub fn numbers(positions: [Size]) -> Text {
 expect numbers([0]) == "No. 1"
 expect numbers([8, 10, 12]) == "Nos. 9, 11 and 13"
 
-pub fn name(rulings: [Ruling], position: Size) -> Text {
+pub fn name(disputes: [Dispute], rulings: [Ruling], position: Size) -> Text {
   "{disputes[rulings[position].dispute].title} ({number(position)})"
 }
 
-pub fn names(rulings: [Ruling], positions: [Size]) -> Text {
-  listed(positions.map(position => name(rulings, position)))
+pub fn names(disputes: [Dispute], rulings: [Ruling], positions: [Size]) -> Text {
+  listed(positions.map(position => name(disputes, rulings, position)))
 }
 
 pub fn listed(items: [Text]) -> Text {
@@ -44,34 +44,38 @@ pub fn difference(fact: Fact, facts: [Fact]) -> Text {
   "this time {if facts.has(fact) { fact.clause } else { fact.denial }}"
 }
 
-pub fn result(ruling: Ruling) -> Text {
-  "{winner(ruling).title}’s {disputes[ruling.dispute].prize}"
+pub fn result(disputes: [Dispute], ruling: Ruling) -> Text {
+  "{winner(disputes, ruling).title}’s {disputes[ruling.dispute].prize}"
 }
 
-pub fn standing(rulings: [Ruling], position: Size) -> Text {
+pub fn standing(disputes: [Dispute], rulings: [Ruling], position: Size) -> Text {
   match fate(rulings, position) {
     :standing => "In force."
-    :overturned(by) => "Overturned by {name(rulings, by)}."
-    :reopened(by, cause) => "Reopened when {name(rulings, by)} overturned {name(rulings, cause)}."
+    :overturned(by) => "Overturned by {name(disputes, rulings, by)}."
+    :reopened(by, cause) =>
+      "Reopened when {name(disputes, rulings, by)} overturned {name(disputes, rulings, cause)}."
   }
 }
 
 // A sentence for each way that a ruling dealt with earlier ones.
-pub fn treatment(rulings: [Ruling], ruling: Ruling) -> List<Text> {
+pub fn treatment(disputes: [Dispute], rulings: [Ruling], ruling: Ruling) -> List<Text> {
   var lines = List<Text>()
-  if not ruling.followed.is_empty() { lines.push("Follows {names(rulings, ruling.followed)}.") }
+  if not ruling.followed.is_empty() {
+    lines.push("Follows {names(disputes, rulings, ruling.followed)}.")
+  }
+
   if not ruling.distinguished.is_empty() {
-    lines.push("Distinguishes {names(rulings, ruling.distinguished)}.")
+    lines.push("Distinguishes {names(disputes, rulings, ruling.distinguished)}.")
   }
 
   for it in ruling.overturned {
     reopening = if it.reopened.is_empty() {
       ""
     } else {
-      ", which reopens {names(rulings, it.reopened)}"
+      ", which reopens {names(disputes, rulings, it.reopened)}"
     }
 
-    lines.push("Overturns {name(rulings, it.position)}{reopening}.")
+    lines.push("Overturns {name(disputes, rulings, it.position)}{reopening}.")
   }
 
   lines

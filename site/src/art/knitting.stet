@@ -1,6 +1,6 @@
 // The rulings as a row of bowls, with a thread from each to the earlier ones that it dealt with.
 // On paper it's split into short rows, and a thread between two of them has a tag at each end.
-import ../disputes { disputes }
+import ../disputes { Dispute }
 import ../rulings { Ruling }
 import ../wording
 
@@ -80,14 +80,14 @@ fn printed_row(all: [Thread], first: Size) -> Row {
 }
 
 // Each dispute with no result has an empty place after the rulings.
-fn places(rulings: [Ruling]) -> Size {
+fn places(disputes: [Dispute], rulings: [Ruling]) -> Size {
   rulings.size + disputes.size - rulings.count(ruling => ruling.is_in_force)
 }
 
 // This is the scale of a chart that has to scroll, since it's shrunk no further than that.
 fn in_pixels(units: Int) -> Int { units * 3 / 4 }
 
-pub view Knitting(rulings: List<Ruling>) {
+pub view Knitting(disputes: List<Dispute>, rulings: List<Ruling>) {
   // The latest ruling opens near the middle. Scrolling it into view would move the page as well.
   task show_latest {
     middle = min(Window.size().0, widest_frame) / 2
@@ -96,7 +96,7 @@ pub view Knitting(rulings: List<Ruling>) {
   }
 
   all = threads(rulings)
-  length = places(rulings)
+  length = places(disputes, rulings)
 
   <figure class="knitting sheet">
     <figcaption>
@@ -107,18 +107,22 @@ pub view Knitting(rulings: List<Ruling>) {
     </figcaption>
     <div id="chart" class="scroller">
       <div style.min-width="{in_pixels(length * spacing)}px">
-        <Drawing rulings={rulings} row={Row { first: 0, length, threads: all }}/>
+        <Drawing
+          disputes={disputes}
+          rulings={rulings}
+          row={Row { first: 0, length, threads: all }}
+        />
       </div>
     </div>
     for first in 0..length by printed_row_length {
-      <PrintedRow rulings={rulings} row={printed_row(all, first)}/>
+      <PrintedRow disputes={disputes} rulings={rulings} row={printed_row(all, first)}/>
     }
   </figure>
 }
 
-view PrintedRow(rulings: List<Ruling>, row: Row) {
+view PrintedRow(disputes: List<Dispute>, rulings: List<Ruling>, row: Row) {
   <div class="printed-row">
-    <Drawing rulings={rulings} row={row}/>
+    <Drawing disputes={disputes} rulings={rulings} row={row}/>
 
     // A tag can name any number of rulings, so it's text that wraps, and not part of the drawing.
     <div class="tags">
@@ -135,7 +139,7 @@ view PrintedRow(rulings: List<Ruling>, row: Row) {
   </div>
 }
 
-view Drawing(rulings: List<Ruling>, row: Row) {
+view Drawing(disputes: List<Dispute>, rulings: List<Ruling>, row: Row) {
   above = 26 + room_for(row.threads, -1)
   below = 48 + room_for(row.threads, 1) + if row.loose.all(it => it.is_empty()) { 0 } else { 14 }
 
@@ -153,9 +157,9 @@ view Drawing(rulings: List<Ruling>, row: Row) {
         <path class="loose-end strand-{end.strand.name}" d="M{x} 42V{below}"/>
       }
     }
-    for position in row.first..min(row.first + row.length, places(rulings)) {
+    for position in row.first..min(row.first + row.length, places(disputes, rulings)) {
       if rulings.get(position) is some(ruling) {
-        <Knot position={position} ruling={ruling}/>
+        <Knot position={position} ruling={ruling} title={disputes[ruling.dispute].title}/>
       } else {
         <circle class="to-come" cx={x_of(position)} r="16"/>
       }
@@ -163,7 +167,7 @@ view Drawing(rulings: List<Ruling>, row: Row) {
   </svg>
 }
 
-view Knot(position: Size, ruling: Ruling) {
+view Knot(position: Size, ruling: Ruling, title: Str) {
   <g
     class="knot for-{ruling.precedent.verdict.name}"
     class.cut={not ruling.is_in_force}
@@ -171,6 +175,6 @@ view Knot(position: Size, ruling: Ruling) {
   >
     <circle r="17"/>
     <text class="numeral" y="6">"{position + 1}"</text>
-    <text class="name" y="35">{disputes[ruling.dispute].title.replace("The ", "")}</text>
+    <text class="name" y="35">{title.replace("The ", "")}</text>
   </g>
 }

@@ -39,6 +39,8 @@ pub fn mood_of(side: Verdict, verdict: Verdict?) -> Mood {
 }
 
 pub view Scene(dispute: Dispute, verdict: Verdict? = none, is_rolling: Bool = false) {
+  :incident(incident) = dispute.origin else return
+
   <svg
     class="scene inked"
     class.rolling={is_rolling}
@@ -52,13 +54,13 @@ pub view Scene(dispute: Dispute, verdict: Verdict? = none, is_rolling: Bool = fa
     }
     if dispute.facts.has(:vicar) { <g class="vicar" transform="translate(522 208)"><Vicar/></g> }
     <path d="M26 306h76l-6 22h-82z" fill="#4a4a4f"/>
-    <path class="trail" d={trail(dispute.incident)}/>
+    <path class="trail" d={trail(incident)}/>
     <circle cx="498" cy="301" r="6" fill="#fff"/>
-    <g class="bowl" style.offset-path={route(dispute.incident)}>
-      <Bowl/><Costume incident={dispute.incident}/>
+    <g class="bowl" style.offset-path={route(incident)}>
+      <Bowl/><Costume incident={incident}/>
     </g>
-    <Props incident={dispute.incident}/>
-    <Players dispute={dispute} verdict={verdict}/>
+    <Props incident={incident}/>
+    <Players dispute={dispute} call={call(incident)} verdict={verdict}/>
   </svg>
 }
 
@@ -68,7 +70,7 @@ view Bowl() {
   <path d="M-8-3q2-5 6-5" stroke="#fff" opacity=".6"/>
 }
 
-view Players(dispute: Dispute, verdict: Verdict?) {
+view Players(dispute: Dispute, call: Str, verdict: Verdict?) {
   is_clapping = dispute.facts.has(:applause)
 
   <g transform="translate(58 318)">
@@ -82,8 +84,6 @@ view Players(dispute: Dispute, verdict: Verdict?) {
   </g>
   if dispute.facts.has(:announced) {
     <path d="M18 108h122q8 0 8 8v18q0 8-8 8h-74l-12 56l-4-56h-32q-8 0-8-8v-18q0-8 8-8" fill="#fff"/>
-    <text class="call" x="79" y="130" font-size="13" font-style="italic">
-      {call(dispute.incident)}
-    </text>
+    <text class="call" x="79" y="130" font-size="13" font-style="italic">{call}</text>
   }
 }

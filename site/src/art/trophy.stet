@@ -1,5 +1,5 @@
 // The club's one trophy, on a plinth with a brass plate for each dispute's prize.
-import ../disputes { disputes }
+import ../disputes { Dispute }
 import ../honours { Engraving }
 import ../rulings { Ruling }
 import ./cup { Cup, Ornament }
@@ -10,12 +10,12 @@ const line_height = 22
 data Tier { first: Size, plates: Size, top: Int, height: Int }
 
 // Each tier is as deep as its most amended plate needs.
-fn tiers(rulings: [Ruling]) -> List<Tier> {
+fn tiers(disputes: [Dispute], rulings: [Ruling]) -> List<Tier> {
   var found = List<Tier>(), first = 0, top = 0
   for plates in [3, 4, 5] {
     var lines = 1
     for dispute in first..first + plates {
-      lines = max(lines, honours.plate(rulings, dispute).size)
+      lines = max(lines, honours.plate(disputes, rulings, dispute).size)
     }
 
     height = 54 + lines * line_height
@@ -27,8 +27,8 @@ fn tiers(rulings: [Ruling]) -> List<Tier> {
   found
 }
 
-pub view Trophy(rulings: List<Ruling>) {
-  plinth = tiers(rulings)
+pub view Trophy(disputes: List<Dispute>, rulings: List<Ruling>) {
+  plinth = tiers(disputes, rulings)
 
   <svg
     class="trophy inked"
@@ -37,12 +37,16 @@ pub view Trophy(rulings: List<Ruling>) {
     aria-label="The Quibbling Cup"
   >
     <Cup names_struck={honours.names_struck(rulings)}/>
-    for incident in honours.ornaments(rulings) { <Ornament incident={incident}/> }
-    for tier in plinth key tier.first { <Plinth tier={tier} rulings={rulings}/> }
+    for dispute in honours.ornaments(rulings) {
+      if disputes[dispute].origin is :incident(incident) { <Ornament incident={incident}/> }
+    }
+    for tier in plinth key tier.first {
+      <Plinth tier={tier} disputes={disputes} rulings={rulings}/>
+    }
   </svg>
 }
 
-view Plinth(tier: Tier, rulings: List<Ruling>) {
+view Plinth(tier: Tier, disputes: List<Dispute>, rulings: List<Ruling>) {
   width = tier.plates * plate_pitch + 16
 
   <g transform="translate({-width / 2} {tier.top})">
@@ -55,7 +59,7 @@ view Plinth(tier: Tier, rulings: List<Ruling>) {
         data-dispute={dispute}
         transform="translate({8 + place * plate_pitch + plate_pitch / 2} 18)"
       >
-        <Plate prize={disputes[dispute].prize} names={honours.plate(rulings, dispute)}/>
+        <Plate prize={disputes[dispute].prize} names={honours.plate(disputes, rulings, dispute)}/>
       </g>
     }
   </g>

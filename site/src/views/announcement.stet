@@ -3,7 +3,6 @@ import icons { Icon }
 import ../art/knitting { Knitting }
 import ../art/people { Mood }
 import ../desk
-import ../disputes { disputes }
 import ../honours
 import ../remarks
 import ../wording
@@ -11,10 +10,10 @@ import ./parts { Remark, StampedScene }
 
 pub view Announcement(position: Size) {
   ruling = desk.rulings.get(position) else return
-  dispute = disputes[ruling.dispute]
-  winner = honours.winner(ruling)
-  loser = honours.loser(ruling)
-  earlier_names = honours.plate(desk.rulings[..position], ruling.dispute)
+  dispute = desk.disputes[ruling.dispute]
+  winner = honours.winner(desk.disputes, ruling)
+  loser = honours.loser(desk.disputes, ruling)
+  earlier_names = honours.plate(desk.disputes, desk.rulings[..position], ruling.dispute)
   verb = if earlier_names.last()?.member == winner { "keeps" } else { "takes" }
 
   <article class="report announcement">
@@ -23,7 +22,9 @@ pub view Announcement(position: Size) {
       <p class="kicker">"Ruling {wording.number(position)} · {dispute.title}"</p>
       <h2>"{winner.title} {verb} the {dispute.prize}"</h2>
       <p class="holding">{wording.holding(ruling.precedent)}</p>
-      for line in wording.treatment(desk.rulings, ruling) { <p class="treatment">{line}</p> }
+      for line in wording.treatment(desk.disputes, desk.rulings, ruling) {
+        <p class="treatment">{line}</p>
+      }
       <Remark
         member={winner}
         mood={Mood.pleased}
@@ -38,6 +39,6 @@ pub view Announcement(position: Size) {
         "Next business"<Icon name={icons.arrow_right}/>
       </button>
     </div>
-    <Knitting rulings={desk.rulings}/>
+    <Knitting disputes={desk.disputes} rulings={desk.rulings}/>
   </article>
 }

@@ -2,7 +2,6 @@
 import icons { Icon }
 import ../art/knitting { Knitting }
 import ../desk
-import ../disputes { disputes }
 import ../rulings { Ruling }
 import ../wording
 import ./parts { StampedScene }
@@ -25,7 +24,7 @@ pub view Casebook() {
         <button on.click={Window.print()}><Icon name={icons.printer}/>"Print the casebook"</button>
       }
     </header>
-    if not rulings.is_empty() { <Knitting rulings={rulings}/> }
+    if not rulings.is_empty() { <Knitting disputes={desk.disputes} rulings={rulings}/> }
     <ol>
       for position, ruling in rulings key position { <Entry position={position} ruling={ruling}/> }
     </ol>
@@ -33,15 +32,17 @@ pub view Casebook() {
 }
 
 view Entry(position: Size, ruling: Ruling) {
-  dispute = disputes[ruling.dispute]
+  dispute = desk.disputes[ruling.dispute]
 
   <li class="entry sheet" class.fallen={not ruling.is_in_force}>
     <div class="picture"><StampedScene dispute={dispute} verdict={ruling.precedent.verdict}/></div>
     <p class="kicker">"{dispute.bowler.title} v {dispute.opponent.title}"</p>
-    <h3>{wording.name(desk.rulings, position)}</h3>
+    <h3>{wording.name(desk.disputes, desk.rulings, position)}</h3>
     <small>{dispute.story}</small>
     <p class="held">{wording.holding(ruling.precedent)}</p>
-    for line in wording.treatment(desk.rulings, ruling) { <p class="treatment">{line}</p> }
-    <p class="standing">{wording.standing(desk.rulings, position)}</p>
+    for line in wording.treatment(desk.disputes, desk.rulings, ruling) {
+      <p class="treatment">{line}</p>
+    }
+    <p class="standing">{wording.standing(desk.disputes, desk.rulings, position)}</p>
   </li>
 }

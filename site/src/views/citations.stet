@@ -2,7 +2,7 @@
 import ../argument { Answer, citations }
 import ../art/scene { Scene }
 import ../desk
-import ../disputes { Dispute, disputes }
+import ../disputes { Dispute }
 import ../facts { Fact, Verdict }
 import ../remarks
 import ../rulings { Ruling }
@@ -22,7 +22,7 @@ pub view Citations(dispute: Dispute, side: Verdict) {
 
 fn opening(dispute: Dispute, cited: Ruling) -> Text {
   member = dispute.member_for(cited.precedent.verdict)
-  earlier = disputes[cited.dispute]
+  earlier = desk.disputes[cited.dispute]
   if earlier.member_for(cited.precedent.verdict.opposite()) == member {
     return remarks.on_citing_own_defeat(earlier.title)
   }
@@ -46,10 +46,10 @@ view Citation(dispute: Dispute, position: Size) {
     class.unanswered={answer is some(:unanswered)}
     tabindex="-1"
   >
-    <div class="framed" aria-hidden="true"><Scene dispute={disputes[cited.dispute]}/></div>
+    <div class="framed" aria-hidden="true"><Scene dispute={desk.disputes[cited.dispute]}/></div>
     <div class="words">
       <header>
-        <h4>{wording.name(desk.rulings, position)}</h4>
+        <h4>{wording.name(desk.disputes, desk.rulings, position)}</h4>
         <span class="force force-{force.name}">{force.label}</span>
       </header>
       <p>{wording.holding(cited.precedent)}</p>

@@ -1,4 +1,5 @@
 import test_tabs { BrowserTab, css, open_tab, role }
+import ../disputes { first_disputes }
 import ../playing { open_season, rule, sign_and_move_on }
 import ../secretaries { season_of, sweeping_season }
 
@@ -84,7 +85,7 @@ test "no fact tells a case apart from a ruling that binds it, and trying changes
   rule(tab, "The bowl is dead", ["The tea suffered"])
   tab.click("Point to a difference from No. 1")
   tab.click("Then: It arrived under its own steam")
-  for fact in disputes[1].facts { tab.click("Now: {fact.label}") }
+  for fact in first_disputes[1].facts { tab.click("Now: {fact.label}") }
   expect tab.has_text(role(:dialog), "it makes my case stronger")
   tab.press("escape")
   expect not tab.is_visible(role(:dialog)) and not tab.is_visible("Sign the ruling")
@@ -95,7 +96,7 @@ test "the member's reply doesn't hide the fact that the keyboard is on" {
   tab = open_season(sweeping_season(11))
   tab.resize(1280, 800)
   tab.click("Point to a difference from No. 1")
-  for _ in disputes[0].facts + disputes[11].facts {
+  for _ in first_disputes[0].facts + first_disputes[11].facts {
     tab.press("tab")
     expect not tab.bounding_box(css(".case :focus")).overlaps(tab.bounding_box(css(".reply")))
   }
@@ -105,7 +106,7 @@ test "the member's reply doesn't hide the fact that the keyboard is on" {
 fn should_bind(ruling: Ruling, facts: [Fact]) -> Bool {
   opposing = Set.of(facts.filter(fact => fact.favours != ruling.precedent.verdict))
   Set.of(facts).has_all(Set.of(ruling.precedent.deciding))
-    and Set.of(disputes[ruling.dispute].facts).has_all(opposing)
+    and Set.of(first_disputes[ruling.dispute].facts).has_all(opposing)
 }
 
 test "in any season, the page cites only standing rulings, and calls the right ones binding" (
@@ -113,7 +114,7 @@ test "in any season, the page cites only standing rulings, and calls the right o
 ) {
   set_time_limit(120s)
   season = season_of(verdicts)
-  dispute = disputes[season.next_dispute() else panic("eleven rulings can't end a season")]
+  dispute = first_disputes[season.next_dispute() else panic("eleven rulings can't end a season")]
   tab = open_season(season)
   for position, ruling in season.book.rulings {
     if not ruling.is_in_force { expect tab.count(css("#citation-{position}")) == 0 }

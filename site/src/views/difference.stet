@@ -3,7 +3,7 @@ import widgets/dialog { Dialog }
 import ../art/people { Mood }
 import ../art/scene { Scene }
 import ../desk
-import ../disputes { Dispute, disputes }
+import ../disputes { Dispute }
 import ../facts { Fact }
 import ../precedent { Comparison }
 import ../remarks
@@ -38,7 +38,7 @@ pub view DifferenceDialog(dispute: Dispute, cited: Ruling, on.close) {
     <div class="cases">
       <Case
         when="Then"
-        dispute={disputes[cited.dispute]}
+        dispute={desk.disputes[cited.dispute]}
         deciding={cited.precedent.deciding}
         on.point={point_at(value)}
       />

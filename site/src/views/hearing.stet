@@ -2,7 +2,7 @@
 import ../argument { citations }
 import ../art/scene { Scene }
 import ../desk
-import ../disputes { Dispute, disputes }
+import ../disputes { Dispute }
 import ../facts { Verdict }
 import ../rulings { Ruling, hearings }
 import ../wording
@@ -12,7 +12,7 @@ import ./side { Side }
 pub view Hearing(index: Size) {
   var replays = 0
 
-  dispute = disputes[index]
+  dispute = desk.disputes[index]
 
   <article class="hearing">
     <div class="report">
@@ -21,7 +21,7 @@ pub view Hearing(index: Size) {
         <button class="replay small" on.click={@replays += 1}>"Bowl it again"</button>
       </div>
       <div class="story">
-        <p class="kicker">"Dispute {index + 1} of {disputes.size} · {dispute.date}"</p>
+        <p class="kicker">"Dispute {index + 1} of {desk.disputes.size} · {dispute.date}"</p>
         <h2>{dispute.title}</h2>
         <p>{dispute.story}</p>
         <p class="question">"The {dispute.prize} hangs on it. Does the bowl count?"</p>
@@ -43,7 +43,7 @@ fn state_of_the_law(rulings: [Ruling], dispute: Dispute) -> Text {
   binding = cited.filter(position => rulings[position].precedent.binds(dispute.facts))
   if binding.first() is some(position) {
     member = dispute.member_for(rulings[position].precedent.verdict)
-    return "You are bound by {wording.names(rulings, binding)} to find for {member.title}, who knows it."
+    return "You are bound by {wording.names(desk.disputes, rulings, binding)} to find for {member.title}, who knows it."
   }
 
   if cited.is_empty() {
@@ -58,7 +58,7 @@ view Aside(index: Size) {
   if hearings(desk.rulings, index).last() is some(position) {
     <p class="aside">
       <strong>"Back on the table. "</strong>
-      "This was {wording.result(desk.rulings[position])}. {wording.standing(desk.rulings, position)}"
+      "This was {wording.result(desk.disputes, desk.rulings[position])}. {wording.standing(desk.disputes, desk.rulings, position)}"
     </p>
   } else if index == 0 {
     <p class="aside">

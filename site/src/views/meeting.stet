@@ -10,7 +10,7 @@ pub view GeneralMeeting(on.read) {
   earned = reputation.earned(desk.rulings)
 
   <article class="report">
-    <div class="cabinet"><Trophy rulings={desk.rulings}/></div>
+    <div class="cabinet"><Trophy disputes={desk.disputes} rulings={desk.rulings}/></div>
     <div class="story">
       <p class="kicker">"Annual General Meeting · 9 October"</p>
       <p>
@@ -27,7 +27,7 @@ pub view GeneralMeeting(on.read) {
       if leading_case(desk.season.book) is some(position) { <LeadingCase position={position}/> }
       <button class="primary" on.click={on.read()}>"Read the casebook"</button>
     </div>
-    <Knitting rulings={desk.rulings}/>
+    <Knitting disputes={desk.disputes} rulings={desk.rulings}/>
   </article>
 }
 
@@ -37,7 +37,7 @@ view LeadingCase(position: Size) {
 
   <div class="aside">
     <p>
-      "{relying.with_noun("later result rests", "later results rest")} on {wording.name(desk.rulings, position)}, which is to be painted over the bar:"
+      "{relying.with_noun("later result rests", "later results rest")} on {wording.name(desk.disputes, desk.rulings, position)}, which is to be painted over the bar:"
     </p>
     <p class="speech">"“{wording.holding(ruling.precedent)}”"</p>
   </div>

@@ -1,5 +1,5 @@
 import test_tabs { css, open_tab }
-import ../disputes { disputes }
+import ../disputes { first_disputes }
 import ../facts { Verdict }
 import ../playing { open_season, rule }
 import ../secretaries { eventful, season_of }
@@ -8,7 +8,7 @@ with test_tabs
 
 test "a whole season, played on the page, ends in the general meeting" {
   tab = open_tab("/")
-  for dispute in disputes {
+  for dispute in first_disputes {
     rule(tab, "The bowl is dead", [dispute.facts_for(:dead)[0].label])
   }
 

@@ -3,13 +3,12 @@ import icons { Icon }
 import ../argument { Decision }
 import ../book { Objection }
 import ../desk
-import ../disputes { disputes }
 import ../reach { Reach, Tally, reach_of }
 import ../rulings { Ruling }
 import ../wording
 
 pub view Minute(index: Size, draft: Decision) {
-  facts = disputes[index].facts
+  facts = desk.disputes[index].facts
   objection = desk.season.book.objection(facts, draft)
   precedent = draft.as_precedent(facts)
 
@@ -47,7 +46,8 @@ fn advice(objection: Objection, rulings: [Ruling]) -> Text {
   match objection {
     :no_reason => "Mark at least one fact. The fewer you mark, the further the ruling can reach."
     :repeated => "The draft names the same fact or ruling twice."
-    :unanswered(position) => "You have yet to answer {wording.name(rulings, position)}."
+    :unanswered(position) =>
+      "You have yet to answer {wording.name(desk.disputes, rulings, position)}."
     :not_cited(position) => "Nobody has cited {wording.number(position)} against you."
   }
 }

@@ -1,6 +1,6 @@
 // These need a real layout, so they run in Chromium.
 import test_tabs { BrowserTab, css, wait }
-import ../disputes { disputes }
+import ../disputes { first_disputes }
 import ../playing { open_season }
 import ../secretaries { eventful, season_of, sweeping_season }
 
@@ -44,7 +44,7 @@ test "a long draft doesn't hide the fact that the keyboard is on" {
   tab.resize(320, 568)
   tab.click("The bowl counts")
   tab.focus("The bowl counts")
-  for _ in disputes[11].facts_for(:counts) {
+  for _ in first_disputes[11].facts_for(:counts) {
     tab.press("tab")
     expect is_above_the_draft(tab, "#marks :focus")
     tab.press("space")

@@ -16,9 +16,11 @@ pub view OverturnDialog(position: Size, on.close) {
 
   <Dialog aria-label="Overturn a ruling" on.close={on.close()}>
     // The focus would otherwise start on a button, and scroll past the list to get there.
-    <h2 tabindex="-1" autofocus>"Overturn {wording.name(desk.rulings, position)}?"</h2>
+    <h2 tabindex="-1" autofocus>
+      "Overturn {wording.name(desk.disputes, desk.rulings, position)}?"
+    </h2>
     <p>
-      "Once you sign, nobody can cite it again, and {wording.result(ruling)} goes back on the table."
+      "Once you sign, nobody can cite it again, and {wording.result(desk.disputes, ruling)} goes back on the table."
     </p>
     if reopened.is_empty() {
       <h3>"No later result relies on it."</h3>
@@ -44,11 +46,11 @@ view Casualty(position: Size, falling: List<Size>) {
   supports = ruling.followed.filter(earlier => falling.has(earlier))
 
   <li>
-    <Portrait member={winner(ruling)} mood={Mood.cross}/>
+    <Portrait member={winner(desk.disputes, ruling)} mood={Mood.cross}/>
     <div>
-      <strong>{wording.result(ruling)}</strong>
+      <strong>{wording.result(desk.disputes, ruling)}</strong>
       <p>
-        "{wording.name(desk.rulings, position)} followed {wording.names(desk.rulings, supports)}."
+        "{wording.name(desk.disputes, desk.rulings, position)} followed {wording.names(desk.disputes, desk.rulings, supports)}."
       </p>
     </div>
   </li>
