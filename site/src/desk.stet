@@ -1,10 +1,10 @@
 // The Secretary's desk: the saved season, and the decisions that are being drafted.
 import storage
 import ./argument { Decision }
-import ./disputes { first_disputes }
 import ./facts { Fact, Verdict }
 import ./precedent { Precedent }
 import ./season { Season }
+import ./stories { tell }
 
 // The first release saved the season here. It's only read, and stands in until there's a newer
 // save that can be read.
@@ -16,7 +16,7 @@ live saved = storage.slot("season", @inherited.value, area: :unsent, on.outside_
 
 pub live season = @saved.value
 pub live rulings = @season.book.rulings
-pub live disputes = first_disputes
+pub live disputes = tell(@season.cases)
 
 pub live is_save_unreadable =
   @saved.is_unreadable or (@saved.found is none and @inherited.is_unreadable)

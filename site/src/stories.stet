@@ -1,0 +1,41 @@
+// Gives each later dispute its title, its prize and its words.
+import ./challenges { Case }
+import ./disputes { Dispute, first_disputes }
+import ./members { Member }
+import ./yarns/second { second_season }
+import ./yarns/yarn { Yarn }
+
+const yarns: List<List<Yarn>> = [second_season]
+
+// A member brings one dispute a season at most, so no two disputes share a yarn.
+pub fn yarn_for(season: Size, member: Member) -> Yarn { yarns[season - 2][Int(member)] }
+
+table date(member: Member) -> Str {
+  :pargeter => "1 May"
+  :blount   => "29 May"
+  :thrupp   => "26 June"
+  :okafor   => "24 July"
+  :nair     => "21 August"
+  :kevin    => "18 September"
+}
+
+// Every dispute so far, as the page shows it.
+pub fn tell(cases: [Case]) -> List<Dispute> { first_disputes + cases.filter_map(tell_later) }
+
+fn tell_later(case: Case) -> Dispute? {
+  challenge = try case.challenge
+  yarn = yarn_for(case.season, challenge.member)
+  Dispute {
+    season: case.season,
+    origin: :challenge(challenge),
+    title: yarn.title,
+    date: date(challenge.member),
+    prize: yarn.prize,
+    bowler: case.bowler,
+    opponent: case.opponent,
+    facts: case.facts,
+    story: yarn.story(case),
+    plea: yarn.plea,
+    protest: yarn.protest,
+  }
+}
