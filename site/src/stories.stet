@@ -2,10 +2,13 @@
 import ./challenges { Case }
 import ./disputes { Dispute, first_disputes }
 import ./members { Member }
+import ./yarns/fifth { fifth_season }
+import ./yarns/fourth { fourth_season }
 import ./yarns/second { second_season }
+import ./yarns/third { third_season }
 import ./yarns/yarn { Yarn }
 
-const yarns: List<List<Yarn>> = [second_season]
+const yarns: List<List<Yarn>> = [second_season, third_season, fourth_season, fifth_season]
 
 // A member brings one dispute a season at most, so no two disputes share a yarn.
 pub fn yarn_for(season: Size, member: Member) -> Yarn { yarns[season - 2][Int(member)] }

@@ -1,9 +1,8 @@
 import ./challenges { Challenge }
 import ./facts { Fact }
+import ./season { last_season }
 import ./secretaries { lenient_seasons }
 import ./yarns/yarn { Beast, Dish }
-
-const last_told = 2
 
 // A reader would take any of these words to mean that the fact is there.
 fn signs_of(fact: Fact) -> List<Text> {
@@ -16,7 +15,7 @@ fn signs_of(fact: Fact) -> List<Text> {
     :left_green => ["off the green"]
     :tea => Dish.all.map(dish => "the {dish.name}") + [" tea"]
     :animal => Beast.all.map(beast => " {beast.name}")
-    :slow => [" hour"]
+    :slow => ["hour"]
     :dressed => ["wearing"]
   }
 }
@@ -31,7 +30,7 @@ fn told(season: Size, member: Member, facts: List<Fact>) -> Dispute {
 }
 
 test "whatever the facts, each story has all of them and no others" {
-  (season, member) = (each(2..=last_told), each(Member.all))
+  (season, member) = (each(2..=last_season), each(Member.all))
   for bits in 0..1024 {
     facts = Fact.all.filter(fact => (bits >> Int(fact)) % 2 == 1)
     dispute = told(season, member, facts)
@@ -41,7 +40,7 @@ test "whatever the facts, each story has all of them and no others" {
 }
 
 test "a story names the bowler, whoever clapped, and just what its picture is given to draw" {
-  (season, member) = (each(2..=last_told), each(Member.all))
+  (season, member) = (each(2..=last_season), each(Member.all))
   (story, yarn) = (told(season, member, Fact.all).story, yarn_for(season, member))
   expect story.contains("Dr Nair, and bowled") and story.contains("Mr Okafor clapped")
   expect Beast.all.filter(beast => story.contains(" {beast.name}")) == [yarn.beast]
@@ -51,13 +50,13 @@ test "a story names the bowler, whoever clapped, and just what its picture is gi
 
 test "no two disputes could have the same title or the same prize" {
   var all = copy first_disputes
-  for season in 2..=last_told { all += Member.all.map(member => told(season, member, [])) }
+  for season in 2..=last_season { all += Member.all.map(member => told(season, member, [])) }
   expect Set.of(all.map(it => it.title)).size == all.size
   expect Set.of(all.map(it => it.prize)).size == all.size
 }
 
 test "each dispute is told with its own season, members and facts" {
-  cases = lenient_seasons(last_told).cases
+  cases = lenient_seasons(last_season).cases
   expect tell(cases).map(it => (it.season, it.bowler, it.opponent, it.facts))
     == cases.map(it => (it.season, it.bowler, it.opponent, it.facts))
 }
