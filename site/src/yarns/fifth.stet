@@ -17,7 +17,7 @@ pub const fifth_season: List<Yarn> = [
     about: "right across the green",
     dish: :cake,
     spill: "with a follow-through that took the top off the cake",
-    wait: "After lying fallow for two hours,",
+    wait: "When it had lain fallow for two hours,",
     unaided: "it rustled up to the jack by itself",
     aided: "a farmer told it to get off his land and booted it to the jack",
     outfit: :boater,
@@ -117,7 +117,7 @@ pub const fifth_season: List<Yarn> = [
     about: "round the green along the lines of force",
     dish: :urn,
     spill: "as the urn flew past the other way",
-    wait: "After pointing north for six hours,",
+    wait: "When it had pointed north for six hours,",
     unaided: "it was drawn to the jack, unaided",
     aided: "a scrap dealer offered a pound for it, was refused, and dropped it at the jack",
     outfit: :helmet,

@@ -34,7 +34,7 @@ pub const fourth_season: List<Yarn> = [
     blunder: "The committee had chocked the heavy roller with a copy of its own minutes.",
     mischance: "Major Blount had been practising tank manoeuvres with the heavy roller.",
     call: "Hold your ground!",
-    entry: "right under it",
+    entry: "right under the roller",
     beast: :tortoise,
     by_beast: "A tortoise, the only one to stand firm, jammed the drum and pinged it",
     by_chance: "Two tons of iron squeezed it like an orange pip, and it flew",
@@ -42,7 +42,7 @@ pub const fourth_season: List<Yarn> = [
     about: "from end to end of the green",
     dish: :cake,
     spill: "as the roller went on to make the cake nine feet wide",
-    wait: "After three hours spent getting its shape back,",
+    wait: "Three hours later, when it had got its shape back,",
     unaided: "it limped up to the jack unaided",
     aided: "the groundsman peeled it up and frisbeed it to the jack",
     outfit: :boater,
@@ -142,7 +142,7 @@ pub const fourth_season: List<Yarn> = [
     about: "twice round the green, among the pips",
     dish: :sandwiches,
     spill: "filling the sandwiches with something that nobody had asked for",
-    wait: "After three hours in the sun,",
+    wait: "When it had ripened for three hours,",
     unaided: "it sprouted a runner and reached the jack by itself",
     aided: "a judge from the flower show weighed it and placed it first, by the jack",
     outfit: :boater,

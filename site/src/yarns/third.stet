@@ -42,7 +42,7 @@ pub const third_season: List<Yarn> = [
     about: "across the green on a small tidal wave",
     dish: :urn,
     spill: "displacing enough bathwater to ruin the urn",
-    wait: "After a three-hour soak,",
+    wait: "When it had soaked for three hours,",
     unaided: "it slithered up to the jack of its own accord",
     aided: "a plumber charged eighty pounds to move it to the jack",
     outfit: :bonnet,
@@ -142,7 +142,7 @@ pub const third_season: List<Yarn> = [
     about: "rocking gently round the green",
     dish: :urn,
     spill: "and mowed down the urn",
-    wait: "After a two-hour nap,",
+    wait: "When it had napped for two hours,",
     unaided: "it took its first steps to the jack, unaided",
     aided: "somebody’s grandfather winded it and put it down by the jack",
     outfit: :bonnet,
