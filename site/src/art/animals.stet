@@ -43,3 +43,24 @@ pub view Tortoise() {
   <path d="M-12-44h24l8 12l-8 12h-24l-8-12zM-20-32h-18M20-32h18M-12-44l-4-8M12-44l4-8M-12-20l-4 8M12-20l4 8"/>
   <path d="M55-32h6M58-25h7"/>
 }
+
+pub view Goat() {
+  <path d="M-38-56l-10-14l14 6z" fill="#e9e2d0"/>
+  <path d="M-38 0v-34q-8-28 18-28h36l12-18l16 10l-12 30l2 40h-9l-5-30h-42l-5 30z" fill="#e9e2d0"/>
+  <path d="M34-88q-4-18-22-16q12 4 14 20z" fill="#9a7448"/>
+  <path d="M50-66l-2 18l10-16" fill="#fff"/>
+  <path d="M24-82q12-14 24-2l14 10q0 12-14 9q-22-2-24-17M28-82l-16 2l14 6" fill="#e9e2d0"/>
+  <path d="M42-79h.1" stroke-width="5"/>
+}
+
+pub view Ferret() {
+  <path d="M-40-20q-22 4-28-14q16 0 32 4z" fill="#6a4430"/>
+  <path
+    d="M-42 0q-8-44 28-44q20 0 34 12l12-14l14 12q-6 16-16 20l4 14h-11l-5-12q-20-14-42-6l-6 18z"
+    fill="#c9a26b"
+  />
+  <path d="M32-54q-6-10 2-11l5 7q12 0 23 14q-6 10-20 9q-14-4-10-19" fill="#fffaf0"/>
+  <path d="M42-50l8 2" stroke="#6a4430" stroke-width="7"/>
+  <path d="M47-49h.1" stroke="#fff" stroke-width="2.5"/>
+  <path d="M62-44h.1" stroke="#f08fa8" stroke-width="6"/>
+}

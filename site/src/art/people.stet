@@ -59,6 +59,17 @@ pub view Vicar() {
   <path d="M0-34v12M-4-30h8" stroke="#e8c659"/>
 }
 
+// Whoever gets a bowl to the jack when it doesn't go by itself.
+pub view Helper() {
+  <path d="M-14-30l-2 30h13l3-20l3 20h13l-4-30z" fill="#5d6270"/>
+  <path d="M-16-28q-2-32 18-32q10 0 14 10l18 14l-5 7l-15-9v10z" fill="#b98a55"/>
+  <circle cx="34" cy="-30" r="4.5" fill="#f6cfb0"/>
+  <circle cx="6" cy="-69" r="13" fill="#f6cfb0"/>
+  <path d="M-8-72q0-14 15-13q10 1 12 8l8 4z" fill="#6f7580"/>
+  <path d="M12-68h.1" stroke-width="3"/>
+  <path d="M8-61h6"/>
+}
+
 view Head(member: Member, mood: Mood) {
   <circle r="22" fill={skin(member)}/>
   <path d="M-8 0h.1M8 0h.1" stroke-width="4"/>

@@ -1,13 +1,15 @@
 // The picture of a dispute. The Vicar, the notice, the sunset, the call and the clapping are drawn
-// from its facts, so that the picture can't disagree with them.
+// from its facts, so that the picture can't disagree with them. In a later season, so is the rest.
 import ../disputes { Dispute, Incident }
 import ../facts { Verdict }
+import ../stories { yarn_for }
 import ./grounds { Grounds, Notice }
 import ./people { Figure, Mood, Vicar }
 import ./props { Costume, Props }
+import ./staging { Staging, Trimmings }
 
 // The way that the bowl went, from the mat to the jack. It's written as CSS, which moves the bowl.
-table route(incident: Incident) -> Literal {
+table first_route(incident: Incident) -> Literal {
   :tea_tent  => "path('M104 306C230 300 130 205 250 196L380 196C500 200 370 290 478 296')"
   :spaniel   => "path('M104 306C170 304 230 290 215 250S190 196 290 200S440 200 400 240S420 296 478 296')"
   :drainpipe => "path('M104 306Q180 290 200 218Q205 40 262 92L404 98L406 200Q400 290 478 296')"
@@ -22,14 +24,31 @@ table route(incident: Incident) -> Literal {
   :final     => "path('M104 306C210 300 150 200 240 196L330 190C520 120 300 10 250 60S480 130 440 220Q420 290 478 296')"
 }
 
-fn trail(incident: Incident) -> Text { route(incident).replace("path('", "").replace("')", "") }
+table later_route(has_left_green: Bool) -> Literal {
+  true  => "path('M104 306Q200 300 290 284C350 220 270 50 370 36S520 130 490 210Q470 260 478 296')"
+  false => "path('M104 306Q200 300 290 284C400 290 560 270 520 244S380 230 384 280Q390 310 478 296')"
+}
 
-table call(incident: Incident) -> Str {
+fn route(dispute: Dispute) -> Literal {
+  if dispute.origin is :incident(incident) { return first_route(incident) }
+  later_route(dispute.facts.has(:left_green))
+}
+
+fn trail(dispute: Dispute) -> Text { route(dispute).replace("path('", "").replace("')", "") }
+
+table first_call(incident: Incident) -> Str {
   :drainpipe => "Off the roof!"
   :bus       => "Back at ten past eight."
   :tortoise  => "Tortoise, then jack."
   :brook     => "By water."
   else       => "The lot!"
+}
+
+fn call(dispute: Dispute) -> Text {
+  match dispute.origin {
+    :incident(incident) => first_call(incident)
+    :challenge(challenge) => yarn_for(dispute.season, challenge.member).call
+  }
 }
 
 // How the member who wants `side` takes a verdict.
@@ -39,8 +58,6 @@ pub fn mood_of(side: Verdict, verdict: Verdict?) -> Mood {
 }
 
 pub view Scene(dispute: Dispute, verdict: Verdict? = none, is_rolling: Bool = false) {
-  :incident(incident) = dispute.origin else return
-
   <svg
     class="scene inked"
     class.rolling={is_rolling}
@@ -54,13 +71,26 @@ pub view Scene(dispute: Dispute, verdict: Verdict? = none, is_rolling: Bool = fa
     }
     if dispute.facts.has(:vicar) { <g class="vicar" transform="translate(522 208)"><Vicar/></g> }
     <path d="M26 306h76l-6 22h-82z" fill="#4a4a4f"/>
-    <path class="trail" d={trail(incident)}/>
+    <path class="trail" d={trail(dispute)}/>
     <circle cx="498" cy="301" r="6" fill="#fff"/>
-    <g class="bowl" style.offset-path={route(incident)}>
-      <Bowl/><Costume incident={incident}/>
+    <g class="bowl" style.offset-path={route(dispute)}>
+      <Bowl/>
+      match dispute.origin {
+        :incident(incident) => <Costume incident={incident}/>
+        :challenge(challenge) => <Trimmings
+          yarn={yarn_for(dispute.season, challenge.member)}
+          facts={dispute.facts}
+        />
+      }
     </g>
-    <Props incident={incident}/>
-    <Players dispute={dispute} call={call(incident)} verdict={verdict}/>
+    match dispute.origin {
+      :incident(incident) => <Props incident={incident}/>
+      :challenge(challenge) => <Staging
+        yarn={yarn_for(dispute.season, challenge.member)}
+        facts={dispute.facts}
+      />
+    }
+    <Players dispute={dispute} verdict={verdict}/>
   </svg>
 }
 
@@ -70,7 +100,7 @@ view Bowl() {
   <path d="M-8-3q2-5 6-5" stroke="#fff" opacity=".6"/>
 }
 
-view Players(dispute: Dispute, call: Str, verdict: Verdict?) {
+view Players(dispute: Dispute, verdict: Verdict?) {
   is_clapping = dispute.facts.has(:applause)
 
   <g transform="translate(58 318)">
@@ -84,6 +114,6 @@ view Players(dispute: Dispute, call: Str, verdict: Verdict?) {
   </g>
   if dispute.facts.has(:announced) {
     <path d="M18 108h122q8 0 8 8v18q0 8-8 8h-74l-12 56l-4-56h-32q-8 0-8-8v-18q0-8 8-8" fill="#fff"/>
-    <text class="call" x="79" y="130" font-size="13" font-style="italic">{call}</text>
+    <text class="call" x="79" y="130" font-size="13" font-style="italic">{call(dispute)}</text>
   }
 }

@@ -4,7 +4,31 @@ import ../facts { Fact }
 import ../members { Member }
 
 // What the bowl runs into. None of these is a fact, or suggests one.
-pub type Obstacle = mangle | cannon | armour | tuba | telescope | trampoline | piano | bathtub | fountain | pillar_box | volcano | pram | vacuum | roller | clock | deed_box | rocket | marrow | scarecrow | maypole | wardrobe | seesaw | magnet | snowman
+pub type Obstacle =
+  | mangle
+  | cannon
+  | armour
+  | tuba
+  | telescope
+  | trampoline
+  | piano
+  | bathtub
+  | fountain
+  | pillar_box
+  | volcano
+  | pram
+  | vacuum
+  | roller
+  | clock
+  | deed_box
+  | rocket
+  | marrow
+  | scarecrow
+  | maypole
+  | wardrobe
+  | seesaw
+  | magnet
+  | snowman
 
 pub type Beast = spaniel | goose | mole | tortoise | goat | ferret
 pub type Dish = urn | sandwiches | scones | cake | trifle
