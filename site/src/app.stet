@@ -7,9 +7,10 @@ import ./views/casebook { Casebook }
 import ./views/hearing { Hearing }
 import ./views/meeting { GeneralMeeting }
 
-// A season is never thrown away without asking, and nothing else but signing writes over it.
+// A season is never thrown away without asking, and nothing else writes over it but signing and
+// standing again.
 claim before desk.start_again() { dialog.confirm returned true }
-claim never uses Storage.set except [desk.sign, desk.start_again]
+claim never uses Storage.set except [desk.sign, desk.stand_again, desk.start_again]
 
 table Room  | label: Str {
   committee | "Committee room"

@@ -101,6 +101,16 @@ pub fn sign() {
   @is_announcing = was_entered
 }
 
+pub fn stand_again() {
+  seen = @season
+  @saved.change(latest => {
+    // The offer may have been taken up already, by a first press or in another tab.
+    if latest == seen and latest.bar() is none { latest.stand_again() }
+  })
+
+  move_on()
+}
+
 pub fn move_on() {
   clear()
   go_to_top()

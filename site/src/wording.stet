@@ -14,6 +14,10 @@ pub fn numbers(positions: [Size]) -> Text {
 expect numbers([0]) == "No. 1"
 expect numbers([8, 10, 12]) == "Nos. 9, 11 and 13"
 
+const ordinals = ["first", "second", "third", "fourth", "fifth"]
+
+pub fn season(ordinal: Size) -> Text { "{ordinals[ordinal - 1]} season" }
+
 pub fn name(disputes: [Dispute], rulings: [Ruling], position: Size) -> Text {
   "{disputes[rulings[position].dispute].title} ({number(position)})"
 }

@@ -27,7 +27,7 @@ await withPage(async (page) => {
     }
   }
 
-  await page.click(".record ~ .primary");
+  await page.click(".business button:last-child");
   await page.run(() => {
     window.timesPrinted = 0;
     window.print = () => window.timesPrinted++;

@@ -3,3 +3,4 @@ h2 { color: var(--club); font-size: 2.6rem }
 .record div { display: flex; flex-direction: column-reverse; justify-content: start }
 dt { margin: 0; color: var(--faint-ink); font-size: 0.85rem; line-height: 1.15 }
 dd { font-size: 2rem; font-weight: bold; line-height: 1.1 }
+.business { display: flex; flex-wrap: wrap; gap: 0.5rem }

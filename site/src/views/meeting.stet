@@ -1,34 +1,51 @@
-// The end of the season.
+// The end of a season, and the offer of another.
 import ../art/knitting { Knitting }
 import ../art/trophy { Trophy }
 import ../desk
 import ../reputation { leading_case, record }
+import ../season { Bar }
 import ../wording
 
 pub view GeneralMeeting(on.read) {
-  tally = record(desk.rulings)
-  earned = reputation.earned(desk.rulings)
+  number = desk.season.number()
+  signed = desk.rulings[desk.season.span(number).0..]
+  tally = record(signed)
+  earned = reputation.earned(signed)
+  bar = desk.season.bar()
 
   <article class="report">
     <div class="cabinet"><Trophy disputes={desk.disputes} rulings={desk.rulings}/></div>
     <div class="story">
-      <p class="kicker">"Annual General Meeting · 9 October"</p>
+      <p class="kicker">"The {wording.season(number)} · Annual General Meeting · 9 October"</p>
       <p>
         "The green is closed, and every prize has an owner. The club thanks its Secretary, who will be remembered as"
       </p>
       <h2>{earned.title()}</h2>
       <p class="holding">{earned.tribute()}</p>
       <dl class="record sheet">
-        <div><dt>"Rulings signed"</dt><dd>"{desk.rulings.size}"</dd></div>
+        <div><dt>"Rulings signed"</dt><dd>"{signed.size}"</dd></div>
         <div><dt>"Followed another"</dt><dd>"{tally.followed}"</dd></div>
         <div><dt>"Drew a distinction"</dt><dd>"{tally.distinguished}"</dd></div>
         <div><dt>"Were overturned"</dt><dd>"{tally.overturned}"</dd></div>
       </dl>
       if leading_case(desk.season.book) is some(position) { <LeadingCase position={position}/> }
-      <button class="primary" on.click={on.read()}>"Read the casebook"</button>
+      <p class="prospect">{prospect(bar)}</p>
+      <div class="business">
+        if bar is none {
+          <button class="primary" on.click={desk.stand_again()}>"Stand for another season"</button>
+        }
+        <button class.primary={bar is not none} on.click={on.read()}>"Read the casebook"</button>
+      </div>
     </div>
     <Knitting disputes={desk.disputes} rulings={desk.rulings}/>
   </article>
+}
+
+table prospect(bar: Bar?) -> Str {
+  none                  => "The losers have been reading your rulings, and would like another go."
+  some(:no_disputes)    => "Nobody has a dispute left to bring, so there won’t be another season."
+  some(:served_in_full) => "The fifth season has ended, and no Secretary may serve a sixth."
+  some(:unfinished)     => "There are still disputes to be heard."
 }
 
 view LeadingCase(position: Size) {
