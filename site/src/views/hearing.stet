@@ -1,6 +1,7 @@
 // The dispute that's on the table.
 import ../argument { citations }
 import ../art/scene { Scene }
+import ../challenges { Challenge }
 import ../desk
 import ../disputes { Dispute }
 import ../facts { Verdict }
@@ -21,8 +22,11 @@ pub view Hearing(index: Size) {
         <button class="replay small" on.click={@replays += 1}>"Bowl it again"</button>
       </div>
       <div class="story">
-        <p class="kicker">"Dispute {index + 1} of {desk.disputes.size} · {dispute.date}"</p>
+        <p class="kicker">
+          "The {wording.season(desk.season.number())} · {place(index)} · {dispute.date}"
+        </p>
         <h2>{dispute.title}</h2>
+        if dispute.origin is :challenge(challenge) { <Aim challenge={challenge}/> }
         <p>{dispute.story}</p>
         <p class="question">"The {dispute.prize} hangs on it. Does the bowl count?"</p>
         if not desk.rulings.is_empty() {
@@ -36,6 +40,30 @@ pub view Hearing(index: Size) {
     </div>
     if desk.draft is some(draft) { <Minute index={index} draft={draft}/> }
   </article>
+}
+
+// Where a dispute comes in its season.
+fn place(index: Size) -> Text {
+  season = desk.disputes[index].season
+  if season < desk.season.number() { return "Rehearing from the {wording.season(season)}" }
+  first = desk.disputes.count(it => it.season < season)
+  "Dispute {index - first + 1} of {desk.disputes.size - first}"
+}
+
+view Aim(challenge: Challenge) {
+  target = desk.rulings.get(challenge.target) else return
+  name = wording.name(desk.disputes, desk.rulings, challenge.target)
+
+  <p class="aim">
+    <strong>"{challenge.member.title} brings a {challenge.kind().label}, aimed at {name}. "</strong>
+    if not target.is_in_force {
+      "{wording.number(challenge.target)} has since fallen, but the dispute is still heard."
+    } else if challenge.extra is some(extra) {
+      "It’s that ruling’s bare case, except that {extra.clause}."
+    } else {
+      "It’s that ruling’s bare case, with the sides swapped."
+    }
+  </p>
 }
 
 fn state_of_the_law(rulings: [Ruling], dispute: Dispute) -> Text {

@@ -4,6 +4,8 @@ import ../art/scene { mood_of }
 import ../desk
 import ../disputes { Dispute }
 import ../facts { Fact, Verdict }
+import ../remarks
+import ../wording
 import ./citations { Citations }
 import ./fact_label { FactLabel }
 
@@ -24,7 +26,7 @@ pub view Side(dispute: Dispute, side: Verdict) {
       <div><h3>{member.title}</h3><small>{member.known_as}</small></div>
       <button class="verdict" aria-pressed={is_chosen} on.click={choose()}>{side.wording}</button>
     </header>
-    <p class="speech">"“{dispute.speech_for(side)}”"</p>
+    <p class="speech">"“{speech(dispute, side)}”"</p>
     if desk.draft is some(draft) and is_chosen {
       <Marks facts={dispute.facts_for(side)} marked={draft.deciding}/>
     } else {
@@ -34,6 +36,26 @@ pub view Side(dispute: Dispute, side: Verdict) {
     }
     <Citations dispute={dispute} side={side}/>
   </section>
+}
+
+// In a later dispute, a member first has their say about the ruling that it's aimed at.
+fn speech(dispute: Dispute, side: Verdict) -> Text {
+  (member, plea) = (dispute.member_for(side), dispute.speech_for(side))
+  :challenge(challenge) = dispute.origin else return plea
+  has_brought_it = member == challenge.member
+  if not desk.rulings[challenge.target].is_in_force {
+    return if has_brought_it { "{remarks.on_losing_target(member)} {plea}" } else { plea }
+  }
+
+  reasons = wording.listed(dispute.facts_for(side).map(fact => "{fact.clause}"))
+  opening: Text = match (challenge.extra, has_brought_it) {
+    (none, true) => remarks.on_bringing_try_on(member, reasons)
+    (none, false) => remarks.on_facing_try_on(member)
+    (some(extra), true) => remarks.on_bringing_loophole(member, extra.clause)
+    (some(extra), false) => remarks.on_facing_loophole(member, extra.clause)
+  }
+
+  "{opening} {plea}"
 }
 
 view Marks(facts: List<Fact>, marked: List<Fact>) {

@@ -1,0 +1,89 @@
+import test_tabs { BrowserTab, css }
+import ../facts { Fact, Verdict }
+import ../playing { open_season, overturn, rule, sign_and_move_on }
+import ../secretaries { lenient_seasons, season_of }
+
+with test_tabs
+
+fn at_the_first_try_on() -> BrowserTab {
+  tab = open_season(lenient_seasons(1))
+  tab.click("Stand for another season")
+  tab
+}
+
+// Signs that the bowl counts, for every fact on that side.
+fn allow(tab: BrowserTab) {
+  rule(tab, "The bowl counts", tab.texts(css(".party.for-counts li")).map(label => label[..]))
+}
+
+fn speeches(tab: BrowserTab) -> List<Text> { tab.texts(css(".party > .speech:not(.opening)")) }
+
+test "a try-on says who brought it and what it's aimed at, and is bound by that ruling" {
+  tab = at_the_first_try_on()
+  expect tab.texts(css(".kicker")) == ["The second season · Dispute 1 of 6 · 1 May"]
+  expect tab.texts(css(".aim")) == [
+    "Mrs Pargeter brings a try-on, aimed at The Final (No. 12). It’s that ruling’s bare case, with the sides swapped.",
+  ]
+  expect tab.texts(css(".party h3")) == ["Mrs Pargeter", "Major Blount"]
+  expect tab.texts(css(".citation h4")).map(name => "{name.cut_text("No. ").1 else ""}")
+    == ["12)", "1)", "3)", "4)", "5)", "9)", "11)"]
+  expect tab.texts(css(".force")) == ["Binding"] + List.filled<Text>(6, "Arguable")
+  expect speeches(tab)[0].contains("beat me, dear, that it arrived under its own steam.")
+  expect speeches(tab)[1].starts_with("“Shot with my own precedent.")
+}
+
+test "a loophole names its new fact, both members speak of it, and nothing binds" {
+  tab = at_the_first_try_on()
+  allow(tab)
+  expect tab.texts(css(".kicker")) == ["The second season · Dispute 2 of 6 · 29 May"]
+  expect tab.texts(css(".aim")) == [
+    "Major Blount brings a loophole, aimed at The Tortoise (No. 8). It’s that ruling’s bare case, except that it left the green.",
+  ]
+  expect speeches(tab)[0].starts_with("“But I won this one! Does it matter that it left the green?")
+  expect speeches(tab)[1].contains("gap in your line, Secretary. This time it left the green.")
+  expect tab.has_text(css(".position"), "Nothing binds you")
+}
+
+test "the reach counts the second season's new disputes" {
+  tab = open_season(season_of(List.filled(12, Verdict.dead)))
+  tab.click("Stand for another season")
+  tab.click("The bowl is dead")
+  tab.click("It left the green")
+  expect tab.texts(css(".advice"))
+    == ["As worded, this binds 1 of the 5 new disputes still to come."]
+}
+
+// Mrs Pargeter's try-on is dead, which takes overturning the Brook, and so reopens the Final.
+fn with_the_brook_overturned() -> BrowserTab {
+  tab = at_the_first_try_on()
+  tab.click("The bowl is dead")
+  for fact in Fact.all.filter(it => it.favours == :dead) { tab.click(fact.label) }
+  tab.click("Overturn No. 11")
+  expect tab.texts(css(".reopened p")) == ["The Final (No. 12) followed The Brook (No. 11)."]
+  tab.click("Overturn it")
+  expect tab.texts(css(".advice"))
+    == ["As worded, this binds 0 of the 5 new disputes still to come, and 0 of the 2 rehearings."]
+  tab.click("Sign the ruling")
+  expect tab.texts(css(".kicker")) == ["Ruling No. 13 · The Mangle"]
+  tab.reload()
+  tab
+}
+
+test "last season's results are reheard first, and a dispute outlasts the ruling that it's aimed at" {
+  tab = with_the_brook_overturned()
+  expect tab.texts(css(".kicker"))
+    == ["The second season · Rehearing from the first season · 11 September"]
+  for title in ["The Brook", "The Final", "The Cannon"] {
+    expect tab.texts(css("h2")) == [title]
+    allow(tab)
+  }
+
+  expect tab.texts(css(".aim")) == [
+    "Lady Thrupp brings a try-on, aimed at The Brook (No. 11). No. 11 has since fallen, but the dispute is still heard.",
+  ]
+  expect tab.texts(css(".facts li"))
+    == ["It arrived under its own steam", "It left the green", "It took over an hour"]
+  expect tab.count(css(".citation")) > 0 and tab.count(css("#citation-10, #citation-11")) == 0
+  expect speeches(tab)[0].starts_with("“One had prepared a speech")
+  expect speeches(tab)[1] == "“That is a substitute, and he has been dead since Bosworth.”"
+}
