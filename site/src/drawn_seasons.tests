@@ -159,7 +159,7 @@ fn expect_casebook(tab: BrowserTab, model: Model) {
   expect tab.texts(css(".standing")).map(line => line == "In force.")
     == model.entries.map(entry => entry.stands)
   for position, entry in model.entries {
-    lines = tab.texts(css(".entry:nth-child({position + 1}) .treatment"))
+    lines = tab.texts(css("#entry-{position} .treatment"))
     for earlier in 0..position {
       about = lines.filter(line => line.contains(name(model, earlier)))
       expect about.any(line => line.starts_with("Follows")) == entry.followed.has(earlier)

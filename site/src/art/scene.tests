@@ -21,7 +21,7 @@ test "a later dispute's picture has all of its facts and no others" with test_ta
   tab = open_season(season)
   tab.click("Casebook")
   for position in 12..season.cases.size {
-    (entry, facts) = (".entry:nth-child({position + 1})", season.cases[position].facts)
+    (entry, facts) = ("#entry-{position}", season.cases[position].facts)
     for (selector, fact) in drawn {
       expect tab.count(css("{entry} {selector}")) == facts.count(it => it == fact)
     }

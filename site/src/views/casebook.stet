@@ -1,4 +1,4 @@
-// Every ruling of the season, including those that have fallen.
+// Every ruling of every season, including those that have fallen.
 import icons { Icon }
 import ../art/knitting { Knitting }
 import ../desk
@@ -25,19 +25,39 @@ pub view Casebook() {
       }
     </header>
     if not rulings.is_empty() { <Knitting disputes={desk.disputes} rulings={rulings}/> }
-    <ol>
-      for position, ruling in rulings key position { <Entry position={position} ruling={ruling}/> }
-    </ol>
+    if not rulings.is_empty() {
+      for number in 1..=desk.season.number() { <Chapter number={number}/> }
+    }
   </article>
+}
+
+// A rehearing comes under the season that it was signed in, so the numbers run on.
+view Chapter(number: Size) {
+  if number > desk.season.number() { return }
+
+  (first, end) = desk.season.span(number)
+
+  <section class="chapter">
+    <h3>"The {wording.season(number)}"</h3>
+    if first == end {
+      <p>"Nothing has been signed yet."</p>
+    } else {
+      <ol start={first + 1}>
+        for position in first..end {
+          <Entry position={position} ruling={desk.rulings[position]}/>
+        }
+      </ol>
+    }
+  </section>
 }
 
 view Entry(position: Size, ruling: Ruling) {
   dispute = desk.disputes[ruling.dispute]
 
-  <li class="entry sheet" class.fallen={not ruling.is_in_force}>
+  <li id="entry-{position}" class="entry sheet" class.fallen={not ruling.is_in_force}>
     <div class="picture"><StampedScene dispute={dispute} verdict={ruling.precedent.verdict}/></div>
     <p class="kicker">"{dispute.bowler.title} v {dispute.opponent.title}"</p>
-    <h3>{wording.name(desk.disputes, desk.rulings, position)}</h3>
+    <h4>{wording.name(desk.disputes, desk.rulings, position)}</h4>
     <small>{dispute.story}</small>
     <p class="held">{wording.holding(ruling.precedent)}</p>
     for line in wording.treatment(desk.disputes, desk.rulings, ruling) {

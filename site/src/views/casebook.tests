@@ -1,6 +1,6 @@
 import test_tabs { css, open_tab }
 import ../playing { open_season }
-import ../secretaries { eventful, season_of }
+import ../secretaries { eventful, lenient_seasons, season_of }
 
 with test_tabs
 
@@ -52,4 +52,18 @@ test "the printed casebook has every word in two columns, the whole chart and no
   boxes = tab.bounding_boxes(css(".entry"))
   expect boxes.size == 8 and boxes[1].x >= boxes[0].x + boxes[0].width
   for i, box in boxes { expect box.x == boxes[i % 2].x }
+}
+
+test "each season has a heading as soon as it opens, on screen and in print" {
+  set_time_limit(120s)
+  tab = open_season(lenient_seasons(2))
+  tab.click("Stand for another season")
+  tab.click("Casebook")
+  for is_printing in [false, true] {
+    tab.set_printing(is_printing)
+    expect tab.texts(css(".chapter h3"))
+      == ["The first season", "The second season", "The third season"]
+    expect [1, 2, 3].map(n => tab.count(css(".chapter:nth-of-type({n}) .entry"))) == [12, 6, 0]
+    expect tab.texts(css(".chapter > p")) == ["Nothing has been signed yet."]
+  }
 }

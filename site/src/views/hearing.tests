@@ -1,6 +1,6 @@
 import test_tabs { BrowserTab, css }
 import ../facts { Fact, Verdict }
-import ../playing { open_season, overturn, rule, sign_and_move_on }
+import ../playing { open_season, rule }
 import ../secretaries { lenient_seasons, season_of }
 
 with test_tabs

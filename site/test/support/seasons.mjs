@@ -32,3 +32,17 @@ export const sweeping = (length) =>
     .split(" ")
     .slice(0, length)
     .map((fact) => ({ verdict: "dead", deciding: [fact] }));
+
+// Every bowl counts, for the first reason that there is. A null is where the Secretary stands again.
+const lenientMarks = [
+  "own_steam vicar own_steam own_steam own_steam committee announced vicar own_steam applause own_steam own_steam",
+  "own_steam vicar own_steam announced own_steam applause",
+  "vicar vicar own_steam announced own_steam committee",
+  "vicar vicar announced committee",
+  "own_steam announced committee",
+];
+export const lenient = (seasons) =>
+  lenientMarks
+    .slice(0, seasons)
+    .flatMap((marks) => [null, ...marks.split(" ").map((fact) => ({ verdict: "counts", deciding: [fact] }))])
+    .slice(1);
