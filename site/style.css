@@ -74,4 +74,4 @@ dialog h2 { margin-bottom: 0.5rem; outline: none; font-size: 1.5rem }
   background: radial-gradient(circle at 50% 35%, #6f9f7e, var(--club));
 }
 
-.trophy { display: block; width: 100% }
+@media (max-width: 480px) { .cabinet { padding-inline: 0.3rem } }

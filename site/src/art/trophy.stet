@@ -1,85 +1,73 @@
-// The club's one trophy, on a plinth with a brass plate for each dispute's prize.
+// The club's one trophy, on a plinth with a brass plate for each dispute's prize. The plinth isn't
+// part of the drawing, so that on a phone its plates wrap, and don't shrink.
 import ../disputes { Dispute }
 import ../honours { Engraving }
 import ../rulings { Ruling }
+import ../stories { yarn_for }
+import ../wording
 import ./cup { Cup, Ornament }
+import ./obstacles { Obstruction }
 
-const plate_pitch = 128
-const line_height = 22
+data Tier { season: Size, first: Size, end: Size }
 
-data Tier { first: Size, plates: Size, top: Int, height: Int }
-
-// Each tier is as deep as its most amended plate needs.
-fn tiers(disputes: [Dispute], rulings: [Ruling]) -> List<Tier> {
-  var found = List<Tier>(), first = 0, top = 0
-  for plates in [3, 4, 5] {
-    var lines = 1
-    for dispute in first..first + plates {
-      lines = max(lines, honours.plate(disputes, rulings, dispute).size)
-    }
-
-    height = 54 + lines * line_height
-    found.push(Tier { first, plates, top, height })
-    first += plates
-    top += height
+// The first season has three tiers, and each later one adds another underneath.
+fn tiers(disputes: [Dispute]) -> List<Tier> {
+  var found = [(0, 3), (3, 7), (7, 12)].map(((first, end)) => Tier { season: 1, first, end })
+  for season in 2..=disputes[disputes.size - 1].season {
+    first = disputes.count(it => it.season < season)
+    found.push(Tier { season, first, end: first + disputes.count(it => it.season == season) })
   }
 
   found
 }
 
 pub view Trophy(disputes: List<Dispute>, rulings: List<Ruling>) {
-  plinth = tiers(disputes, rulings)
-
-  <svg
-    class="trophy inked"
-    viewBox="-335 -345 670 {350 + plinth.sum(tier => tier.height)}"
-    role="img"
-    aria-label="The Quibbling Cup"
-  >
-    <Cup names_struck={honours.names_struck(rulings)}/>
-    for dispute in honours.ornaments(rulings) {
-      if disputes[dispute].origin is :incident(incident) { <Ornament incident={incident}/> }
-    }
-    for tier in plinth key tier.first {
+  <div class="trophy">
+    <svg class="cup inked" viewBox="-205 -345 410 345" role="img" aria-label="The Quibbling Cup">
+      <Cup names_struck={honours.names_struck(rulings)}/>
+      for dispute in honours.ornaments(rulings) {
+        if disputes[dispute].origin is :incident(incident) { <Ornament incident={incident}/> }
+      }
+    </svg>
+    for tier in tiers(disputes) key tier.first {
       <Plinth tier={tier} disputes={disputes} rulings={rulings}/>
     }
-  </svg>
+  </div>
 }
 
 view Plinth(tier: Tier, disputes: List<Dispute>, rulings: List<Ruling>) {
-  width = tier.plates * plate_pitch + 16
-
-  <g transform="translate({-width / 2} {tier.top})">
-    <rect width={width} height={tier.height} fill="#5b3524"/>
-    <rect x="-5" width={width + 10} height="8" rx="3" fill="#7b4b32"/>
-    for place in 0..tier.plates {
-      dispute = tier.first + place
-      <g
-        class="plate"
-        data-dispute={dispute}
-        transform="translate({8 + place * plate_pitch + plate_pitch / 2} 18)"
-      >
-        <Plate prize={disputes[dispute].prize} names={honours.plate(disputes, rulings, dispute)}/>
-      </g>
+  <div class="tier" class.added={tier.season > 1}>
+    if tier.season > 1 {
+      <div class="ledge">
+        <p>"The {wording.season(tier.season)}"</p>
+        for dispute in honours.ornaments(rulings).filter(it => tier.first <= it < tier.end) {
+          <Keepsake dispute={disputes[dispute]}/>
+        }
+      </div>
     }
-  </g>
+    for dispute in tier.first..tier.end {
+      <div class="plate" data-dispute={dispute}>
+        <Plate prize={disputes[dispute].prize} names={honours.plate(disputes, rulings, dispute)}/>
+      </div>
+    }
+  </div>
+}
+
+// The cup is full, so a later season's ornaments go on its own tier.
+view Keepsake(dispute: Dispute) {
+  :challenge(challenge) = dispute.origin else return
+  yarn = yarn_for(dispute.season, challenge.member)
+
+  <svg class="ornament inked" viewBox="-84 -132 168 138" role="img" aria-label={yarn.title}>
+    <Obstruction obstacle={yarn.obstacle}/>
+  </svg>
 }
 
 view Plate(prize: Str, names: List<Engraving>) {
-  <rect x="-59" width="118" height="46" rx="3" fill="#e6c56a"/>
-  <text y="16" font-size="13.5" font-style="italic">{prize}</text>
+  <p class="prize">{prize}</p>
   for line, name in names key line {
-    // Later names are on strips that were screwed on in a hurry.
-    tilt = if line == 0 { 0 } else if line % 2 == 0 { 2 } else { -3 }
-    <g transform="translate(0 {32 + line * line_height}) rotate({tilt})">
-      if line > 0 {
-        <rect x="-57" y="-10" width="114" height="21" fill="#f5e3a4"/>
-        <path d="M-52 0h.1M52 0h.1" stroke-width="3"/>
-      }
-      <text class="engraved" class.struck={name.is_struck} y="5" font-size="15" font-weight="bold">
-        "{name.member.engraved}{if name.has_asterisk { "*" } else { "" }}"
-      </text>
-      if name.is_struck { <path d="M-46 2l92-5" stroke="#a3332b"/> }
-    </g>
+    <p class="engraved" class.struck={name.is_struck} role={if name.is_struck { "deletion" } else { "paragraph" }}>
+      "{name.member.engraved}{if name.has_asterisk { "*" } else { "" }}"
+    </p>
   }
 }

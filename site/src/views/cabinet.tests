@@ -1,6 +1,6 @@
 import test_tabs { css, open_tab }
 import ../playing { open_season }
-import ../secretaries { eventful, season_of }
+import ../secretaries { eventful, lenient_seasons, season_of }
 
 with test_tabs
 
@@ -30,4 +30,17 @@ test "nobody holds a prize while it's reopened" {
   expect tab.texts(css(".engraved:not(.struck)")) == ["OKAFOR"]
   expect tab.count(css(".honours p", text: "Nothing")) == 5
   expect tab.count(css(".ornament")) == 0
+}
+
+test "the trophy gains a tier as each season opens, with a plate for each of its prizes" {
+  tab = open_season(lenient_seasons(3))
+  tab.click("Stand for another season")
+  tab.click("Trophy")
+  expect tab.texts(css(".ledge p"))
+    == ["The second season", "The third season", "The fourth season"]
+  expect [1, 2, 3, 4, 5, 6].map(n => tab.count(css(".tier:nth-of-type({n}) .plate")))
+    == [3, 4, 5, 6, 6, 4]
+  expect [4, 5, 6].map(n => tab.count(css(".tier:nth-of-type({n}) .ornament"))) == [6, 6, 0]
+  expect tab.texts(css("[data-dispute='13'] p")) == ["Waterloo Stakes", "KEVIN"]
+  expect tab.count(css(".engraved")) == 24
 }

@@ -1,6 +1,6 @@
 import test_tabs { BrowserTab, css }
 import ../facts { Fact, Verdict }
-import ../playing { open_season, rule }
+import ../playing { open_season, sign_and_move_on }
 import ../secretaries { lenient_seasons, season_of }
 
 with test_tabs
@@ -11,9 +11,20 @@ fn at_the_first_try_on() -> BrowserTab {
   tab
 }
 
-// Signs that the bowl counts, for every fact on that side.
+// Signs that the bowl counts, for every fact on that side. If that leaves a stretch to answer, it
+// points to a fact that's missing.
 fn allow(tab: BrowserTab) {
-  rule(tab, "The bowl counts", tab.texts(css(".party.for-counts li")).map(label => label[..]))
+  against = tab.texts(css(".party.for-dead li"))
+  marks = tab.texts(css(".party.for-counts li"))
+  tab.click("The bowl counts")
+  for label in marks { tab.click(label) }
+  if tab.is_disabled("Sign the ruling") {
+    tab.click(css(".unanswered [aria-label^=Point]"))
+    missing = tab.texts(css(".decided .fact")).filter(label => not against.has(label))
+    tab.click("Then: {missing[0]} decided it")
+  }
+
+  sign_and_move_on(tab)
 }
 
 fn speeches(tab: BrowserTab) -> List<Text> { tab.texts(css(".party > .speech:not(.opening)")) }
@@ -86,4 +97,20 @@ test "last season's results are reheard first, and a dispute outlasts the ruling
   expect tab.count(css(".citation")) > 0 and tab.count(css("#citation-10, #citation-11")) == 0
   expect speeches(tab)[0].starts_with("“One had prepared a speech")
   expect speeches(tab)[1] == "“That is a substitute, and he has been dead since Bosworth.”"
+}
+
+test "a season that overturned an earlier one's ruling shows it at the meeting, in the book and on the cup" {
+  tab = with_the_brook_overturned()
+  for _ in 0..7 { allow(tab) }
+  figures = tab.texts(css(".record dd"))
+  expect figures[0] == "8" and figures[3] == "1" and tab.texts(css("h2")) == ["The Reformer"]
+
+  tab.click("Casebook")
+  expect tab.is_visible("20 rulings, with 18 still in force.")
+  names = tab.texts(css(".chapter:nth-of-type(2) h4"))
+  expect names.size == 8 and names[0].ends_with("(No. 13)") and names[7].ends_with("(No. 20)")
+
+  tab.click("Trophy")
+  expect tab.texts(css("[data-dispute='11'] p")) == ["Championship", "BLOUNT", "BLOUNT*"]
+  expect tab.texts(css("[data-dispute='11'] .struck")) == ["BLOUNT"]
 }

@@ -46,3 +46,11 @@ export const lenient = (seasons) =>
     .slice(0, seasons)
     .flatMap((marks) => [null, ...marks.split(" ").map((fact) => ({ verdict: "counts", deciding: [fact] }))])
     .slice(1);
+
+// Mrs Pargeter's try-on overturns the Brook, which is reheard and distinguishes it.
+export const secondThoughts = [
+  ...lenient(1),
+  null,
+  { verdict: "dead", deciding: ["left_green", "tea", "animal", "slow", "dressed"], overturns: [10] },
+  { verdict: "counts", deciding: ["own_steam"], missing: ["tea"] },
+];
