@@ -25,6 +25,12 @@ fn enter(next: Room) {
   desk.go_to_top()
 }
 
+fn look_up(position: Size) {
+  @room = :casebook
+  Window.focus("entry-{position}")
+  Window.scroll_to("entry-{position}")
+}
+
 action offer_to_pulp() {
   skip if running
 
@@ -66,7 +72,7 @@ view Page() {
       <tabs.Panel id="rooms">
         match @room {
           :committee => <Business/>
-          :casebook => <Casebook/>
+          :casebook => <Casebook on.look_up={look_up(value)}/>
           :trophy => <Cabinet/>
         }
       </tabs.Panel>
@@ -82,10 +88,10 @@ view Page() {
 
 view Business() {
   if desk.is_announcing and not desk.rulings.is_empty() {
-    <Announcement position={desk.rulings.size - 1}/>
+    <Announcement position={desk.rulings.size - 1} on.look_up={look_up(value)}/>
   } else if desk.season.next_dispute() is some(index) {
     <Hearing key={index} index={index}/>
   } else {
-    <GeneralMeeting on.read={enter(:casebook)}/>
+    <GeneralMeeting on.read={enter(:casebook)} on.look_up={look_up(value)}/>
   }
 }

@@ -3,9 +3,9 @@
 // browser may shrink a page to fit its sheet.
 import assert from "node:assert/strict";
 import { withPage } from "./support/chromium.mjs";
-import { papers, readText } from "./support/pdf.mjs";
+import { papers, readSheets, readText } from "./support/pdf.mjs";
 import { room, show, windows } from "./support/screens.mjs";
-import { seesaw, sweeping, wellThumbed } from "./support/seasons.mjs";
+import { lenient, seesaw, sweeping, wellThumbed } from "./support/seasons.mjs";
 
 const leastPoints = 7;
 
@@ -13,7 +13,7 @@ const inchMargins = { marginTop: 1, marginBottom: 1, marginLeft: 1, marginRight:
 const layouts = { upright: {}, "on its side": { landscape: true }, "with wide margins": inchMargins };
 
 // The last has a tag that's longer than a sheet.
-const seasons = [seesaw(1), sweeping(12), seesaw(20), seesaw(40), wellThumbed(41), wellThumbed(500)];
+const seasons = [seesaw(1), sweeping(12), seesaw(20), lenient(5), seesaw(40), wellThumbed(41), wellThumbed(500)];
 
 // The numeral and the name of each knot, as the chart on screen has them.
 const readKnots = () =>
@@ -87,7 +87,7 @@ await withPage(async (page) => {
   for (const season of seasons) {
     await show(page, { save: JSON.stringify(season), clicks: [room(2)] }, windows[0]);
     const knots = await page.run(readKnots);
-    assert.equal(knots.length, season.length, "the season was loaded");
+    assert.equal(knots.length, season.filter(Boolean).length, "the season was loaded");
 
     // This is the width of A4 inside margins of an inch.
     const threads = await page.run(readEntries);
@@ -108,4 +108,13 @@ await withPage(async (page) => {
   }
 
   assert.deepEqual(faults, []);
+
+  // What's drawn on each sheet is the same with a knot chosen, and with its entry looked up.
+  const print = async () => readSheets(atob((await page.send("Page.printToPDF", {})).data));
+  await show(page, { save: JSON.stringify(lenient(1)), clicks: [room(2)] }, windows[0]);
+  const plain = await print();
+  await page.click("#knot-7");
+  await page.click(".offer button");
+  await page.shows(".picked");
+  assert.ok(plain.length > 1 && String(await print()) === String(plain), "printing ignores the chosen knot");
 });

@@ -4,7 +4,8 @@ h3 { flex-grow: 1; color: var(--ink) }
 .key::before { content: ""; display: inline-block; width: 1.6rem; margin: 0 0.4rem 0.2rem 0; border-top: 3px solid }
 .key.strand-distinguished::before { border-top: 2px dashed }
 
-.scroller { overflow-x: auto }
+/* The padding brings a knot at the edge into sight when the keyboard reaches it. */
+.scroller { overflow-x: auto; scroll-padding-inline: 4.5rem }
 svg { display: block; width: 100%; text-anchor: middle }
 .thread, .loose-end { fill: none; stroke: currentColor; stroke-width: 2; stroke-linecap: round }
 .strand-followed { color: #35608f }
@@ -19,6 +20,19 @@ svg { display: block; width: 100%; text-anchor: middle }
 .cut .name { fill: var(--faint-ink); text-decoration: line-through }
 .to-come { fill: none; stroke: var(--line); stroke-width: 2; stroke-dasharray: 3 4 }
 
+.choice { outline: none; cursor: pointer }
+.choice rect { fill: transparent; stroke-width: 2.5 }
+.choice:hover rect { fill: #0000000d }
+.choice[aria-pressed="true"] rect { fill: var(--highlighter) }
+.choice:focus-visible rect { stroke: var(--ink) }
+.picked { stroke-width: 3.5 }
+.picked.strand-distinguished { stroke-width: 2.5 }
+.picked.strand-overturned { stroke-width: 5 }
+.thread.faded { opacity: 0.1 }
+.choice.faded:not(:hover, :focus-visible) { opacity: 0.3 }
+.offer { display: grid; min-height: 2.4rem; margin-top: 0.3rem; place-items: center; text-align: center }
+.offer button { height: auto; padding-block: 0.3rem; white-space: normal }
+
 .printed-row { padding-block: 0.5rem; border-top: 1px solid var(--line); break-inside: avoid }
 
 /* A long name at the end of a row is a little wider than its place. */
@@ -30,4 +44,4 @@ svg { display: block; width: 100%; text-anchor: middle }
 .tag b { display: block; font-weight: normal; font-style: italic }
 
 @media screen { .printed-row { display: none } }
-@media print { .scroller { display: none } figcaption { break-after: avoid } }
+@media print { .scroller { display: none } .offer { display: none } figcaption { break-after: avoid } }

@@ -1,5 +1,6 @@
 // The rulings as a row of bowls, with a thread from each to the earlier ones that it dealt with.
 // On paper it's split into short rows, and a thread between two of them has a tag at each end.
+import widgets/list_keys
 import ../disputes { Dispute }
 import ../rulings { Ruling }
 import ../wording
@@ -44,6 +45,8 @@ fn Thread.path(self) -> Text {
   "M{x_of(@from)} {@strand.start}Q{(x_of(@from) + x_of(@to)) / 2} {control} {x_of(@to)} {@strand.start}"
 }
 
+fn Thread.touches(self, position: Size) -> Bool { @from == position or @to == position }
+
 fn room_for(all: [Thread], direction: Int) -> Int {
   all.filter(thread => thread.strand.direction == direction).map(thread => thread.sag()).max()
     else 0
@@ -87,7 +90,12 @@ fn places(disputes: [Dispute], rulings: [Ruling]) -> Size {
 // This is the scale of a chart that has to scroll, since it's shrunk no further than that.
 fn in_pixels(units: Int) -> Int { units * 3 / 4 }
 
-pub view Knitting(disputes: List<Dispute>, rulings: List<Ruling>) {
+pub view Knitting(disputes: List<Dispute>, rulings: List<Ruling>, on.look_up: Size) {
+  var last_chosen: Size? = none
+
+  // Another tab may have left a shorter book.
+  live chosen = if @last_chosen is some(at) and at < rulings.size { some(at) } else { none }
+
   // The latest ruling opens near the middle. Scrolling it into view would move the page as well.
   task show_latest {
     middle = min(Window.size().0, widest_frame) / 2
@@ -107,22 +115,89 @@ pub view Knitting(disputes: List<Dispute>, rulings: List<Ruling>) {
     </figcaption>
     <div id="chart" class="scroller">
       <div style.min-width="{in_pixels(length * spacing)}px">
-        <Drawing
-          disputes={disputes}
-          rulings={rulings}
-          row={Row { first: 0, length, threads: all }}
-        />
+        <Drawing row={Row { first: 0, length, threads: all }} chosen={@chosen}>
+          for position in 0..rulings.size {
+            <Choice
+              position={position}
+              count={rulings.size}
+              name={wording.name(disputes, rulings, position)}
+              chosen={@chosen}
+              is_faded={is_faded(all, @chosen, position)}
+              on.choose={@last_chosen = if @chosen == position { none } else { some(position) }}
+            >
+              <Knot position={position} disputes={disputes} rulings={rulings}/>
+            </Choice>
+          }
+          for position in rulings.size..length {
+            <Knot position={position} disputes={disputes} rulings={rulings}/>
+          }
+        </Drawing>
       </div>
     </div>
+    <p class="offer" aria-live="polite">
+      if @chosen is some(position) {
+        <button class="small" on.click={on.look_up(position)}>
+          "Go to {wording.name(disputes, rulings, position)} in the casebook"
+        </button>
+      } else {
+        <small>"Choose a knot to pick out its threads."</small>
+      }
+    </p>
     for first in 0..length by printed_row_length {
       <PrintedRow disputes={disputes} rulings={rulings} row={printed_row(all, first)}/>
     }
   </figure>
 }
 
+fn is_faded(all: [Thread], chosen: Size?, position: Size) -> Bool {
+  knot = chosen else return false
+  knot != position and not all.any(it => it.touches(knot) and it.touches(position))
+}
+
+// Makes a knot into a button. Once one is chosen, Tab goes from it to the offer, and the others are
+// still reached by the arrows.
+view Choice(
+  position: Size,
+  count: Size,
+  name: Str,
+  chosen: Size?,
+  is_faded: Bool,
+  children: view(),
+  on.choose,
+) {
+  <g
+    id="knot-{position}"
+    class="choice"
+    class.faded={is_faded}
+    role="button"
+    tabindex={if chosen is none or chosen == position { 0 } else { -1 }}
+    aria-label={name}
+    aria-pressed={chosen == position}
+    on.click={on.choose()}
+    on.keydown={
+      if event.key == "Enter" or event.key == " " {
+        on.choose()
+      } else {
+        move = list_keys.move_for(event.key, :row) else return
+        next = list_keys.item_after(move, position, count, :stop, _ => true) else return
+        Window.focus("knot-{next}")
+        Window.scroll_into_view("knot-{next}")
+      }
+      event.prevent_default()
+    }
+  >
+    <rect x={x_of(position) - 43} y="-23" width="86" height="65" rx="8"/>
+    children()
+  </g>
+}
+
 view PrintedRow(disputes: List<Dispute>, rulings: List<Ruling>, row: Row) {
   <div class="printed-row">
-    <Drawing disputes={disputes} rulings={rulings} row={row}/>
+    <Drawing row={row}>
+      for position in row.first..min(row.first + row.length, places(disputes, rulings)) {
+        <Knot position={position} disputes={disputes} rulings={rulings}/>
+      }
+    </Drawing>
 
     // A tag can name any number of rulings, so it's text that wraps, and not part of the drawing.
     <div class="tags">
@@ -139,17 +214,24 @@ view PrintedRow(disputes: List<Dispute>, rulings: List<Ruling>, row: Row) {
   </div>
 }
 
-view Drawing(disputes: List<Dispute>, rulings: List<Ruling>, row: Row) {
+// The threads, and then the knots that it's given.
+view Drawing(row: Row, children: view(), chosen: Size? = none) {
   above = 26 + room_for(row.threads, -1)
   below = 48 + room_for(row.threads, 1) + if row.loose.all(it => it.is_empty()) { 0 } else { 14 }
 
   <svg
     viewBox="{row.first * spacing} {-above} {row.length * spacing} {above + below}"
-    role="img"
+    role="group"
     aria-label="A chart of which rulings followed, distinguished and overturned which"
   >
     for i, thread in row.threads key i {
-      <path class="thread strand-{thread.strand.name}" d={thread.path()}/>
+      is_picked = chosen is some(knot) and thread.touches(knot)
+      <path
+        class="thread strand-{thread.strand.name}"
+        class.picked={is_picked}
+        class.faded={chosen is not none and not is_picked}
+        d={thread.path()}
+      />
     }
     for i, ends in row.loose key i {
       for j, end in ends key j {
@@ -157,24 +239,22 @@ view Drawing(disputes: List<Dispute>, rulings: List<Ruling>, row: Row) {
         <path class="loose-end strand-{end.strand.name}" d="M{x} 42V{below}"/>
       }
     }
-    for position in row.first..min(row.first + row.length, places(disputes, rulings)) {
-      if rulings.get(position) is some(ruling) {
-        <Knot position={position} ruling={ruling} title={disputes[ruling.dispute].title}/>
-      } else {
-        <circle class="to-come" cx={x_of(position)} r="16"/>
-      }
-    }
+    children()
   </svg>
 }
 
-view Knot(position: Size, ruling: Ruling, title: Str) {
-  <g
-    class="knot for-{ruling.precedent.verdict.name}"
-    class.cut={not ruling.is_in_force}
-    transform="translate({x_of(position)} 0)"
-  >
-    <circle r="17"/>
-    <text class="numeral" y="6">"{position + 1}"</text>
-    <text class="name" y="35">{title.replace("The ", "")}</text>
-  </g>
+view Knot(position: Size, disputes: List<Dispute>, rulings: List<Ruling>) {
+  if rulings.get(position) is some(ruling) {
+    <g
+      class="knot for-{ruling.precedent.verdict.name}"
+      class.cut={not ruling.is_in_force}
+      transform="translate({x_of(position)} 0)"
+    >
+      <circle r="17"/>
+      <text class="numeral" y="6">"{position + 1}"</text>
+      <text class="name" y="35">{disputes[ruling.dispute].title.replace("The ", "")}</text>
+    </g>
+  } else {
+    <circle class="to-come" cx={x_of(position)} r="16"/>
+  }
 }

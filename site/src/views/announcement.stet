@@ -8,7 +8,7 @@ import ../remarks
 import ../wording
 import ./parts { Remark, StampedScene }
 
-pub view Announcement(position: Size) {
+pub view Announcement(position: Size, on.look_up: Size) {
   ruling = desk.rulings.get(position) else return
   dispute = desk.disputes[ruling.dispute]
   winner = honours.winner(desk.disputes, ruling)
@@ -39,6 +39,6 @@ pub view Announcement(position: Size) {
         "Next business"<Icon name={icons.arrow_right}/>
       </button>
     </div>
-    <Knitting disputes={desk.disputes} rulings={desk.rulings}/>
+    <Knitting disputes={desk.disputes} rulings={desk.rulings} on.look_up={on.look_up(value)}/>
   </article>
 }

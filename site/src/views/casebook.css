@@ -16,6 +16,10 @@ h4 { font-size: 1.3rem }
 .fallen .held { font-weight: normal; text-decoration: line-through var(--dead) }
 .fallen .standing { color: var(--dead) }
 
+/* The entry that a knot has led to. */
+.entry { outline: none; scroll-margin-top: 1rem }
+@media screen { .entry:focus { outline: 3px solid var(--club) } }
+
 @media print {
   button { display: none }
   ol { grid-template-columns: 1fr 1fr }

@@ -6,7 +6,7 @@ import ../rulings { Ruling }
 import ../wording
 import ./parts { StampedScene }
 
-pub view Casebook() {
+pub view Casebook(on.look_up: Size) {
   rulings = desk.rulings
   in_force = rulings.count(ruling => ruling.is_in_force)
 
@@ -24,7 +24,9 @@ pub view Casebook() {
         <button on.click={Window.print()}><Icon name={icons.printer}/>"Print the casebook"</button>
       }
     </header>
-    if not rulings.is_empty() { <Knitting disputes={desk.disputes} rulings={rulings}/> }
+    if not rulings.is_empty() {
+      <Knitting disputes={desk.disputes} rulings={rulings} on.look_up={on.look_up(value)}/>
+    }
     if not rulings.is_empty() {
       for number in 1..=desk.season.number() { <Chapter number={number}/> }
     }
@@ -54,7 +56,7 @@ view Chapter(number: Size) {
 view Entry(position: Size, ruling: Ruling) {
   dispute = desk.disputes[ruling.dispute]
 
-  <li id="entry-{position}" class="entry sheet" class.fallen={not ruling.is_in_force}>
+  <li id="entry-{position}" class="entry sheet" tabindex="-1" class.fallen={not ruling.is_in_force}>
     <div class="picture"><StampedScene dispute={dispute} verdict={ruling.precedent.verdict}/></div>
     <p class="kicker">"{dispute.bowler.title} v {dispute.opponent.title}"</p>
     <h4>{wording.name(desk.disputes, desk.rulings, position)}</h4>

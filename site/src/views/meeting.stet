@@ -6,7 +6,7 @@ import ../reputation { leading_case, record }
 import ../season { Bar }
 import ../wording
 
-pub view GeneralMeeting(on.read) {
+pub view GeneralMeeting(on.read, on.look_up: Size) {
   number = desk.season.number()
   signed = desk.rulings[desk.season.span(number).0..]
   tally = record(signed)
@@ -37,7 +37,7 @@ pub view GeneralMeeting(on.read) {
         <button class.primary={bar is not none} on.click={on.read()}>"Read the casebook"</button>
       </div>
     </div>
-    <Knitting disputes={desk.disputes} rulings={desk.rulings}/>
+    <Knitting disputes={desk.disputes} rulings={desk.rulings} on.look_up={on.look_up(value)}/>
   </article>
 }
 

@@ -63,9 +63,11 @@ async function openTab(call, url) {
 
   const shows = (selector) => until((wanted) => document.querySelector(wanted) !== null, selector);
 
+  // A knot in the chart is SVG, which has no `click` method.
   async function click(selector) {
-    await shows(`${selector}:enabled`);
-    await run((wanted) => document.querySelector(wanted).click(), selector);
+    await shows(`${selector}:is(:enabled, [role=button])`);
+    const options = { bubbles: true, cancelable: true };
+    await run((wanted, init) => document.querySelector(wanted).dispatchEvent(new PointerEvent("click", init)), selector, options);
   }
 
   // Each load has its own address, which tells the new page from the one that it replaces.

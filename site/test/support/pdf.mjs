@@ -46,11 +46,22 @@ function readRuns(content, lettersOfFont) {
   return runs;
 }
 
-// Gives each run of text with its sheet, and with its size and its height up that sheet in points.
-export function readText(pdf) {
+function readObjects(pdf) {
   const objects = new Map([...pdf.matchAll(/^(\d+) 0 obj\n(.*?)\nendobj$/gms)].map(([, id, body]) => [id, body]));
   const follow = (object, key) => objects.get(object.match(new RegExp(`${key} (\\d+) 0 R`))[1]);
   const sheets = [...objects.values()].filter((object) => /^<<\/Type \/Page\b/.test(object));
+  return { sheets, follow };
+}
+
+// Gives the instructions that draw each sheet.
+export function readSheets(pdf) {
+  const { sheets, follow } = readObjects(pdf);
+  return sheets.map((object) => unpack(follow(object, "/Contents")));
+}
+
+// Gives each run of text with its sheet, and with its size and its height up that sheet in points.
+export function readText(pdf) {
+  const { sheets, follow } = readObjects(pdf);
   return sheets.flatMap((object, sheet) => {
     const lettersOfFont = (name) => readLetters(unpack(follow(follow(object, name), "/ToUnicode")));
     return readRuns(unpack(follow(object, "/Contents")), lettersOfFont).map((run) => ({ ...run, sheet }));

@@ -1,5 +1,5 @@
 // Every screen of the page at its most crowded, for the scripts that check what can be seen.
-import { sweeping } from "./seasons.mjs";
+import { lenient, secondThoughts, sweeping } from "./seasons.mjs";
 
 export const windows = [[1280, 800], [1366, 650], [640, 512], [844, 390], [390, 664], [320, 568]];
 
@@ -34,6 +34,10 @@ export const screens = [
   { name: "the casebook", clicks: [...overturned, room(2)] },
   { name: "the trophy", clicks: [...overturned, room(3)] },
   { name: "the general meeting", clicks: [...signed, ".announcement .primary"] },
+  { name: "a try-on", save: JSON.stringify([...lenient(1), null]), clicks: [".for-dead .verdict", mark(1)] },
+  { name: "a rehearing from an earlier season", save: JSON.stringify(secondThoughts), clicks: [] },
+  { name: "the last meeting", save: JSON.stringify(lenient(5)), clicks: [] },
+  { name: "a chosen knot", save: JSON.stringify(lenient(2)), clicks: [room(2), "#knot-7"] },
   { name: "a pulping to confirm", clicks: ["footer .link"] },
   { name: "an unreadable save", save: "jam", clicks: [] },
   { name: "a failed save", isStorageFull: true, clicks: signed },

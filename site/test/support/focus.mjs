@@ -1,8 +1,6 @@
-#!/usr/bin/env node
 // Whatever the keyboard is on can be seen, on every screen and in either direction.
 import assert from "node:assert/strict";
-import { withPage } from "./support/chromium.mjs";
-import { screens, show, windows } from "./support/screens.mjs";
+import { screens, show } from "./screens.mjs";
 
 const shift = 8;
 
@@ -13,7 +11,7 @@ function lookAtFocus() {
   window.visited ??= new Set();
   if (window.visited.has(focused)) return null;
   window.visited.add(focused);
-  if (!focused.matches("button, input")) return { isInSight: true };
+  if (!focused.matches("button, input, [role=button]")) return { isInSight: true };
 
   const { x, y, width, height } = focused.getBoundingClientRect();
   const isInSight = focused.contains(document.elementFromPoint(x + width / 2, y + height / 2));
@@ -31,7 +29,7 @@ async function tabRound(page, modifiers) {
   }
 }
 
-await withPage(async (page) => {
+export async function checkFocus(page, windows) {
   await page.send("Emulation.setFocusEmulationEnabled", { enabled: true });
   const faults = new Set();
   for (const screen of screens) {
@@ -45,4 +43,4 @@ await withPage(async (page) => {
   }
 
   assert.deepEqual([...faults], [], "these have the focus while they're out of sight");
-});
+}
