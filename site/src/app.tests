@@ -3,7 +3,7 @@ import test_tabs { css, open_tab, role }
 import ./disputes { first_disputes }
 import ./facts { Fact, Verdict }
 import ./playing { open_season, rule }
-import ./secretaries { eventful, season_of }
+import ./secretaries { eventful, lenient_seasons, season_of }
 
 with test_tabs
 
@@ -180,4 +180,10 @@ test "clicking at random in the middle of a season breaks nothing" {
   set_time_limit(120s)
   tab = open_season(season_of(eventful[..each(2, 4, 8)]))
   tab.run_random_steps(150)
+}
+
+test "nor does clicking at random from a general meeting on" {
+  set_time_limit(120s)
+  tab = open_season(lenient_seasons(each(1, 4)))
+  tab.run_random_steps(100)
 }

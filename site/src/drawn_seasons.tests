@@ -3,10 +3,11 @@ import json
 import random { Rng }
 import test_tabs { BrowserTab, TabStorageArea, css, open_tab, role }
 import ./argument { Decision }
-import ./disputes { Dispute, first_disputes }
+import ./disputes { first_disputes }
 import ./facts { Verdict }
-import ./model { Model, draw_season }
+import ./model { Listing, Model, draw_season, draw_seasons }
 import ./playing { rule }
+import ./stories { yarn_for }
 import ./wording { listed }
 
 with test_tabs
@@ -39,6 +40,29 @@ fn draw_sitting(seed: Int) -> Sitting {
   }
 }
 
+// A decision in season `number` that reopens a result from an earlier season, and then a rehearing.
+fn draw_later_sitting(number: Size, seed: Int) -> Sitting {
+  var rng = random.new(seed)
+  loop {
+    var model = Model {}
+    steps = draw_seasons(80, edit rng).steps
+    for position, step in steps {
+      decision = step else {
+        expect model.stand_again()
+        continue
+      }
+
+      falling = decision.overturns.flat_map(target => model.reopened_with(target))
+      if model.season == number and falling.any(it => model.entries[it].season < number) {
+        to_make = steps[position..min(position + 2, steps.size)].filter_map(it => it)
+        return Sitting { saved: model, to_make }
+      }
+
+      model.decide(decision)
+    }
+  }
+}
+
 // This is the longest of a few, since a season with no rehearings has little to get wrong.
 fn draw_long_season(seed: Int) -> Model {
   var rng = random.new(seed), longest = Model {}
@@ -52,16 +76,21 @@ fn draw_long_season(seed: Int) -> Model {
 
 pub fn open_model(model: Model) -> BrowserTab {
   tab = open_tab("/")
-  tab.store(:unsent, "season", json.encode(model.entries.map(entry => entry.decision)))
+  tab.store(:unsent, "season", json.encode(model.steps))
   tab.reload()
   tab
 }
 
-fn name(model: Model, position: Size) -> Text {
-  "{first_disputes[model.entries[position].dispute].title} (No. {position + 1})"
+fn title(model: Model, dispute: Size) -> Text {
+  (member, _, _) = model.listings[dispute].aim else return first_disputes[dispute].title
+  yarn_for(model.listings[dispute].season, member).title
 }
 
-fn expect_citations(tab: BrowserTab, model: Model, dispute: Dispute) {
+fn name(model: Model, position: Size) -> Text {
+  "{title(model, model.entries[position].dispute)} (No. {position + 1})"
+}
+
+fn expect_citations(tab: BrowserTab, model: Model, dispute: Listing) {
   for side in Verdict.all {
     var names = List<Text>(), forces = List<Text>()
     for force in ["Binding", "Arguable", "A stretch"] {
@@ -74,6 +103,20 @@ fn expect_citations(tab: BrowserTab, model: Model, dispute: Dispute) {
 
     expect tab.texts(css(".party.for-{side.name} .citation h4")) == names
     expect tab.texts(css(".party.for-{side.name} .force")) == forces
+  }
+}
+
+fn expect_aim(tab: BrowserTab, model: Model, dispute: Listing) {
+  expect tab.texts(css(".party h3")) == [dispute.bowler.title, dispute.opponent.title]
+  expect tab.texts(css(".facts li")) == dispute.facts.map(fact => "{fact.label}")
+  if dispute.aim is some((member, kind, target)) {
+    expect tab.has_text(
+      css(".aim"),
+      "{member.title} brings a {kind}, aimed at {name(model, target)}.",
+    )
+    expect tab.has_text(css(".aim"), "has since fallen") == not model.entries[target].stands
+  } else {
+    expect tab.count(css(".aim")) == 0
   }
 }
 
@@ -114,7 +157,7 @@ pub fn reach(model: Model) -> Text {
   var parts = List<Text>()
   for (noun, waiting) in [("new dispute", model.unheard()), ("rehearing", model.to_rehear())] {
     if waiting.is_empty() { continue }
-    bound = waiting.count(index => latest.force(first_disputes[index].facts) == "Binding")
+    bound = waiting.count(index => latest.force(model.listings[index].facts) == "Binding")
     parts.push("{bound} of the {waiting.size} {noun}{if waiting.size == 1 { "" } else { "s" }}")
   }
 
@@ -127,12 +170,22 @@ pub fn reach(model: Model) -> Text {
 
 test "the page cites what the model does, and signing reopens just what the dialogs listed" {
   set_time_limit(120s)
-  sitting = draw_sitting(each(0..30))
+  expect_sitting(draw_sitting(each(0..30)))
+}
+
+test "it does so across seasons too" {
+  set_time_limit(120s)
+  expect_sitting(draw_later_sitting(each(2..=5), each(0..2)))
+}
+
+fn expect_sitting(sitting: Sitting) {
   var model = sitting.saved
   tab = open_model(model)
   for decision in sitting.to_make {
-    dispute = first_disputes[model.next_dispute() else panic("it was drawn for a dispute")]
-    expect tab.texts(css("h2")) == [dispute.title]
+    index = model.next_dispute() else panic("it was drawn for a dispute")
+    dispute = copy model.listings[index]
+    expect tab.texts(css("h2")) == [title(model, index)]
+    expect_aim(tab, model, dispute)
     expect_citations(tab, model, dispute)
 
     warned_of = draft(tab, model, decision)
@@ -158,6 +211,11 @@ fn expect_casebook(tab: BrowserTab, model: Model) {
   tab.click("Casebook")
   expect tab.texts(css(".standing")).map(line => line == "In force.")
     == model.entries.map(entry => entry.stands)
+  for season in 1..=model.season {
+    expect tab.count(css(".chapter:nth-of-type({season}) .entry"))
+      == model.entries.count(it => it.season == season)
+  }
+
   for position, entry in model.entries {
     lines = tab.texts(css("#entry-{position} .treatment"))
     for earlier in 0..position {
@@ -181,7 +239,7 @@ fn expect_casebook(tab: BrowserTab, model: Model) {
 fn expect_trophy(tab: BrowserTab, model: Model) {
   var held = List<Text>(), struck = List<Text>()
   for entry in model.entries.sorted_by(it => it.dispute) {
-    dispute = first_disputes[entry.dispute]
+    dispute = model.listings[entry.dispute]
     winner = if entry.decision.verdict == :counts { dispute.bowler } else { dispute.opponent }
     engraved = "{winner.engraved}{if entry.distinguished.is_empty() { "" } else { "*" }}"
     if entry.stands { held.push(engraved) } else { struck.push(engraved) }
@@ -193,23 +251,45 @@ fn expect_trophy(tab: BrowserTab, model: Model) {
 }
 
 fn expect_meeting(tab: BrowserTab, model: Model) {
+  signed = model.entries.filter(entry => entry.season == model.season)
   figures: List<Int> = if model.next_dispute() is not none {
     []
   } else {
     [
-      model.entries.size,
-      model.entries.count(it => it.followed.size > 0),
-      model.entries.count(it => it.distinguished.size > 0),
-      Set.of(model.entries.flat_map(it => it.decision.overturns)).size,
+      signed.size,
+      signed.count(it => it.followed.size > 0),
+      signed.count(it => it.distinguished.size > 0),
+      Set.of(signed.flat_map(it => it.decision.overturns)).size,
     ]
   }
 
   expect tab.texts(css(".record dd")) == figures.map(figure => "{figure}")
+  var next = model
+  expect tab.is_visible("Stand for another season") == next.stand_again()
 }
 
 test "the meeting, the casebook, the chart and the trophy show the model's season" {
   set_time_limit(120s)
   model = draw_long_season(each(0..long_seasons))
+  tab = open_model(model)
+  expect_meeting(tab, model)
+  expect_casebook(tab, model)
+  expect_trophy(tab, model)
+}
+
+// Stops at the meeting of season `number`, in which something was overturned.
+fn draw_to_meeting(number: Size) -> Model {
+  var rng = random.new(number)
+  loop {
+    model = draw_seasons(10 + 8 * number, edit rng)
+    has_overturned = model.entries.any(it => it.season == number and it.decision.overturns.size > 0)
+    if model.season == number and model.next_dispute() is none and has_overturned { return model }
+  }
+}
+
+test "they show the model's later seasons too" {
+  set_time_limit(120s)
+  model = draw_to_meeting(each(2..=5))
   tab = open_model(model)
   expect_meeting(tab, model)
   expect_casebook(tab, model)

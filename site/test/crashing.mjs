@@ -1,6 +1,7 @@
 #!/usr/bin/env node
-// Whatever is saved outlasts a browser that's killed. A claim in app.stet says that only signing and
-// starting again save anything, so this does each. A page test's browser never loses a write.
+// Whatever is saved outlasts a browser that's killed. A claim in app.stet says that only signing,
+// standing again and pulping save anything, so this does each. A page test's browser never loses a
+// write.
 import assert from "node:assert/strict";
 import { setTimeout as sleep } from "node:timers/promises";
 import { withPage } from "./support/chromium.mjs";
@@ -34,8 +35,15 @@ await withPage(
     await sign(page, 1);
     await sleep(timeForDisk);
   },
-  async function startAgain(page) {
+  async function standAgain(page) {
     await reach(page, "The Goose");
+    await sign(page, 7);
+    await page.click(".business .primary");
+    await reach(page, "The Mangle");
+    await sleep(timeForDisk);
+  },
+  async function startAgain(page) {
+    await reach(page, "The Mangle");
     await page.click("footer .link");
     await page.click("dialog .danger");
     await reach(page, "The Tea Tent");

@@ -20,6 +20,12 @@ function watchTheBowl() {
   return { endTime, stops };
 }
 
+// The far edge of the green is 223 units down the picture.
+const leavesTheGreen = () => ({
+  isFact: document.querySelector(".for-dead .facts").textContent.includes("It left the green"),
+  isDrawn: document.querySelector(".rolling .trail").getBBox().y < 223,
+});
+
 const bowlsRolling = () => [...document.querySelectorAll(".bowl")].flatMap((bowl) => bowl.getAnimations()).length;
 
 async function expectOneRoll(page) {
@@ -46,8 +52,16 @@ await withPage(async (page) => {
   assert.equal(await page.run(bowlsRolling), 0, "nothing rolls for someone who asked for less motion");
   await prefer("no-preference");
 
-  for (let dispute = 0; dispute < 12; dispute++) {
+  const courses = new Set();
+  for (let dispute = 0; dispute < 23; dispute++) {
+    if (dispute === 12 || dispute === 18) await page.click(".business .primary");
     await page.shows(".hearing");
+    if (dispute >= 12) {
+      const { isFact, isDrawn } = await page.run(leavesTheGreen);
+      assert.equal(isDrawn, isFact, `dispute ${dispute + 1}: the trail leaves the green just if the bowl did`);
+      courses.add(isFact);
+    }
+
     await expectOneRoll(page);
     await page.click(".replay");
     await page.until(bowlsRolling);
@@ -59,4 +73,6 @@ await withPage(async (page) => {
     await page.click(".sign");
     await page.click(".announcement .primary");
   }
+
+  assert.equal(courses.size, 2, "the later disputes had both kinds of trail");
 });
