@@ -140,6 +140,26 @@ test "an open dialog goes when another tab pulps the casebook" {
   expect tab.texts(css("h2")) == ["The Tea Tent"]
 }
 
+test "whatever is on show from a later season goes when another tab pulps the casebook" {
+  tab = open_season(lenient_seasons(2))
+  for target in each(
+    ["The Cannon (No. 14)"][..],
+    ["Stand for another season", "Overturn No. 14"][..],
+    ["Stand for another season", "Follow No. 14", "Sign the ruling"][..],
+    ["Casebook", "The Cannon (No. 14)"][..],
+    ["Trophy"][..],
+  ) {
+    tab.click(target)
+  }
+
+  // That tab may have gone on to sign something before this one hears.
+  length = each(0, 1)
+  tab.store(:unsent, "season", json.encode(season_of(eventful[..length])))
+  expect not tab.is_visible(role(:alert)) and tab.count(css(".picked, .faded, .added")) == 0
+  tab.click("Committee room")
+  expect tab.texts(css("h2")) == [first_disputes[length].title]
+}
+
 test "a damaged save gives a fresh season that can be played" {
   tab = open_tab("/")
   tab.store(
