@@ -117,6 +117,11 @@ spec fn has_brought(member: Member, cases: [Case], first: Size) -> Bool {
   any at in first..cases.size { cases[at].turn() == Int(member) }
 }
 
+spec fn is_chosen(at: Size, rulings: [Ruling], cases: [Case]) -> Bool {
+  challenge = cases[at].challenge else return false
+  are_on(rulings, cases[..at]) and choice_of(challenge.member, rulings, cases[..at]) == challenge
+}
+
 // Adds what the members would bring to `season`, in the order that it would be heard.
 pub fn with_challenges(rulings: [Ruling], earlier: [Case], season: Size) -> List<Case> {
   proved require are_on(rulings, earlier) and are_all_different(earlier)
@@ -129,6 +134,9 @@ pub fn with_challenges(rulings: [Ruling], earlier: [Case], season: Size) -> List
 
   // Each member brings one at most, and they're heard in the members' order.
   claim every at in earlier.size + 1..result.size { result[at - 1].turn() < result[at].turn() }
+
+  // Each is that member's choice, given the disputes that come before it.
+  claim every at in earlier.size..result.size { is_chosen(at, rulings, result) }
 
   // Nobody is passed over. A member who has brought none could still find none.
   claim every other: Challenge {
@@ -146,6 +154,7 @@ pub fn with_challenges(rulings: [Ruling], earlier: [Case], season: Size) -> List
     }
 
     invariant every at in earlier.size + 1..cases.size { cases[at - 1].turn() < cases[at].turn() }
+    invariant every at in earlier.size..cases.size { is_chosen(at, rulings, cases) }
     invariant every other: Challenge {
       if Int(other.member) < turn and other.is_open(rulings, cases) {
         has_brought(other.member, cases, earlier.size)
