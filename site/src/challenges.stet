@@ -145,16 +145,12 @@ pub fn with_challenges(rulings: [Ruling], earlier: [Case], season: Size) -> List
 
   var cases: List<Case> = earlier
   for turn, member in Member.all {
-    invariant cases.size >= earlier.size and every at, case in earlier { cases[at] == case }
-    invariant are_all_different(cases) and every case in cases { case.is_contested() }
     invariant every at in earlier.size..cases.size {
       cases[at].season == season
         and cases[at].is_well_aimed(rulings, earlier)
         and cases[at].turn() < turn
     }
 
-    invariant every at in earlier.size + 1..cases.size { cases[at - 1].turn() < cases[at].turn() }
-    invariant every at in earlier.size..cases.size { is_chosen(at, rulings, cases) }
     invariant every other: Challenge {
       if Int(other.member) < turn and other.is_open(rulings, cases) {
         has_brought(other.member, cases, earlier.size)
@@ -205,12 +201,6 @@ fn search(member: Member, kind: Kind, rulings: [Ruling], cases: [Case]) -> Chall
   }
 
   for target in reverse 0..rulings.size {
-    invariant every other: Challenge {
-      if other.member == member and other.kind() == kind and other.is_open(rulings, cases) {
-        other.target <= target
-      }
-    }
-
     ruling = rulings[target]
     lost = cases[ruling.dispute]
     loser = if ruling.precedent.verdict == :counts { lost.opponent } else { lost.bowler }
@@ -259,9 +249,12 @@ fn Challenge.as_case(self, rulings: [Ruling], cases: [Case], season: Size) -> Ca
     :loophole => (lost.bowler, lost.opponent)
   }
 
-  // The ruling had a reason, and a fact against it, and both are still there.
   facts = bare_case(ruling.precedent, @extra)
+
+  // The ruling had a reason, which is still there.
   prove facts.has(ruling.precedent.deciding[0])
+
+  // So is whatever was against it.
   prove any fact in lost.facts { fact.favours != ruling.precedent.verdict and facts.has(fact) }
 
   Case { season, bowler, opponent, facts, challenge: self }

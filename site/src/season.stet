@@ -160,6 +160,7 @@ pub fn Season.decide(edit self, decision: Decision) {
     }
   }
 
+  // So everything before this dispute has been heard too.
   prove every earlier in 0..dispute {
     any other in @book.rulings { other.dispute == earlier }
   }
