@@ -55,11 +55,11 @@ MISTAKES = [
             "  :reopened(by, cause.position)", "  if cause.position > 4 { :standing } else { :reopened(by, cause.position) }",
             prove("fate")),
     Mistake("a dispute is judged on another's facts", "season.stet",
-            "enter(dispute, disputes[dispute]", "enter(dispute, disputes[min(dispute, 10)]", prove("Season.decide")),
+            "enter(dispute, @cases[dispute]", "enter(dispute, @cases[min(dispute, 10)]", prove("Season.decide")),
     Mistake("a decision is saved without its missing facts", "season.stet",
-            "@decisions.push(decision)", "@decisions.push(Decision { ..decision, missing: [] })", prove("Season.decide")),
+            "@steps.push(decision)", "@steps.push(Decision { ..decision, missing: [] })", prove("Season.decide")),
     Mistake("loading skips a refused decision", "season.stet",
-            "season.decide(decision) catch _ { return none }", "season.decide(decision) catch _ { continue }",
+            "season.repeat(step) catch _ { return none }", "season.repeat(step) catch _ { continue }",
             prove("Season.from_stand_in")),
     Mistake("a stretch is cited twice", "argument.stet",
             "return [miss]", "return [miss, miss]", prove("citations")),
@@ -69,13 +69,33 @@ MISTAKES = [
             "{ :arguable } else", "{ :binding } else", prove("Precedent.force")),
     Mistake("a reopened ruling is recorded as distinguished", "book.stet",
             "cited) is :distinguished(_)", "cited) is :distinguished(_) | :falls_with(_)", prove("Book.draft")),
+    Mistake("a fallen ruling closes a loophole", "challenges.stet",
+            "rulings.any(ruling => ruling.is_in_force and ", "rulings.any(ruling => ", prove("find_loophole")),
+    Mistake("a member searches from their lowest defeat up", "challenges.stet",
+            "in reverse 0..rulings.size", "in 0..rulings.size", prove("search")),
+    Mistake("a member repeats a dispute that was just chosen", "challenges.stet",
+            "choice_of(member, rulings, cases) else", "choice_of(member, rulings, earlier) else", prove("with_challenges")),
+    Mistake("there's a sixth season", "season.stet",
+            "@number() == last_season", "@number() > last_season", prove("Season.stand_again")),
+
+    # Mistakes in showing a later season.
+    Mistake("a stale offer is taken up", "desk.stet",
+            "latest == seen and latest.bar()", "(latest == seen or latest.number() > 1) and latest.bar()", test("views/meeting")),
+    Mistake("the reputation goes by the whole book", "views/meeting.stet",
+            "earned(signed)", "earned(desk.rulings)", test("views/meeting")),
+    Mistake("a story has the wrong fact", "yarns/yarn.stet",
+            "facts.has(:slow)", "facts.has(:tea)", test("stories")),
+    Mistake("a knot's later threads aren't picked out", "art/knitting.stet",
+            "@from == position or @to == position", "@from == position", test("art/knitting") + " --only later"),
+    Mistake("the entry that was looked up is outlined in print", "views/casebook.css",
+            "@media screen {", "@media all {", script("printed_chart")),
 
     # Mistakes on the page that only show in some seasons.
     Mistake("the dialog forgets results after the twelfth", "views/overturn.stet",
             "relying_on(position)", "relying_on(position).filter(later => later < 12)", test("drawn_seasons")),
     Mistake("a card goes by facts that weren't marked", "views/citations.stet",
             "force = cited.precedent.force(dispute.facts)",
-            "force = cited.precedent.force(if disputes[cited.dispute].facts_for(cited.precedent.verdict)"
+            "force = cited.precedent.force(if desk.disputes[cited.dispute].facts_for(cited.precedent.verdict)"
             ".all(fact => dispute.facts.has(fact)) { dispute.facts } else { List<Fact>() })", test("drawn_seasons")),
     Mistake("two distinctions earn no asterisk", "honours.stet",
             "not ruling.distinguished.is_empty()", "ruling.distinguished.size == 1", test("drawn_seasons")),
