@@ -17,7 +17,7 @@ only in Chromium.
     stet run --watch          # serves it at http://127.0.0.1:8080, with Node 22.15 or later
     stet test --scripts       # the scripts and a few of the tests need Chromium
     stet prove
-    slow/plant_mistakes.py    # checks the checks, in about ten minutes
+    slow/plant_mistakes.py    # checks the checks, in about twenty minutes
     stet release              # writes the site to site/dist
 
 ## The rules
@@ -58,7 +58,8 @@ The brief leaves the rest open, and this is how it's settled here.
   which opens with the latest ruling between its edges, and doesn't move the page.
 - **Choosing a knot** picks out its threads, to earlier rulings and later ones, and the knots at their
   far ends. It fades the rest, and offers to go to the casebook entry. Choosing it again restores them.
-  The choice isn't saved or printed.
+  The choice isn't saved or printed. Tab or the arrows reach a knot, and Enter or Space chooses it. Tab
+  then goes to the offer.
 
 ### Later seasons
 
@@ -86,7 +87,8 @@ The brief leaves the rest open, and this is how it's settled here.
 
 ## What's proved
 
-These hold for any facts and any run of decisions, and not just for these twelve disputes.
+These hold for any facts and any run of decisions, and not just for the game's disputes. The book
+knows nothing of seasons, so they hold across them too.
 
 - **Rule 1.** A ruling binds exactly as the rule says, and is labelled "Binding" exactly then. So it
   binds any case that's at least as strong, and there's a real difference to point to exactly when it
@@ -108,31 +110,43 @@ These hold for any facts and any run of decisions, and not just for these twelve
 - Any verdict that nothing binds against is accepted, if there's a fact for it, you mark all such
   facts, and you point out what's missing. So if each side has a fact, you never have to overturn.
 
-These hold for any season of the twelve.
+These hold for any run of seasons.
 
 - A decision is judged on the facts of the earliest dispute that has no result, so reopened disputes
   come before new ones. It's refused just when it has no sound reason, marks a fact or overturns a
   ruling twice, leaves a loser's citation unanswered, overturns a ruling that the loser didn't cite, or
   comes after the season's end. A refusal changes nothing.
 - A dispute never has two standing results, and the season ends just when each has one.
-- The decisions that a season gives to be saved are the ones that were made, and the ones in the book.
-  Loading them gives the same season.
+- Standing again is accepted just when a season before the fifth has ended and somebody has a dispute to
+  bring. It leaves the book as it was, and a refusal changes nothing.
+- Nothing that can be done to a season changes or removes a dispute, and they're only added as a new one
+  opens. Pulping replaces the season with a new one.
+- Each new dispute is aimed at a ruling in force that its member lost. A try-on has its bare case, with
+  the sides swapped, and is bound by it. A loophole has one new opposing fact as well, with the sides
+  kept, and no ruling in force binds it. No two disputes, from any seasons, have the same facts, and
+  each has two different members and a fact for each side.
+- The members bring one dispute each at most, in their order. Each takes the first that the rules above
+  give them, and brings none only if there's none left to find.
+- What a season gives to be saved is each decision that was made, which are the ones in the book, and
+  each time that you stood again. Loading that gives the same season, with the same disputes.
 - Every draft that can be signed has a reach. It has each dispute that would be left with no result,
   once, as new or as a rehearing, and never the one on the table. It counts one as bound exactly when
   the ruling would be cited there as Binding, at once or in any later book where it's still in force.
   Putting those counts into words is only tested.
 
-On the page, the code that starts a new season runs only after you confirm it, and the compiler checks
-that only that and signing write to the saved season. Choosing a verdict never loses the draft that was
-on show, and brings back that side's if it was set aside. Letting a ruling stand withdraws that
-overturning and changes nothing else, and signing leaves neither draft behind. All of these rest on
-Stet's experimental model of a page. That signing enters just the draft on show is only tested.
+On the page, the code that pulps the casebook runs only after you confirm it, and the compiler checks
+that only that, signing and standing again write to the saved season. Choosing a verdict never loses
+the draft that was on show, and brings back that side's if it was set aside. Letting a ruling stand
+withdraws that overturning and changes nothing else, and signing leaves neither draft behind. All of
+these rest on Stet's experimental model of a page. That signing enters just the draft on show is only
+tested.
 
 ### Where the proofs stop
 
 - At the views. No claim says what's drawn, or that clicks build the decision that you meant.
-- At the list of decisions. Its JSON and the browser's storage are only tested.
-- At the data. The claims take each dispute's facts, and the side that each fact favours, as given.
+- At the list of what's saved. Its JSON and the browser's storage are only tested.
+- At the data. The claims take the first twelve disputes' facts, and the side that each fact favours,
+  as given.
 - At a panic. The claims are about calls that return. An index or a sum that the compiler can't prove
   safe, such as the position of a ruling that a view asks about, is checked at run time.
 
@@ -148,19 +162,33 @@ Stet's experimental model of a page. That signing enters just the draft on show 
   - In sixteen, forty moves are made at random with every button that drafts, on both sides, and with
     some signings, new seasons and rulings from another tab. After each, the marks, the cards and the
     reach have to be those of the model's draft on show, and signing has to save just that draft.
-  - The rules themselves are compared with it on many more, of up to sixty rulings.
+  - The first two are done in later seasons too, with eight decisions that reopen an earlier season's
+    results, and with a meeting of each season.
+  - The rules themselves are compared with it on many more, of up to eighty rulings and five seasons,
+    along with the disputes that are brought.
+- That each of the 24 later stories tells just its facts, for all 1,024 sets of them. That goes by
+  telltale words, such as "Vicar" and "off the green". No two disputes can share a title or a prize. In
+  the 19 later disputes of a lenient game, each picture draws just its facts, apart from the trail,
+  which is checked in 11 others. Whether the stories and speeches read well was only checked by reading
+  some.
+- Which rulings count as a season's, for its heading and its meeting. On A4 and Letter, a lenient game's
+  five headings are each printed on the same sheet as their first entry.
+- That pressing the offer twice, or in a tab that's out of date, opens no further season.
+- That the trophy's names and prizes are whole, uncovered and at least 12 pixels, in six sizes of window.
+- That choosing a knot picks out just its threads, by pointer or keyboard, that its offer leads to its
+  entry from all three charts, and that the printed sheets are the same with a knot chosen.
 - A ruling's wording, where the chart's threads go, the reputation and the leading case, on
   seasons picked by hand.
 - That a season reads back from its JSON, as does one that the first release saved. If a save can't
   be read, or has a decision which would be refused, the page says so and keeps its text.
-- That signing and starting again both outlast a browser that's killed two seconds later. Tests also
-  cover full storage, a second tab, a draft that has gone stale, double clicks and random clicks.
+- That signing, standing again and pulping all outlast a browser that's killed two seconds later. Tests
+  also cover full storage, a second tab, a draft that has gone stale, double clicks and random clicks.
 - That the rooms fit a phone. In six sizes of window, each dialog opens at its heading, and the control
   that the keyboard is on is in sight. Text outside the drawings stands out from its background.
-- That every dispute has a fact for each side, and that a whole season can be finished from any point
-  without more overturning.
-- That each dispute's bowl rolls once along its trail from the mat to the jack, and again when asked,
-  and that it stays still for someone who prefers less motion.
+- That the first season can be finished from any point without more overturning.
+- That the bowl, in the first twelve disputes and eleven later ones, rolls once along its trail from
+  the mat to the jack, and again when asked, and that it stays still for someone who prefers less
+  motion.
 - That the chart opens at the latest ruling and scrolls back to the first, in forty announcements at two
   widths and in the Casebook at seven.
 - That the button prints, and that the printed casebook has every entry, the whole chart and no
@@ -171,26 +199,29 @@ Stet's experimental model of a page. That signing enters just the draft on show 
 
 The drawings were only checked by eye.
 
-slow/plant_mistakes.py plants 35 mistakes, one at a time, and each is caught. Six stand for those that
+slow/plant_mistakes.py plants 44 mistakes, one at a time, and each is caught. Six stand for those that
 once got past the tests. The originals weren't recorded, so these were worked out from the tests that
 were added for them.
 
 ## Where things are
 
-In site/src, the rules are `precedent`, `rulings`, `argument`, `book` and `season`, best read in that
-order. `reach` works out what a draft would bind. The stories are in `disputes`, and `desk` has the
-saved season and the two drafts. The screens are in views/, and the drawings in art/. The model is
-model.tests, and the scripts that drive the built site are in site/test.
+In site/src, the rules are `precedent`, `rulings`, `argument`, `book`, `challenges` and `season`, best
+read in that order. `reach` works out what a draft would bind. The first season's stories are in
+`disputes`, and `stories` makes the later ones from yarns/. `desk` has the saved season and the two
+drafts. The screens are in views/, and the drawings in art/. The model is model.tests, and the scripts
+that drive the built site are in site/test.
 
-A season is saved as its decisions, and loaded by making them again. So saved/ has a copy of the
-rules, and after an edit to their code Stet tries to prove that old seasons still load the same. That
-can take ten minutes. A new claim on the type `Book` or `Season` sets it off too, and has to be vouched
-for. See `stet doc SCHEMAS.confirm`.
+A season is saved as every decision so far, with a null wherever you stood again, and is loaded by
+making them again. A later season's disputes aren't saved, but chosen again in the same way. So saved/
+has a copy of the rules, and after an edit to their code Stet tries to prove that old seasons still
+load the same. That can take ten minutes. A new claim on the type `Book` or `Season` sets it off too,
+and has to be vouched for. See `stet doc SCHEMAS.confirm`.
 
 The first release saved in the area `:local`, and the page now saves in `:unsent`. It still reads the
-older save when there's no newer one that can be read, and never changes it.
+older save when there's no newer one that can be read, and never changes it. A release from before
+there were later seasons can't read a save that has one, and sets it aside.
 
-The page uses Stet's look, icons, tabs and dialogs. It leaves out extra/data_table, since nothing
-here is a table; extra/tree_view, since a ruling can hang on several others; extra/diff_view, since
-spotting the difference is the player's job; extra/zoomable, since the chart only needs to scroll
+The page uses Stet's look, icons, tabs, dialogs and list keys. It leaves out extra/data_table, since
+nothing here is a table; extra/tree_view, since a ruling can hang on several others; extra/diff_view,
+since spotting the difference is the player's job; extra/zoomable, since the chart only needs to scroll
 sideways; and toasts and tooltips, since what they would say stays on the page.
