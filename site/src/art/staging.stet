@@ -25,7 +25,10 @@ pub view Staging(yarn: Yarn, facts: List<Fact>) {
 pub view Trimmings(yarn: Yarn, facts: List<Fact>) {
   if facts.has(:own_steam) {
     <g class="steam" stroke-width="1">
-      <path d="M-17 3q-5 7-12 3q-8 6-15-1q-14 1-12-10q-4-13 10-13q9-8 15 3q10 0 9 9q6 2 5 9" fill="#eef3f6"/>
+      <path
+        d="M-17 3q-5 7-12 3q-8 6-15-1q-14 1-12-10q-4-13 10-13q9-8 15 3q10 0 9 9q6 2 5 9"
+        fill="#eef3f6"
+      />
       <path d="M-47-7q4-6 9-1M-34-1q3-4 7 0"/>
     </g>
   }

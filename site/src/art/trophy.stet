@@ -66,7 +66,11 @@ view Keepsake(dispute: Dispute) {
 view Plate(prize: Str, names: List<Engraving>) {
   <p class="prize">{prize}</p>
   for line, name in names key line {
-    <p class="engraved" class.struck={name.is_struck} role={if name.is_struck { "deletion" } else { "paragraph" }}>
+    <p
+      class="engraved"
+      class.struck={name.is_struck}
+      role={if name.is_struck { "deletion" } else { "paragraph" }}
+    >
       "{name.member.engraved}{if name.has_asterisk { "*" } else { "" }}"
     </p>
   }

@@ -35,7 +35,6 @@ pub view Casebook(on.look_up: Size) {
 
 // A rehearing comes under the season that it was signed in, so the numbers run on.
 view Chapter(number: Size) {
-
   (first, end) = desk.season.span(number)
 
   <section class="chapter">
