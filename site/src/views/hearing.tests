@@ -40,7 +40,7 @@ test "a try-on says who brought it and what it's aimed at, and is bound by that 
     == ["12)", "1)", "3)", "4)", "5)", "9)", "11)"]
   expect tab.texts(css(".force")) == ["Binding"] + List.filled<Text>(6, "Arguable")
   expect speeches(tab)[0].contains("beat me, dear, that it arrived under its own steam.")
-  expect speeches(tab)[1].starts_with("“Shot with my own precedent.")
+  expect speeches(tab)[1].ends_with("Shot with my own precedent. Bad form.”")
 }
 
 test "a loophole names its new fact, both members speak of it, and nothing binds" {
@@ -50,7 +50,7 @@ test "a loophole names its new fact, both members speak of it, and nothing binds
   expect tab.texts(css(".aim")) == [
     "Major Blount brings a loophole, aimed at The Tortoise (No. 8). It’s that ruling’s bare case, except that it left the green.",
   ]
-  expect speeches(tab)[0].starts_with("“But I won this one! Does it matter that it left the green?")
+  expect speeches(tab)[0].ends_with("But I won this one! Does it matter that it left the green?”")
   expect speeches(tab)[1].contains("gap in your line, Secretary. This time it left the green.")
   expect tab.has_text(css(".position"), "Nothing binds you")
 }
@@ -95,7 +95,7 @@ test "last season's results are reheard first, and a dispute outlasts the ruling
   expect tab.texts(css(".facts li"))
     == ["It arrived under its own steam", "It left the green", "It took over an hour"]
   expect tab.count(css(".citation")) > 0 and tab.count(css("#citation-10, #citation-11")) == 0
-  expect speeches(tab)[0].starts_with("“One had prepared a speech")
+  expect speeches(tab)[0].ends_with("but one gathers that the law has moved.”")
   expect speeches(tab)[1] == "“That is a substitute, and he has been dead since Bosworth.”"
 }
 

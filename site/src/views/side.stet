@@ -38,24 +38,24 @@ pub view Side(dispute: Dispute, side: Verdict) {
   </section>
 }
 
-// In a later dispute, a member first has their say about the ruling that it's aimed at.
+// In a later dispute, a member goes on to have their say about the ruling that it's aimed at.
 fn speech(dispute: Dispute, side: Verdict) -> Text {
   (member, plea) = (dispute.member_for(side), dispute.speech_for(side))
   :challenge(challenge) = dispute.origin else return plea
   has_brought_it = member == challenge.member
   if not desk.rulings[challenge.target].is_in_force {
-    return if has_brought_it { "{remarks.on_losing_target(member)} {plea}" } else { plea }
+    return if has_brought_it { "{plea} {remarks.on_losing_target(member)}" } else { plea }
   }
 
   reasons = wording.listed(dispute.facts_for(side).map(fact => "{fact.clause}"))
-  opening: Text = match (challenge.extra, has_brought_it) {
+  argument: Text = match (challenge.extra, has_brought_it) {
     (none, true) => remarks.on_bringing_try_on(member, reasons)
     (none, false) => remarks.on_facing_try_on(member)
     (some(extra), true) => remarks.on_bringing_loophole(member, extra.clause)
     (some(extra), false) => remarks.on_facing_loophole(member, extra.clause)
   }
 
-  "{opening} {plea}"
+  "{plea} {argument}"
 }
 
 view Marks(facts: List<Fact>, marked: List<Fact>) {
