@@ -29,6 +29,9 @@ only in Chromium.
 5. Once a season opens, nothing short of pulping changes its disputes or their facts.
 6. As a season opens, each try-on is bound by its ruling, no loophole is bound by any ruling in force,
    and no two disputes have the same facts.
+7. Once a ruling is taken back, the casebook, chart, trophy and citations are as they were just before
+   it was signed.
+8. Signing the returned draft unchanged gives the same game as if it had never been taken back.
 
 The brief leaves the rest open, and this is how it's settled here.
 
@@ -43,15 +46,17 @@ The brief leaves the rest open, and this is how it's settled here.
   chain, and a result that followed two rulings is reopened if either falls.
 - **Overturning** reopens the ruling's own dispute too. Reopened disputes are heard before new ones,
   and their old rulings can't be cited. A fallen ruling stays fallen, even if the one that overturned
-  it is overturned. One that's both overturned and reopened by a decision counts as overturned.
+  it is overturned. One that's both overturned and reopened by a decision counts as overturned,
+  and is marked "also overturned" in the list of what was reopened.
 - **A draft's reach** counts the new disputes and the rehearings apart. A rehearing is a dispute that
   has been heard and would have no result once the draft is signed, whether it's already waiting or
   the draft overturns or reopens it. Each counts once, and the dispute on the table never does. One
   counts as bound exactly when the ruling, if still in force, would be cited there as Binding.
 - **Each side has its own draft** while the dispute is on the table, with its marks, differences and
   overturnings. A card's button that changes sides adds to that side's draft. Only the draft on show
-  affects the cards and the reach, and signing enters just that one. Both go when a ruling is signed, the
-  casebook is pulped or another tab moves the season on. Drafts aren't saved, so a reload loses them.
+  affects the cards and the reach, and signing enters just that one. Both go when a ruling is signed or
+  taken back, the casebook is pulped or another tab changes the game. Drafts aren't saved, so a reload
+  loses them.
 - **The chart** is printed in rows of eight, over as many sheets as it takes, with names of 7 points or
   more on A4 and Letter. A thread between two rows hangs from each of its knots and ends in a tag, such
   as "Overturned by No. 9" at one end and "Overturns No. 8" at the other. On screen it's one row,
@@ -61,6 +66,20 @@ The brief leaves the rest open, and this is how it's settled here.
   The choice isn't saved or printed. Tab or the arrows reach a knot, and Enter or Space chooses it. Tab
   then goes to the offer.
 
+### Taking back
+
+- **The latest ruling can be taken back** from the foot of any room, after a question that names it. It
+  goes without trace, its number is used again, and whatever it overturned or reopened is in force
+  again. That's saved as a signing is, and the ruling before can then be taken back in the same way.
+- **Its dispute is back on the table,** in the committee room, with the draft as it was signed. The other
+  side's draft is blank. The returned draft isn't saved, and shows only in that tab.
+- **Taking back stops at the start of the current season.** The members chose its disputes from the
+  rulings before it, so taking one of those back would break either rule 5 or rule 7. The offer is still
+  there, and pressing it says why not, without asking. A season's last ruling can be taken back at its
+  meeting, until you stand again.
+- **Nothing is taken back if another tab has changed the game** since you were asked, even if the latest
+  ruling has the same number. The page says so at its top, until the game next moves on.
+
 ### Later seasons
 
 - **Standing again** is offered at the general meeting, unless nobody has a dispute to bring or the
@@ -68,7 +87,8 @@ The brief leaves the rest open, and this is how it's settled here.
   casebook" wipes everything, after asking.
 - **Each member aims one dispute** at a ruling in force that they lost. A ruling's *bare case* is its
   deciding facts and the facts that were against it. A *try-on* has just that, and its two members swap
-  sides. A *loophole* has one new opposing fact as well, and they keep their sides.
+  sides. A *loophole* has one new opposing fact as well, and they keep their sides. The page calls the
+  bare case "the facts in that ruling's wording".
 - **They choose in turn,** and are heard in that order: Mrs Pargeter, Major Blount, Lady Thrupp, Mr
   Okafor, Dr Nair, Young Kevin. The first, third and fifth prefer try-ons, and the others loopholes. Each
   takes the first that they find of that kind, or else of the other, or brings none. They search their
