@@ -32,6 +32,16 @@ pub fn sweeping_season(length: Size) -> Season {
   season
 }
 
+// Every bowl counts, for the first reason that there is.
+pub fn lenient_season(length: Size) -> Season {
+  var season = Season()
+  for dispute in first_disputes[..length] {
+    season.decide(Decision { verdict: :counts, deciding: dispute.facts_for(:counts)[..1] })
+  }
+
+  season
+}
+
 // Every bowl counts, for the first reason that there is, until the season ends.
 pub fn play_leniently(edit season: Season) {
   while season.next_dispute() is some(next) {

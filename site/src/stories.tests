@@ -48,6 +48,11 @@ test "a story names the bowler, whoever clapped, and just what its picture is gi
   expect yarn.worn.contains(yarn.outfit.name)
 }
 
+test "the Mangle names its rollers, since the Vicar can come in just before them" {
+  expect told(2, :pargeter, [:vicar, :tea]).story
+    .contains("come about his surplice. The rollers thought this over, and spat it")
+}
+
 test "no two disputes could have the same title or the same prize" {
   var all = copy first_disputes
   for season in 2..=last_season { all += Member.all.map(member => told(season, member, [])) }

@@ -73,14 +73,15 @@ pub fn treatment(disputes: [Dispute], rulings: [Ruling], ruling: Ruling) -> List
   }
 
   for it in ruling.overturned {
-    reopening = if it.reopened.is_empty() {
-      ""
-    } else {
-      ", which reopens {names(disputes, rulings, it.reopened)}"
-    }
-
+    reopened = it.reopened.map(position => reopened_name(disputes, rulings, ruling, position))
+    reopening = if reopened.is_empty() { "" } else { ", which reopens {listed(reopened)}" }
     lines.push("Overturns {name(disputes, rulings, it.position)}{reopening}.")
   }
 
   lines
+}
+
+fn reopened_name(disputes: [Dispute], rulings: [Ruling], by: Ruling, position: Size) -> Text {
+  if by.overturned.all(it => it.position != position) { return name(disputes, rulings, position) }
+  "{disputes[rulings[position].dispute].title} ({number(position)}, also overturned)"
 }

@@ -59,9 +59,9 @@ view Aim(challenge: Challenge) {
     if not target.is_in_force {
       "{wording.number(challenge.target)} has since fallen, but the dispute is still heard."
     } else if challenge.extra is some(extra) {
-      "It’s that ruling’s bare case, except that {extra.clause}."
+      "It has the facts in that ruling’s wording, and one more: {extra.clause}."
     } else {
-      "It’s that ruling’s bare case, with the sides swapped."
+      "It has just the facts in that ruling’s wording, with the sides swapped."
     }
   </p>
 }

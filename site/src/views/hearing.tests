@@ -33,7 +33,7 @@ test "a try-on says who brought it and what it's aimed at, and is bound by that 
   tab = at_the_first_try_on()
   expect tab.texts(css(".kicker")) == ["The second season · Dispute 1 of 6 · 1 May"]
   expect tab.texts(css(".aim")) == [
-    "Mrs Pargeter brings a try-on, aimed at The Final (No. 12). It’s that ruling’s bare case, with the sides swapped.",
+    "Mrs Pargeter brings a try-on, aimed at The Final (No. 12). It has just the facts in that ruling’s wording, with the sides swapped.",
   ]
   expect tab.texts(css(".party h3")) == ["Mrs Pargeter", "Major Blount"]
   expect tab.texts(css(".citation h4")).map(name => "{name.cut_text("No. ").1 else ""}")
@@ -48,7 +48,7 @@ test "a loophole names its new fact, both members speak of it, and nothing binds
   allow(tab)
   expect tab.texts(css(".kicker")) == ["The second season · Dispute 2 of 6 · 29 May"]
   expect tab.texts(css(".aim")) == [
-    "Major Blount brings a loophole, aimed at The Tortoise (No. 8). It’s that ruling’s bare case, except that it left the green.",
+    "Major Blount brings a loophole, aimed at The Tortoise (No. 8). It has the facts in that ruling’s wording, and one more: it left the green.",
   ]
   expect speeches(tab)[0].ends_with("But I won this one! Does it matter that it left the green?”")
   expect speeches(tab)[1].contains("gap in your line, Secretary. This time it left the green.")

@@ -1,6 +1,6 @@
 import test_tabs { BrowserTab, css, open_tab }
 import ../playing { at_the_drainpipe, open_season, overturn, rule, sign_and_move_on }
-import ../secretaries { eventful, season_of, sweeping_season }
+import ../secretaries { eventful, lenient_season, season_of, sweeping_season }
 
 with test_tabs
 
@@ -79,6 +79,20 @@ test "reopened disputes come back in order, and nobody cites their old rulings" 
     css(".aside"),
     "Reopened when The Tortoise (No. 8) overturned The Tea Tent (No. 1).",
   )
+}
+
+test "a reopened result that the same ruling overturns is marked so, and no other is" {
+  tab = open_season(lenient_season(4))
+  for number in [3, 1] { overturn(tab, number) }
+  tab.click("The tea suffered")
+  tab.click("Sign the ruling")
+  lines: List<Text> = [
+    "Overturns The Drainpipe (No. 3), which reopens The Mole (No. 4).",
+    "Overturns The Tea Tent (No. 1), which reopens The Drainpipe (No. 3, also overturned) and The Mole (No. 4).",
+  ]
+  expect tab.texts(css(".treatment")) == lines
+  tab.click("Casebook")
+  expect tab.texts(css("#entry-4 .treatment")) == lines
 }
 
 test "an overturning can be taken back until it's signed" {

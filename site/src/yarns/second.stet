@@ -12,7 +12,7 @@ pub const second_season: List<Yarn> = [
     entry: "straight between the rollers of the mangle",
     beast: :goat,
     by_beast: "A goat gave the handle a brisk turn, and shot it",
-    by_chance: "They thought this over, and spat it",
+    by_chance: "The rollers thought this over, and spat it",
     away: "off the green and through the Post Office window",
     about: "three times round the green",
     dish: :scones,
