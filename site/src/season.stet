@@ -208,6 +208,21 @@ pub fn Season.stand_again(edit self) {
   @steps.push(none)
 }
 
+// A season's disputes were chosen from the rulings before it, and never change. So those rulings
+// have to stay.
+pub fn Season.can_take_back(self) -> Bool { @steps.last() is some(some(_)) }
+
+pub data NothingToTakeBack {}
+
+// Goes back to just before the latest ruling was signed, and returns the decision that made it.
+pub fn Season.take_back(edit self) -> Decision {
+  some(some(decision)) = copy @steps.last() else fail NothingToTakeBack {}
+  earlier = Season.from_stand_in(@steps[..@steps.size - 1]) else panic("each step was accepted")
+  if earlier.cases != @cases { panic("signing changes no dispute") }
+  self = earlier
+  decision
+}
+
 // A season is saved as the steps that led to it. Loading takes them again, so it refuses any that
 // break the rules.
 pub Season is StandIn {

@@ -144,6 +144,44 @@ test "so does a drawn run of seasons, with the same disputes brought to each" (s
   expect_to_go_as(draw_seasons(80, edit rng))
 }
 
+// Each season that a drawn run passes through, with the step that was taken from it.
+fn history_of(drawn: Model) -> List<(Season, Step)> {
+  var season = Season(), history = List<(Season, Step)>()
+  for step in drawn.steps {
+    history.push((season, step))
+    season.repeat(step)
+  }
+
+  history
+}
+
+test "taking back retraces a drawn run as far as its season's opening, and no further" (seed: u32) {
+  set_time_limit(120s)
+  var rng = random.new(seed)
+  drawn = draw_seasons(1 + rng.below(50), edit rng)
+  var season = Season.from_stand_in(drawn.steps) else panic("it was played by the rules")
+  for (before, step) in history_of(drawn).reversed() {
+    signed = step else break
+    expect season.can_take_back() and season.take_back() == signed
+    expect season == before
+  }
+
+  opened = copy season
+  expect season.book.rulings.size == drawn.entries.count(it => it.season < drawn.season)
+  expect not season.can_take_back()
+  expect season.take_back() fails NothingToTakeBack {}
+  expect season == opened
+}
+
+test "a season's last ruling can be taken back at its meeting, but not after standing again" {
+  var season = lenient_seasons(each(1..5))
+  last = season.take_back()
+  expect season.bar() == :unfinished
+  season.decide(last)
+  season.stand_again()
+  expect season.take_back() fails NothingToTakeBack {}
+}
+
 test "the drawn runs reach the fifth season, and reopen results from earlier ones" {
   var rng = random.new(1)
   runs = List.filled_by(20, _ => draw_seasons(80, edit rng))
