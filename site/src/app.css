@@ -16,7 +16,7 @@ h1 { color: var(--sheet); font-size: 1.6rem; line-height: 1.1 }
 hgroup p { margin: 0; color: var(--gold); font-size: 0.72rem; letter-spacing: 0.16em; text-transform: uppercase }
 main { padding-block: 1rem 2rem; outline: none }
 .aside { margin-bottom: 1rem }
-footer { padding-bottom: 1.5rem; text-align: center }
+footer { display: flex; flex-wrap: wrap; gap: 0.8rem 2.5rem; justify-content: center; padding-bottom: 1.5rem }
 #top { min-height: 100dvh }
 main :global([role="tabpanel"]) { margin: 0; padding: 0 }
 
@@ -37,6 +37,6 @@ main :global([role="tabpanel"]) { margin: 0; padding: 0 }
 
 @media print {
   .masthead, #top { background: none }
-  footer, .masthead :global([role="tablist"]) { display: none }
+  footer, .refusal, .masthead :global([role="tablist"]) { display: none }
   h1, hgroup p { color: var(--ink) }
 }

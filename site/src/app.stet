@@ -1,16 +1,18 @@
 import widgets/dialog
 import widgets/tabs
-import ./desk
+import ./desk { Hindrance }
 import ./views/announcement { Announcement }
 import ./views/cabinet { Cabinet }
 import ./views/casebook { Casebook }
 import ./views/hearing { Hearing }
 import ./views/meeting { GeneralMeeting }
+import ./wording
 
-// A season is never thrown away without asking, and nothing else writes over it but signing and
-// standing again.
+// Neither a season nor a ruling is thrown away without asking, and nothing else writes over them
+// but signing and standing again.
 claim before desk.start_again() { dialog.confirm returned true }
-claim never uses Storage.set except [desk.sign, desk.stand_again, desk.start_again]
+claim before desk.take_back(_) { dialog.confirm returned true }
+claim never uses Storage.set except [desk.sign, desk.take_back, desk.stand_again, desk.start_again]
 
 table Room  | label: Str {
   committee | "Committee room"
@@ -29,6 +31,32 @@ fn look_up(position: Size) {
   @room = :casebook
   Window.focus("entry-{position}")
   Window.scroll_to("entry-{position}")
+}
+
+action offer_to_take_back() {
+  skip if running
+
+  seen = copy desk.season
+  position = desk.rulings.size - 1
+  if not seen.can_take_back() {
+    desk.refuse(position, :season_opened)
+    return
+  }
+
+  holding = wording.holding(desk.rulings[position].precedent)
+  if await dialog.confirm(
+    "Take back {wording.name(desk.disputes, desk.rulings, position)}?",
+    detail: "“{holding}” It will go from the casebook, and come back as a draft in place of any other.",
+    accept: "Take it back",
+    is_destructive: true,
+  ) {
+    if desk.take_back(seen) { enter(:committee) }
+  }
+}
+
+table excuse(why: Hindrance) -> Str {
+  :changed_elsewhere => "The game has changed in another tab since you were asked."
+  :season_opened     => "A new season has opened since it was signed, and its disputes are fixed."
 }
 
 action offer_to_pulp() {
@@ -69,6 +97,11 @@ view Page() {
           "Your saved season couldn’t be read, and has been set aside."
         </p>
       }
+      if desk.refusal is some(refusal) {
+        <p class="aside refusal" role="alert">
+          "{wording.number(refusal.position)} couldn’t be taken back. {excuse(refusal.why)}"
+        </p>
+      }
       <tabs.Panel id="rooms">
         match @room {
           :committee => <Business/>
@@ -79,7 +112,10 @@ view Page() {
     </main>
     if not desk.rulings.is_empty() {
       <footer>
-        <button class="link" on.click={offer_to_pulp()}>"Pulp the casebook"</button>
+        <button class="link take-back" on.click={offer_to_take_back()}>
+          "Take back {wording.number(desk.rulings.size - 1)}"
+        </button>
+        <button class="link pulp" on.click={offer_to_pulp()}>"Pulp the casebook"</button>
       </footer>
     }
     <dialog.ConfirmDialog/>

@@ -30,7 +30,13 @@ var set_aside: Decision? = none
 // Whether the latest ruling is being read out, in place of the next dispute.
 pub var is_announcing = false
 
-fn clear() { (@draft, @set_aside, @is_announcing) = (none, none, false) }
+pub type Hindrance = changed_elsewhere | season_opened
+pub data Refusal { position: Size, why: Hindrance }
+
+// A ruling that the Secretary has just tried to take back, and couldn't.
+pub var refusal: Refusal? = none
+
+fn clear() { (@draft, @set_aside, @is_announcing, @refusal) = (none, none, false, none) }
 
 pub fn choose(verdict: Verdict) {
   // Choosing never loses the draft that was on show, and going back to a side shows its own.
@@ -99,6 +105,28 @@ pub fn sign() {
   go_to_top()
   clear()
   @is_announcing = was_entered
+}
+
+// `seen` is the season as it was when the Secretary was asked. Returns false if it has changed.
+pub fn take_back(seen: Season) -> Bool {
+  returned = @saved.change(latest => {
+    if latest != seen { return none }
+    some(latest.take_back())
+  })
+
+  decision = returned else {
+    refuse(seen.book.rulings.size - 1, :changed_elsewhere)
+    return false
+  }
+
+  clear()
+  @draft = decision
+  true
+}
+
+pub fn refuse(position: Size, why: Hindrance) {
+  @refusal = Refusal { position, why }
+  go_to_top()
 }
 
 pub fn stand_again() {

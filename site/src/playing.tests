@@ -19,6 +19,11 @@ pub fn overturn(tab: BrowserTab, number: Int) {
   tab.click("Overturn it")
 }
 
+pub fn take_back(tab: BrowserTab, number: Int) {
+  tab.click("Take back No. {number}")
+  tab.click("Take it back")
+}
+
 // Nos. 1 and 2 both count because of the Vicar, and both bind the dispute that's on the table.
 pub fn at_the_drainpipe() -> BrowserTab {
   tab = open_tab("/")

@@ -44,7 +44,7 @@ await withPage(
   },
   async function startAgain(page) {
     await reach(page, "The Mangle");
-    await page.click("footer .link");
+    await page.click(".pulp");
     await page.click("dialog .danger");
     await reach(page, "The Tea Tent");
     await sleep(timeForDisk);

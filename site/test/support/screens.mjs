@@ -38,7 +38,7 @@ export const screens = [
   { name: "a rehearing from an earlier season", save: JSON.stringify(secondThoughts), clicks: [] },
   { name: "the last meeting", save: JSON.stringify(lenient(5)), clicks: [] },
   { name: "a chosen knot", save: JSON.stringify(lenient(2)), clicks: [room(2), "#knot-7"] },
-  { name: "a pulping to confirm", clicks: ["footer .link"] },
+  { name: "a pulping to confirm", clicks: [".pulp"] },
   { name: "an unreadable save", save: "jam", clicks: [] },
   { name: "a failed save", isStorageFull: true, clicks: signed },
 ];
