@@ -96,6 +96,13 @@ pub view Knitting(disputes: List<Dispute>, rulings: List<Ruling>, on.look_up: Si
   // Another tab may have left a shorter book.
   live chosen = if @last_chosen is some(at) and at < rulings.size { some(at) } else { none }
 
+  // That ruling's number may be used again, for one that wasn't chosen.
+  task forget_choice {
+    run while @chosen != @last_chosen
+
+    @last_chosen = none
+  }
+
   // The latest ruling opens near the middle. Scrolling it into view would move the page as well.
   task show_latest {
     middle = min(Window.size().0, widest_frame) / 2

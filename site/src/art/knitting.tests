@@ -1,5 +1,5 @@
-import test_tabs { BrowserTab, css, wait }
-import ../playing { open_season }
+import test_tabs { BrowserTab, css, open_tab, wait }
+import ../playing { open_season, take_back }
 import ../secretaries { eventful, lenient_seasons, season_of }
 
 fn joins(tab: BrowserTab, strand: Str, from: Int, to: Int, state: Str = "") -> Bool {
@@ -60,6 +60,19 @@ test "a knot's threads include those from later rulings, of every kind" with tes
   expect unfaded(tab) == ["1", "2", "3", "4", "5"] and tab.count(css(".picked")) == 4
   tab.click("The Tea Tent (No. 6)")
   expect unfaded(tab) == ["5", "6", "7", "8"] and tab.count(css(".picked")) == 3
+}
+
+test "a chosen knot that another tab takes back isn't chosen when its number is used again"
+    with test_tabs {
+  tab = open_season(season_of(eventful))
+  tab.click("Casebook")
+  tab.click("The Mole (No. 8)")
+  expect tab.count(css(".picked")) == 1
+  other = open_tab("/")
+  take_back(other, 8)
+  expect tab.count(css(".picked, .faded, .offer button")) == 0
+  other.click("Sign the ruling")
+  expect unfaded(tab).size == 8 and tab.count(css(".picked, .offer button")) == 0
 }
 
 test "the arrows move along the knots, and stop at each end" with test_tabs {
