@@ -7,7 +7,7 @@ import ./disputes { first_disputes }
 import ./drawn_seasons { open_model, reach }
 import ./facts { Fact, Verdict }
 import ./model { Model, draw_season }
-import ./playing { overturn, sign_and_move_on }
+import ./playing { overturn, sign_and_move_on, take_back }
 
 with test_tabs
 
@@ -22,6 +22,7 @@ type Move =
   | overturn(Size)
   | let_stand(Size)
   | sign
+  | take_back
   | start_again
   | rule_in_another_tab
 
@@ -81,6 +82,7 @@ fn Desk.card_moves(self, position: Size) -> List<Move> {
 fn Desk.draw_move(self, edit rng: Rng) -> Move {
   if rng.chance(0.01) { return :rule_in_another_tab }
   if rng.chance(0.01) and not @model.entries.is_empty() { return :start_again }
+  if rng.chance(0.04) and not @model.entries.is_empty() { return :take_back }
   if rng.chance(0.08) and @can_sign() { return :sign }
   on_cards = @cards().flat_map(position => @card_moves(position))
   if rng.chance(0.5) and rng.choice(on_cards) is some(move) { return move }
@@ -147,6 +149,13 @@ fn Desk.make(edit self, move: Move, tab: BrowserTab, edit rng: Rng) {
       saved = json.decode<List<Decision>>(tab.stored(:unsent, "season") else panic("it's saved"))
       expect with_marks_sorted(saved) == with_marks_sorted(@decisions())
       self = Desk { model: @model }
+    }
+    :take_back => {
+      take_back(tab, @model.entries.size)
+      returned = @model.take_back() else panic("there's a ruling to take back")
+      self = Desk { model: @model }
+      edit draft = @turn_to(returned.verdict)
+      draft = returned
     }
     :start_again => {
       tab.click("Pulp the casebook")

@@ -6,7 +6,7 @@ import ./argument { Decision }
 import ./disputes { first_disputes }
 import ./facts { Verdict }
 import ./model { Listing, Model, draw_season, draw_seasons }
-import ./playing { rule }
+import ./playing { rule, take_back }
 import ./stories { yarn_for }
 import ./wording { listed }
 
@@ -294,6 +294,39 @@ test "they show the model's later seasons too" {
   expect_meeting(tab, model)
   expect_casebook(tab, model)
   expect_trophy(tab, model)
+}
+
+// All that the Casebook and the Trophy room say, and how much they draw.
+fn look_round(tab: BrowserTab) -> List<(Text, Int)> {
+  ["Casebook", "Trophy"].map(room => {
+    tab.click(room)
+    (tab.screen(), tab.count(css("main svg *")))
+  })
+}
+
+test "taking back a ruling that reopened results puts every room back, and signing redoes it" {
+  set_time_limit(120s)
+  number = each(1..=5)
+  sitting = if number == 1 { draw_sitting(9) } else { draw_later_sitting(number, 2) }
+  var model = sitting.saved
+  tab = open_model(model)
+  before = look_round(tab)
+  tab.click("Committee room")
+  _ = draft(tab, model, sitting.to_make[0])
+  drafted = tab.screen()
+  tab.click("Sign the ruling")
+  (signed, save) = (look_round(tab), tab.stored(:unsent, "season"))
+  model.decide(sitting.to_make[0])
+
+  take_back(tab, model.entries.size)
+  expect model.take_back() is not none and tab.screen() == drafted
+  expect_citations(tab, model, model.listings[model.next_dispute() else panic("it's back")])
+  expect look_round(tab) == before and before != signed
+  expect_casebook(tab, model)
+  expect_trophy(tab, model)
+
+  for target in ["Committee room", "Sign the ruling"] { tab.click(target) }
+  expect look_round(tab) == signed and tab.stored(:unsent, "season") == save
 }
 
 // What the tag on a printed knot should say, in rows of eight.

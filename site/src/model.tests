@@ -6,7 +6,8 @@ import ./disputes { first_disputes }
 import ./facts { Fact, Verdict }
 import ./members { Member }
 
-// `rests_on` has every ruling that this one relies on, however indirectly.
+// `rests_on` has every ruling that this one relies on, however indirectly, and `felled` has
+// those that it overturned or reopened.
 pub data Entry {
   season: Size,
   dispute: Size,
@@ -15,6 +16,7 @@ pub data Entry {
   followed: List<Size>,
   distinguished: List<Size>,
   rests_on: List<Size>,
+  felled: List<Size>,
   stands: Bool = true,
 }
 
@@ -142,9 +144,8 @@ pub fn Model.decide(edit self, decision: Decision) {
   })
 
   against = @cited(facts, if decision.verdict == :counts { :dead } else { :counts })
-  for target in decision.overturns {
-    for position in @reopened_with(target) + [target] { @entries[position].stands = false }
-  }
+  felled = decision.overturns.flat_map(target => @reopened_with(target) + [target])
+  for position in felled { @entries[position].stands = false }
 
   distinguished = against.filter(position => @entries[position].stands)
   rests_on = @standing()
@@ -157,9 +158,19 @@ pub fn Model.decide(edit self, decision: Decision) {
     followed,
     distinguished,
     rests_on,
+    felled,
   })
 
   @steps.push(decision)
+}
+
+// Returns none, and changes nothing, unless the latest ruling was signed in this season.
+pub fn Model.take_back(edit self) -> Decision? {
+  if @entries.last()?.season != @season { return none }
+  latest = try @entries.pop()
+  for position in latest.felled { @entries[position].stands = true }
+  _ = @steps.pop()
+  latest.decision
 }
 
 // Every try-on or every loophole that a member could think of, in the order that they would.

@@ -158,17 +158,18 @@ fn history_of(drawn: Model) -> List<(Season, Step)> {
 test "taking back retraces a drawn run as far as its season's opening, and no further" (seed: u32) {
   set_time_limit(120s)
   var rng = random.new(seed)
-  drawn = draw_seasons(1 + rng.below(50), edit rng)
+  var drawn = draw_seasons(1 + rng.below(50), edit rng)
   var season = Season.from_stand_in(drawn.steps) else panic("it was played by the rules")
   for (before, step) in history_of(drawn).reversed() {
     signed = step else break
     expect season.can_take_back() and season.take_back() == signed
     expect season == before
+    expect drawn.take_back() == signed
+    expect season.book.rulings.map(it => it.is_in_force) == drawn.entries.map(it => it.stands)
   }
 
   opened = copy season
-  expect season.book.rulings.size == drawn.entries.count(it => it.season < drawn.season)
-  expect not season.can_take_back()
+  expect drawn.take_back() is none and not season.can_take_back()
   expect season.take_back() fails NothingToTakeBack {}
   expect season == opened
 }
