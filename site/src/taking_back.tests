@@ -51,7 +51,7 @@ test "from any room, the draft comes back with its difference, ready to sign" {
   expect tab.texts(css("h2")) == ["The Spaniel"] and marks(tab) == ["It left the green"]
   expect tab.texts(css("#citation-0 .answer"))
     == ["Distinguished: this time it did not arrive under its own steam."]
-  expect not tab.is_disabled("Sign the ruling")
+  expect not tab.is_disabled("Sign the ruling") and tab.is_focused(css("main"))
 }
 
 test "what was overturned or reopened is in force again, and every other draft goes" {
@@ -123,7 +123,18 @@ test "nothing goes if another tab signs meanwhile, and a double click takes back
   expect not tab.is_visible(role(:alert))
 }
 
-test "nor does anything go after any other change, whether or not this tab has heard of it" {
+test "in any window, the rest of a double click doesn't change the returned draft, or sign it" {
+  set_time_limit(120s)
+  tab = open_season(lenient_season(12))
+  (width, height) = each((1280, 800), (844, 390), (640, 512), (390, 664), (320, 568))
+  tab.resize(width, height)
+  tab.click("Take back No. 12")
+  tab.double_click("Take it back")
+  expect saved(tab) == json.encode(lenient_season(11)) and marks(tab) == [steam]
+  expect tab.bounding_box(css("h1")).y >= 0.0
+}
+
+test "nothing goes after any other change, whether or not this tab has heard of it" {
   tab = open_season(lenient_seasons(1))
   var stood_again = lenient_seasons(1)
   stood_again.stand_again()

@@ -1,7 +1,7 @@
 #!/usr/bin/env node
 // Whatever is saved outlasts a browser that's killed. A claim in app.stet says that only signing,
-// standing again and pulping save anything, so this does each. A page test's browser never loses a
-// write.
+// taking back, standing again and pulping save anything, so this does each. A page test's browser
+// never loses a write.
 import assert from "node:assert/strict";
 import { setTimeout as sleep } from "node:timers/promises";
 import { withPage } from "./support/chromium.mjs";
@@ -35,9 +35,20 @@ await withPage(
     await sign(page, 1);
     await sleep(timeForDisk);
   },
-  async function standAgain(page) {
+  async function takeBack(page) {
     await reach(page, "The Goose");
-    await sign(page, 7);
+    for (const dispute of ["The Trifle", "The Mole"]) {
+      await page.click(".take-back");
+      await page.click("dialog .danger");
+      await reach(page, dispute);
+    }
+
+    await sleep(timeForDisk);
+  },
+  async function standAgain(page) {
+    await sleep(timeForDisk);
+    assert.equal(await page.run(title), "The Mole", "the rulings that were taken back don't return");
+    await sign(page, 9);
     await page.click(".business .primary");
     await reach(page, "The Mangle");
     await sleep(timeForDisk);

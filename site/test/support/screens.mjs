@@ -38,6 +38,8 @@ export const screens = [
   { name: "a rehearing from an earlier season", save: JSON.stringify(secondThoughts), clicks: [] },
   { name: "the last meeting", save: JSON.stringify(lenient(5)), clicks: [] },
   { name: "a chosen knot", save: JSON.stringify(lenient(2)), clicks: [room(2), "#knot-7"] },
+  { name: "a taking back to confirm", clicks: [...overturned, ".take-back"] },
+  { name: "a taking back that's refused", save: JSON.stringify([...lenient(1), null]), clicks: [".take-back"] },
   { name: "a pulping to confirm", clicks: [".pulp"] },
   { name: "an unreadable save", save: "jam", clicks: [] },
   { name: "a failed save", isStorageFull: true, clicks: signed },
