@@ -36,7 +36,9 @@ pub data Refusal { position: Size, why: Hindrance }
 // A ruling that the Secretary has just tried to take back, and couldn't.
 pub var refusal: Refusal? = none
 
-fn clear() { (@draft, @set_aside, @is_announcing, @refusal) = (none, none, false, none) }
+fn clear() {
+  (@draft, @set_aside, @is_announcing, @refusal) = (none, none, false, none)
+}
 
 pub fn choose(verdict: Verdict) {
   // Choosing never loses the draft that was on show, and going back to a side shows its own.
@@ -109,6 +111,14 @@ pub fn sign() {
 
 // `seen` is the season as it was when the Secretary was asked. Returns false if it has changed.
 pub fn take_back(seen: Season) -> Bool {
+  // The returned draft is the only one, and it's on show.
+  claim if succeeds and result {
+    @draft is not none and @set_aside is none and not @is_announcing
+  }
+
+  // A refusal is never silent.
+  claim if succeeds { result == (@refusal is none) }
+
   returned = @saved.change(latest => {
     if latest != seen { return none }
     some(latest.take_back())
@@ -125,8 +135,8 @@ pub fn take_back(seen: Season) -> Bool {
 }
 
 pub fn refuse(position: Size, why: Hindrance) {
-  @refusal = Refusal { position, why }
   go_to_top()
+  @refusal = Refusal { position, why }
 }
 
 pub fn stand_again() {

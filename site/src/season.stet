@@ -216,9 +216,16 @@ pub data NothingToTakeBack {}
 
 // Goes back to just before the latest ruling was signed, and returns the decision that made it.
 pub fn Season.take_back(edit self) -> Decision {
+  claim succeeds == (old self).can_take_back()
+  claim if fails { identical(self, old self) }
+  claim if succeeds {
+    @steps + [some(result)] == old @steps and replayed(@steps) == self
+  }
+
   some(some(decision)) = copy @steps.last() else fail NothingToTakeBack {}
   earlier = Season.from_stand_in(@steps[..@steps.size - 1]) else panic("each step was accepted")
   if earlier.cases != @cases { panic("signing changes no dispute") }
+  proof loads_as_it_was_played(@steps[..@steps.size - 1])
   self = earlier
   decision
 }
@@ -266,4 +273,46 @@ pub proof fn loads_as_it_was_played(steps: [Step]) {
   }
 
   if steps.size > 0 { loads_as_it_was_played(steps[..steps.size - 1]) }
+}
+
+// `take_back` on a copy, which is a form that a claim can call.
+pub fn Season.taken_back(self) -> (Season, Decision)? {
+  var earlier = self
+  decision = earlier.take_back() catch _ { return none }
+  (earlier, decision)
+}
+
+// In any season that can be played, a ruling that has just been signed can be taken back. That
+// gives the season as it was before, and the decision as it was signed.
+pub proof fn takes_back_just_what_was_signed(steps: [Step], decision: Decision) {
+  claim if replayed(steps) is some(before) and before.after(decision) is some(signed) {
+    if signed.taken_back() returns taken { taken == (before, decision) }
+  }
+
+  // It passes both of the checks that `take_back` makes as it runs.
+  claim if replayed(steps) is some(before) and before.after(decision) is some(signed) {
+    Season.from_stand_in(signed.steps[..signed.steps.size - 1]) == before
+      and signed.cases == before.cases
+  }
+
+  loads_as_it_was_played(steps)
+}
+
+// Nothing is lost by taking back, since signing what's returned gives the same season again.
+pub proof fn signs_again_as_it_was(steps: [Step]) {
+  claim if replayed(steps) is some(season) and season.taken_back() is some((earlier, decision)) {
+    earlier.after(decision) == season
+  }
+
+  loads_as_it_was_played(steps)
+}
+
+// The rulings that can be taken back are just those that were signed in the current season.
+pub proof fn takes_back_only_this_season(steps: [Step]) {
+  claim if replayed(steps) is some(season) {
+    (first, end) = season.span(season.number())
+    first <= end and season.can_take_back() == (first < end)
+  }
+
+  if steps.size > 0 { takes_back_only_this_season(steps[..steps.size - 1]) }
 }
