@@ -100,7 +100,8 @@ MISTAKES = [
     Mistake("two distinctions earn no asterisk", "honours.stet",
             "not ruling.distinguished.is_empty()", "ruling.distinguished.size == 1", test("drawn_seasons")),
     Mistake("a stale draft is signed", "desk.stet",
-            "latest != seen", "latest.book.rulings.size < seen.book.rulings.size", test("app") + " --only unheard"),
+            "latest != seen { return false", "latest.book.rulings.size < seen.book.rulings.size { return false",
+            test("app") + " --only unheard"),
 
     # Mistakes in drafting.
     Mistake("letting one ruling stand spares those before it", "desk.stet",
@@ -110,11 +111,25 @@ MISTAKES = [
             "if edit @draft is some(draft) { draft.deciding = cited.deciding }",
             test("views/citations") + " --only following"),
     Mistake("the other side's draft outlasts its hearing", "desk.stet",
-            "(none, none, false)", "(none, @set_aside, false)", test("drawn_drafts")),
+            "(none, none, false, none)", "(none, @set_aside, false, none)", test("drawn_drafts")),
     Mistake("a draft that's set aside loses its differences", "desk.stet",
             "{ verdict }, @draft)", "{ verdict }, @draft.map(it => Decision { ..it, missing: [] }))", test("drawn_drafts")),
     Mistake("the other side's draft is signed", "desk.stet",
             "decision = @draft else return", "decision = @set_aside else (@draft else return)", test("drafts")),
+
+    # Mistakes in taking back.
+    Mistake("taking back is offered across a season's opening", "season.stet",
+            "@steps.last() is some(some(_))", "@book.rulings.size > 0", prove("Season.take_back")),
+    Mistake("taking back goes by the ruling's number alone", "desk.stet",
+            "latest != seen { return none", "latest.book.rulings.size != seen.book.rulings.size { return none",
+            test("taking_back")),
+    Mistake("taking back goes by the game as it is after the question", "app.stet",
+            "desk.take_back(seen)", "desk.take_back(desk.season)", test("taking_back")),
+    Mistake("taking back loses the draft's differences", "desk.stet",
+            "@draft = decision\n", "@draft = Decision { ..decision, missing: [] }\n", test("taking_back")),
+    Mistake("taking back keeps the other side's draft", "desk.stet",
+            "  clear()\n  @draft = decision", "  (@is_announcing, @refusal) = (false, none)\n  @draft = decision",
+            test("drawn_drafts")),
 
     # Mistakes in the animation, the chart and printing.
     Mistake("the bowl rolls from half way", "art/scene.css",
