@@ -8,8 +8,8 @@ In each one, rule that the bowl counts or is dead, and mark the facts that matte
 whatever is cited against you: **follow** it, **point to a real difference**, or **overturn** it and
 reopen the old results. The season leaves an illustrated casebook, a much amended trophy and a
 reputation. You can then stand for another, up to five in all, and the losers come back with disputes
-aimed at your own rulings. Signed rulings are saved in your browser, and you're told if a save fails or
-can't be read.
+aimed at your own rulings. If you sign a slip, you can take it back. Signed rulings are saved in your
+browser, and you're told if a save fails or can't be read.
 
 The page is HTML and SVG, written in Stet. Stet's pages are experimental, and this one has been tried
 only in Chromium.
@@ -140,7 +140,13 @@ These hold for any run of seasons.
 - Standing again is accepted just when a season before the fifth has ended and somebody has a dispute to
   bring. It leaves the book as it was, and a refusal changes nothing.
 - Nothing that can be done to a season changes or removes a dispute, and they're only added as a new one
-  opens. Pulping replaces the season with a new one.
+  opens. Pulping replaces the season with a new one. For taking back, that's also checked on every call.
+- **Rule 7.** Taking back a ruling gives exactly the season that there was before it was signed, with
+  the same book and disputes, and returns the decision as it was signed. It's accepted just when a ruling
+  has been signed in the current season, and a refusal changes nothing. That the rooms then show what
+  they did before is only tested.
+- **Rule 8.** Signing the returned decision is accepted, and gives exactly the season that there was
+  before it was taken back.
 - Each new dispute is aimed at a ruling in force that its member lost. A try-on has its bare case, with
   the sides swapped, and is bound by it. A loophole has one new opposing fact as well, with the sides
   kept, and no ruling in force binds it. No two disputes, from any seasons, have the same facts, and
@@ -154,12 +160,13 @@ These hold for any run of seasons.
   the ruling would be cited there as Binding, at once or in any later book where it's still in force.
   Putting those counts into words is only tested.
 
-On the page, the code that pulps the casebook runs only after you confirm it, and the compiler checks
-that only that, signing and standing again write to the saved season. Choosing a verdict never loses
-the draft that was on show, and brings back that side's if it was set aside. Letting a ruling stand
-withdraws that overturning and changes nothing else, and signing leaves neither draft behind. All of
-these rest on Stet's experimental model of a page. That signing enters just the draft on show is only
-tested.
+On the page, the code that pulps the casebook or takes back a ruling runs only after you confirm
+something, and the compiler checks that only those, signing and standing again write to the saved
+season. Choosing a verdict never loses the draft that was on show, and brings back that side's if it was
+set aside. Letting a ruling stand withdraws that overturning and changes nothing else, and signing leaves
+neither draft behind. Taking back leaves a draft on show and none set aside, or else records why it
+couldn't. All of these rest on Stet's experimental model of a page. That signing enters just the draft
+on show, and that taking back shows the one that was signed, are only tested.
 
 ### Where the proofs stop
 
@@ -180,8 +187,11 @@ tested.
   - In twelve, the casebook, the number of threads in the chart, the names and asterisks on the trophy,
     and the figures at the general meeting have to match it.
   - In sixteen, forty moves are made at random with every button that drafts, on both sides, and with
-    some signings, new seasons and rulings from another tab. After each, the marks, the cards and the
-    reach have to be those of the model's draft on show, and signing has to save just that draft.
+    some signings, takings back, new seasons and rulings from another tab. After each, the marks, the
+    cards and the reach have to be those of the model's draft on show, and signing has to save just that
+    draft.
+  - In one of each season, a ruling that reopens results is taken back and signed again. Each room has
+    to read as it did before, both times.
   - The first two are done in later seasons too, with eight decisions that reopen an earlier season's
     results, and with a meeting of each season.
   - The rules themselves are compared with it on many more, of up to eighty rulings and five seasons,
@@ -194,6 +204,8 @@ tested.
 - Which rulings count as a season's, for its heading and its meeting. On A4 and Letter, a lenient game's
   five headings are each printed on the same sheet as their first entry.
 - That pressing the offer twice, or in a tab that's out of date, opens no further season.
+- That nothing is taken back if another tab has changed the game since the question, heard or unheard,
+  and that a double click takes back one ruling and leaves its draft alone, in five sizes of window.
 - That the trophy's names and prizes are whole, uncovered and at least 12 pixels, in six sizes of window.
 - That choosing a knot picks out just its threads, by pointer or keyboard, that its offer leads to its
   entry from all three charts, and that the printed sheets are the same with a knot chosen.
@@ -201,8 +213,9 @@ tested.
   seasons picked by hand.
 - That a season reads back from its JSON, as does one that the first release saved. If a save can't
   be read, or has a decision which would be refused, the page says so and keeps its text.
-- That signing, standing again and pulping all outlast a browser that's killed two seconds later. Tests
-  also cover full storage, a second tab, a draft that has gone stale, double clicks and random clicks.
+- That signing, taking back, standing again and pulping all outlast a browser that's killed two seconds
+  later. Tests also cover full storage, a second tab, a draft that has gone stale, double clicks and
+  random clicks.
 - That the rooms fit a phone. In six sizes of window, each dialog opens at its heading, and the control
   that the keyboard is on is in sight. Text outside the drawings stands out from its background.
 - That the first season can be finished from any point without more overturning.
@@ -219,7 +232,7 @@ tested.
 
 The drawings were only checked by eye.
 
-slow/plant_mistakes.py plants 44 mistakes, one at a time, and each is caught. Six stand for those that
+slow/plant_mistakes.py plants 49 mistakes, one at a time, and each is caught. Six stand for those that
 once got past the tests. The originals weren't recorded, so these were worked out from the tests that
 were added for them.
 
@@ -235,7 +248,8 @@ A season is saved as every decision so far, with a null wherever you stood again
 making them again. A later season's disputes aren't saved, but chosen again in the same way. So saved/
 has a copy of the rules, and after an edit to their code Stet tries to prove that old seasons still
 load the same. That can take ten minutes. A new claim on the type `Book` or `Season` sets it off too,
-and has to be vouched for. See `stet doc SCHEMAS.confirm`.
+and has to be vouched for. See `stet doc SCHEMAS.confirm`. Taking back drops the last decision from that
+list and loads the rest, so it adds nothing to the save.
 
 The first release saved in the area `:local`, and the page now saves in `:unsent`. It still reads the
 older save when there's no newer one that can be read, and never changes it. A release from before
@@ -244,4 +258,5 @@ there were later seasons can't read a save that has one, and sets it aside.
 The page uses Stet's look, icons, tabs, dialogs and list keys. It leaves out extra/data_table, since
 nothing here is a table; extra/tree_view, since a ruling can hang on several others; extra/diff_view,
 since spotting the difference is the player's job; extra/zoomable, since the chart only needs to scroll
-sideways; and toasts and tooltips, since what they would say stays on the page.
+sideways; extra/undo, since its history wouldn't outlast a reload, and the save has every step already;
+and toasts and tooltips, since what they would say stays on the page.
