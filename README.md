@@ -107,30 +107,31 @@ The brief leaves the rest open, and this is how it's settled here.
 
 ## What's proved
 
-These hold for any facts and any run of decisions, and not just for the game's disputes. The book
-knows nothing of seasons, so they hold across them too.
+The proofs are about the game's rules, and [stop short of what's on screen](#where-the-proofs-stop).
+
+**Precedent.** These hold for any facts and any run of decisions, within a season or across several.
 
 - **Rule 1.** A ruling binds exactly as the rule says, and is labelled "Binding" exactly then. So it
   binds any case that's at least as strong, and there's a real difference to point to exactly when it
   doesn't bind. It's labelled "A stretch" exactly when a deciding fact is missing.
 - **Rule 2.** Every citation is a ruling in the book, in force, on the member's side, cited once, and
   with a deciding fact in common with the case. None whose deciding facts are all present is left
-  out. A member has one stretch at most, and has it just when the rule above says.
-- **Rule 3.** The list for an overturning has exactly the later standing results that relied on the
-  ruling, directly or through another, once each. "Relied on" is stated for this from the facts, the
-  verdicts and the marks, and calls none of the code. Entering the decision takes those and the
-  overturned rulings out of force, and changes no other ruling.
-- The fate that the casebook is given for a ruling is "standing" exactly when it's in force, and so
-  for every one that's cited. Otherwise it names the one later ruling that brought it down, and how.
+  out. A member has one stretch at most, chosen as "What's cited" says.
+- **Rule 3.** Overturning a ruling lists exactly the later standing results that relied on it, directly
+  or through another, once each. Signing takes those and the overturned rulings out of force, and
+  changes no other ruling.
+- A ruling is recorded as standing exactly when it's in force. Otherwise its record names the one later
+  ruling that brought it down, and whether it was overturned or reopened.
 - A ruling distinguishes exactly those of the loser's citations that it leaves standing. It has given
   a real difference from each, and none of them binds.
-- Nobody loses a case while a ruling that binds it their way stays in force, and no case could ever
-  be bound both ways. No result is left standing on a ruling that has fallen, and no ruling counts a
+- No verdict goes against a ruling that binds the case and stays in force, and no case could ever be
+  bound both ways. No result is left standing on a ruling that has fallen, and no ruling counts a
   reason or an overturning twice.
-- Any verdict that nothing binds against is accepted, if there's a fact for it, you mark all such
-  facts, and you point out what's missing. So if each side has a fact, you never have to overturn.
+- You're never forced to overturn. A verdict with a fact for it, and no binding ruling against it, is
+  accepted if you mark every fact for it and point out what's missing. If each side has a fact, at
+  least one verdict is like that.
 
-These hold for any run of seasons.
+**Seasons.** These hold for any game that can be played.
 
 - A decision is judged on the facts of the earliest dispute that has no result, so reopened disputes
   come before new ones. It's refused just when it has no sound reason, marks a fact or overturns a
@@ -139,42 +140,48 @@ These hold for any run of seasons.
 - A dispute never has two standing results, and the season ends just when each has one.
 - Standing again is accepted just when a season before the fifth has ended and somebody has a dispute to
   bring. It leaves the book as it was, and a refusal changes nothing.
-- Nothing that can be done to a season changes or removes a dispute, and they're only added as a new one
-  opens. Pulping replaces the season with a new one. For taking back, that's also checked on every call.
-- **Rule 7.** Taking back a ruling gives exactly the season that there was before it was signed, with
-  the same book and disputes, and returns the decision as it was signed. It's accepted just when a ruling
-  has been signed in the current season, and a refusal changes nothing. That the rooms then show what
-  they did before is only tested.
-- **Rule 8.** Signing the returned decision is accepted, and gives exactly the season that there was
+- **Rule 5.** Signing, taking back and standing again never remove a dispute, or change its facts or its
+  members. Disputes are added only as a season opens.
+- **Rule 6.** As a season opens, each new dispute is aimed at a ruling in force that its member lost. A
+  try-on has that ruling's bare case, with the sides swapped, and is bound by it. A loophole has one new
+  opposing fact as well, with the sides kept, and no ruling then in force binds it. No two disputes,
+  from any seasons, have the same facts, and each has two different members and a fact for each side.
+- The members bring one dispute each at most, in their order. Each takes the first that "They choose in
+  turn" gives them, and brings none only if there's none left to find.
+- **Rule 7.** Taking back a ruling gives exactly the book and disputes that there were before it was
+  signed, and returns the decision as it was signed. It's accepted just when a ruling has been signed in
+  the current season, and a refusal changes nothing.
+- **Rule 8.** Signing the returned decision is accepted, and gives exactly the game that there was
   before it was taken back.
-- Each new dispute is aimed at a ruling in force that its member lost. A try-on has its bare case, with
-  the sides swapped, and is bound by it. A loophole has one new opposing fact as well, with the sides
-  kept, and no ruling in force binds it. No two disputes, from any seasons, have the same facts, and
-  each has two different members and a fact for each side.
-- The members bring one dispute each at most, in their order. Each takes the first that the rules above
-  give them, and brings none only if there's none left to find.
-- What a season gives to be saved is each decision that was made, which are the ones in the book, and
-  each time that you stood again. Loading that gives the same season, with the same disputes.
-- Every draft that can be signed has a reach. It has each dispute that would be left with no result,
+- The list to be saved has every decision in the book, and each time that you stood again. Loading that
+  list gives the same game, with the same disputes.
+- Every draft that can be signed has a reach. It counts each dispute that would be left with no result,
   once, as new or as a rehearing, and never the one on the table. It counts one as bound exactly when
-  the ruling would be cited there as Binding, at once or in any later book where it's still in force.
-  Putting those counts into words is only tested.
+  the ruling, while it's in force, would be cited there as Binding.
 
-On the page, the code that pulps the casebook or takes back a ruling runs only after you confirm
-something, and the compiler checks that only those, signing and standing again write to the saved
-season. Choosing a verdict never loses the draft that was on show, and brings back that side's if it was
-set aside. Letting a ruling stand withdraws that overturning and changes nothing else, and signing leaves
-neither draft behind. Taking back leaves a draft on show and none set aside, or else records why it
-couldn't. All of these rest on Stet's experimental model of a page. That signing enters just the draft
-on show, and that taking back shows the one that was signed, are only tested.
+**The page.** These rest on Stet's experimental model of a page.
+
+- Pulping and taking back happen only after you've said yes to a question. Only those two, signing and
+  standing again write to the saved game.
+- Choosing a verdict never loses the draft that was on show, and brings back that side's if it was set
+  aside. Letting a ruling stand withdraws that overturning and changes nothing else. Signing leaves
+  neither draft behind.
+- At the moment that it finishes, taking back has left one draft, on show, or else a reason why it
+  couldn't. A change from another tab can clear either straight away, and after a failed save you may
+  see neither (REVIEWS.md, bug 2).
 
 ### Where the proofs stop
 
-- At the views. No claim says what's drawn, or that clicks build the decision that you meant.
-- At the list of what's saved. Its JSON and the browser's storage are only tested.
-- At the data. The claims take the first twelve disputes' facts, and the side that each fact favours,
-  as given.
-- At a panic. The claims are about calls that return. An index or a sum that the compiler can't prove
+- **At the screen.** It's only tested that the page shows the rules' answers: that it has the same
+  facts and members for each dispute, gives the prize to the right one, words the reach correctly, and
+  shows each room as it was once a ruling is taken back.
+- **At the buttons.** It's only tested that clicks build the draft that you meant, that signing enters
+  just that draft, and that taking back removes the ruling that you were asked about and shows its draft.
+- **At the browser's storage.** Writing and reading the saved list, and keeping two tabs in step, are only
+  tested. After a failed save, a tab can fall out of step and lose what it signs (REVIEWS.md, bug 1).
+- **At the data.** The claims take as given the first twelve disputes, the side that each fact favours,
+  and the order of the facts and of the members.
+- **At a panic.** The claims are about calls that return. An index or a sum that the compiler can't prove
   safe, such as the position of a ruling that a view asks about, is checked at run time.
 
 ## What's only tested
