@@ -74,3 +74,57 @@ All of it was on the built site, in Chromium.
   2,000, those are 5 s and 3 s.
 - Reading the 19 later stories of a lenient game, and looking at the rooms, a phone's screen and the
   print layout.
+
+## 2027-01-08, at 438c0ef (issue 23)
+
+No new bug was found. This review looked where the one above didn't. The code hasn't changed since, so
+that one's two bugs and five questions still stand, and they weren't tried again.
+
+### For the owner to decide
+
+Each of these was seen. The first two are in gaps that README.md names.
+
+- **In a dark high-contrast theme, the chart's names can't be read.** With forced colours on, open the
+  Casebook. The names under the knots, and the ring round the knot that the keyboard is on, are dark
+  grey on black, at about 1.5 to 1. The key's "Followed" and "Overturned" are both plain white lines.
+  The rest of the Casebook, a hearing and a meeting read well. Should the chart follow such a theme?
+- **After a crash, an older game shows for a moment, and a press in that moment loses the newer one.** I
+  stood again, signed Nos. 13 to 16 and killed the browser two seconds later. The page reopened at the
+  first meeting. Left alone, it went on to No. 16. With "Stand for another season" pressed at once,
+  those four rulings were gone, with no notice, even after a reload. The moment lasted 0.05 s, or 0.2 s
+  with the processor slowed six times and 0.7 s with it slowed twenty. Only a script was quick enough,
+  so it isn't counted as a bug. Should the page wait for the newer game?
+- **In a very short window, the member's reply covers every fact in "What's different?"** That's at 342
+  by 162, which is a window of 1366 by 650 zoomed to 400%. In the Final, only "Never mind" could be
+  clicked, however the dialog was scrolled. At 455 by 217 and 320 by 256, every fact could be reached.
+- **Two stories have the fault that the ticket had mended in the Mangle.** With the Vicar and no animal,
+  the Pillar Box reads "…the Vicar, who was posting the parish magazine. It was found to have no stamp,
+  and was forwarded…", so the magazine seems to travel, and not the bowl. With no animal, the Snowman
+  can read "…declared Mr Okafor, and bowled through the snowman's middle. His head came off".
+
+### What was tried
+
+All of it was in Chromium, and most of it on the site that `stet release` writes.
+
+- **The words round the rules,** in 30 random games of up to 60 rulings, with 1,146 signings. A ledger
+  kept from the screens agreed with "You ruled against me in…", "You are bound by…", "Back on the table",
+  "keeps" or "takes", the honours board, the number of ornaments and the engraver's count. So did 1,239
+  tries at pointing to a difference, and the replies to the false ones.
+- **All 24 later disputes,** of which a lenient game has 19. I read the parts of each story, and looked at
+  each picture with the most facts that those games gave it.
+- **Printing those 30 casebooks,** on A4 and Letter, upright and on their side. Each had all its entries,
+  and no season's heading was parted from its first entry.
+- **Twelve games clicked at random on the first release,** with 47 rulings that overturned others. Each
+  opened today with the same rulings, and again after its last was taken back and signed.
+- **Recovering from a crash** in three tabs at once, with a second crash straight after, with the tab
+  closed at once, and with the clock a day slow or a year fast. Closing, reloading or quitting straight
+  after signing. Nothing was lost in any of these.
+- **A draft** while another tab opens, reloads or closes, while its own tab is frozen, and while another
+  page of the site writes to storage. It stayed. The overturning and difference dialogs closed when
+  another tab's change took their card away, even in a tab that was frozen at the time.
+- **Enter and Space held down** on nine controls, and where the focus goes after following, overturning
+  and letting stand. A double click or double tap on "Next business", where "Stand for another season"
+  takes its place. Nothing was pressed unseen.
+- **Fourteen small, zoomed or large-type windows,** on seven screens each. No page scrolled sideways, and
+  every button could be reached, apart from the case above.
+- **slow/plant_mistakes.py** caught 49 of 49, as README.md says.
