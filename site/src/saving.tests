@@ -1,0 +1,88 @@
+// Saving the game, when the storage is full or another tab is open.
+import json
+import test_tabs { BrowserTab, css, open_tab, role }
+import ./playing { open_season, rule, take_back }
+import ./secretaries { lenient_season }
+
+with test_tabs
+
+const steam = "It arrived under its own steam"
+
+pub const unsaved = "This game isn’t saved. The browser’s storage is full or blocked, so a reload "
+  + "would lose your latest changes. Once there’s room, your next change will save everything."
+
+pub const dropped = "This tab’s unsaved changes were dropped, since another tab saved first."
+
+fn notices(tab: BrowserTab) -> List<Text> { tab.texts(role(:alert)) }
+
+fn saved(tab: BrowserTab) -> Text? { tab.stored(:unsent, "season") }
+
+fn expect_book(tab: BrowserTab, rulings: Int, next: Str) {
+  tab.click("Casebook")
+  expect tab.count(css(".entry")) == rulings
+  tab.click("Committee room")
+  expect tab.texts(css("h2")) == [next]
+}
+
+// Two rulings are saved, and the first tab has a third that isn't. Its storage is still full.
+fn after_a_failed_save() -> (BrowserTab, BrowserTab) {
+  tab = open_season(lenient_season(2))
+  other = open_tab("/")
+  tab.set_storage_full(true)
+  rule(tab, "The bowl counts", [steam])
+  (tab, other)
+}
+
+// The Drainpipe is worded differently from the first tab's.
+fn sign_two_more(other: BrowserTab) {
+  rule(other, "The bowl counts", ["The Vicar saw it"])
+  rule(other, "The bowl counts", [steam])
+}
+
+test "every room says that the game isn't saved, until a change saves all of it" {
+  tab = open_season(lenient_season(2))
+  tab.set_storage_full(true)
+  for ruling in lenient_season(6).book.rulings[2..] {
+    rule(tab, "The bowl counts", [ruling.precedent.deciding[0].label])
+    for room in ["Casebook", "Trophy", "Committee room"] {
+      tab.click(room)
+      expect notices(tab) == [unsaved] and tab.texts(css("main > :first-child")) == [unsaved]
+      expect not tab.is_visible("Dismiss") and tab.count(css("[role=alert] button")) == 0
+    }
+  }
+
+  tab.set_storage_full(false)
+  expect notices(tab) == [unsaved]
+  rule(tab, "The bowl counts", [lenient_season(7).book.rulings[6].precedent.deciding[0].label])
+  expect notices(tab) == []
+  tab.reload()
+  expect_book(tab, 7, "The Tortoise")
+}
+
+test "taking back the one unsaved ruling leaves nothing to warn of" {
+  (tab, _) = after_a_failed_save()
+  expect notices(tab) == [unsaved]
+  take_back(tab, 3)
+  expect tab.texts(css("#marks label:has(:checked)")) == [steam] and notices(tab) == []
+  expect_book(tab, 2, "The Drainpipe")
+  expect saved(tab) == json.encode(lenient_season(2))
+}
+
+test "a tab with unsaved changes follows one that saves first, says so, and then saves as usual" {
+  (tab, other) = after_a_failed_save()
+  tab.set_storage_full(false)
+  sign_two_more(other)
+  expect_book(tab, 4, "The Trifle")
+  expect notices(tab) == [dropped]
+  tab.click("Casebook")
+  expect tab.has_text(css("#entry-2 .held"), "The bowl counts because the Vicar saw it,")
+
+  tab.click("Committee room")
+  rule(tab, "The bowl counts", [steam])
+  expect notices(tab) == [] and notices(other) == []
+  expect other.texts(css("h2")) == ["The Goose"]
+  for one in [tab, other] {
+    one.reload()
+    expect_book(one, 5, "The Goose")
+  }
+}
