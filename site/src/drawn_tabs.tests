@@ -1,0 +1,130 @@
+// Two tabs against a plain model of saving, from README.md's words, while the storage fills and
+// empties at random.
+import json
+import random { Rng }
+import test_tabs { BrowserTab, css, open_tab, role }
+import ./argument { Decision }
+import ./drawn_seasons { open_model }
+import ./model { Model }
+import ./playing { sign_and_move_on }
+import ./saving { dropped, unsaved }
+
+with test_tabs
+
+// `known` is the saved game as this tab last heard of it.
+data Seat { tab: BrowserTab, game: Model, known: Model, has_dropped: Bool = false }
+
+data Club { saved: Model, seats: List<Seat>, is_full: Bool = false }
+
+type Move = sign | take_back | stand_again | pulp | reload | fill_or_empty | save_unheard
+
+// Every bowl counts, so there's never a citation to answer.
+fn draw_ruling(game: Model, edit rng: Rng) -> Decision {
+  facts = game.listings[game.next_dispute() else panic("the season is over")].facts
+  Decision { verdict: :counts, deciding: rng.sample(facts.filter(it => it.favours == :counts), 1) }
+}
+
+fn draw_game(length: Int, edit rng: Rng) -> Model {
+  var game = Model {}
+  for _ in 0..length { game.decide(draw_ruling(game, edit rng)) }
+  game
+}
+
+fn Seat.draw_move(self, edit rng: Rng) -> Move {
+  if rng.chance(0.2) { return :fill_or_empty }
+  if rng.chance(0.05) { return :reload }
+  if rng.chance(0.08) { return :save_unheard }
+  if rng.chance(0.1) and not @game.entries.is_empty() { return :pulp }
+  if rng.chance(0.35) and @game.entries.last()?.season == @game.season { return :take_back }
+  if @game.next_dispute() is none { :stand_again } else { :sign }
+}
+
+fn Seat.hear(edit self, saved: Model) {
+  if saved == @known { return }
+  if @game != @known and @game != saved { @has_dropped = true }
+  (@game, @known) = (saved, saved)
+}
+
+// The tab at `at` goes from the game `seen` to `next`, unless another has saved first.
+fn Club.change(edit self, at: Size, seen: Model, next: Model) {
+  @seats[at].hear(@saved)
+  if @seats[at].game != seen { return }
+  (@seats[at].game, @seats[at].has_dropped) = (next, false)
+  if @is_full or next == @saved { return }
+  @saved = next
+  for edit seat in @seats { seat.hear(next) }
+}
+
+// Makes the move both on the page and in the model.
+fn Club.make(edit self, at: Size, move: Move, edit rng: Rng) {
+  (tab, seen) = (copy @seats[at].tab, copy @seats[at].game)
+  var next = copy seen
+  match move {
+    :sign => {
+      decision = draw_ruling(seen, edit rng)
+      tab.click("The bowl counts")
+      for marked in tab.texts(css("#marks label:has(:checked)")) { tab.click(marked) }
+      tab.click(decision.deciding[0].label)
+      tab.click("Sign the ruling")
+      if tab.is_visible("Next business") { tab.click("Next business") }
+      next.decide(decision)
+      @change(at, seen, next)
+    }
+    :take_back => {
+      tab.click(css(".take-back"))
+      tab.click("Take it back")
+      _ = next.take_back()
+      @change(at, seen, next)
+    }
+    :stand_again => {
+      tab.click("Stand for another season")
+      expect next.stand_again()
+      @change(at, seen, next)
+    }
+    :pulp => {
+      tab.click("Pulp the casebook")
+      tab.click("Pulp it")
+      @seats[at].hear(@saved)
+      @change(at, copy @seats[at].game, Model {})
+    }
+    :reload => {
+      tab.reload()
+      @seats[at] = Seat { tab, game: @saved, known: @saved }
+    }
+    :fill_or_empty => {
+      @is_full = not @is_full
+      for seat in @seats { seat.tab.set_storage_full(@is_full) }
+    }
+    :save_unheard => {
+      @saved = draw_game(rng.below(13), edit rng)
+      tab.store(:unsent, "season", json.encode(@saved.steps), is_heard: false)
+    }
+  }
+}
+
+fn Seat.expect_shown(self) {
+  notices = @tab.texts(role(:alert))
+  expect notices.has(unsaved) == (@game != @known) and notices.has(dropped) == @has_dropped
+
+  @tab.click("Casebook")
+  reasons = @tab.texts(css(".entry .held")).map(it => "{it.cut(',').0}")
+  expect reasons
+    == @game.entries.map(it => "The bowl counts because {it.decision.deciding[0].clause}")
+  if not reasons.is_empty() { expect @tab.count(css(".chapter")) == @game.season }
+  @tab.click("Committee room")
+}
+
+test "each tab shows the saved game or says that it doesn't, and says when it drops changes" {
+  set_time_limit(120s)
+  seed = each(0..12)
+  var rng = random.new(seed)
+  saved = draw_game([0, 2, 11, 12][seed % 4], edit rng)
+  tabs = [open_model(saved), open_tab("/")]
+  var club = Club { saved, seats: tabs.map(tab => Seat { tab, game: saved, known: saved }) }
+  for _ in 0..40 {
+    at = rng.below(2)
+    club.make(at, club.seats[at].draw_move(edit rng), edit rng)
+    expect tabs[0].stored(:unsent, "season") == json.encode(club.saved.steps)
+    for seat in club.seats { seat.expect_shown() }
+  }
+}
