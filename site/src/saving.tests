@@ -13,6 +13,8 @@ pub const unsaved = "This game isn’t saved. The browser’s storage is full or
 
 pub const dropped = "This tab’s unsaved changes were dropped, since another tab saved first."
 
+const changed = "The game has changed in another tab since you were asked."
+
 fn notices(tab: BrowserTab) -> List<Text> { tab.texts(role(:alert)) }
 
 fn saved(tab: BrowserTab) -> Text? { tab.stored(:unsent, "season") }
@@ -85,4 +87,29 @@ test "a tab with unsaved changes follows one that saves first, says so, and then
     one.reload()
     expect_book(one, 5, "The Goose")
   }
+}
+
+test "after a failed save, nothing is taken back if another tab has signed since the question" {
+  (tab, other) = after_a_failed_save()
+  tab.set_storage_full(false)
+  tab.click("Take back No. 3")
+  sign_two_more(other)
+  tab.click("Take it back")
+  expect notices(tab) == [dropped, "No. 3 couldn’t be taken back. {changed}"]
+  expect not tab.is_visible("Sign the ruling")
+  for one in [tab, other] { expect_book(one, 4, "The Trifle") }
+}
+
+test "nor if it has taken back" {
+  (tab, other) = after_a_failed_save()
+  tab.click("Take back No. 3")
+
+  // A real browser that's full still takes a shorter save.
+  other.set_storage_full(false)
+  take_back(other, 2)
+  tab.set_storage_full(true)
+  tab.click("Take it back")
+  expect notices(tab) == [dropped, "No. 3 couldn’t be taken back. {changed}"]
+  expect not tab.is_visible("Sign the ruling")
+  for one in [tab, other] { expect_book(one, 1, "The Spaniel") }
 }
