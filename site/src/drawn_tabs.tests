@@ -6,17 +6,33 @@ import test_tabs { BrowserTab, css, open_tab, role }
 import ./argument { Decision }
 import ./drawn_seasons { open_model }
 import ./model { Model }
-import ./playing { sign_and_move_on }
-import ./saving { dropped, unsaved }
+import ./saving { changed, dropped, unsaved }
 
 with test_tabs
 
-// `known` is the saved game as this tab last heard of it.
-data Seat { tab: BrowserTab, game: Model, known: Model, has_dropped: Bool = false }
+// `known` is the saved game as this tab last heard of it. `asked` has a question that's still open,
+// and the game that it was about.
+data Seat {
+  tab: BrowserTab,
+  game: Model,
+  known: Model,
+  has_dropped: Bool = false,
+  asked: (Question, Model)? = none,
+}
 
 data Club { saved: Model, seats: List<Seat>, is_full: Bool = false }
 
-type Move = sign | take_back | stand_again | pulp | reload | fill_or_empty | save_unheard
+type Question = take_back
+
+type Move =
+  | sign
+  | stand_again
+  | ask(Question)
+  | accept
+  | pulp
+  | reload
+  | fill_or_empty
+  | save_unheard
 
 // Every bowl counts, so there's never a citation to answer.
 fn draw_ruling(game: Model, edit rng: Rng) -> Decision {
@@ -34,8 +50,9 @@ fn Seat.draw_move(self, edit rng: Rng) -> Move {
   if rng.chance(0.2) { return :fill_or_empty }
   if rng.chance(0.05) { return :reload }
   if rng.chance(0.08) { return :save_unheard }
+  if @asked is not none { return :accept }
   if rng.chance(0.1) and not @game.entries.is_empty() { return :pulp }
-  if rng.chance(0.35) and @game.entries.last()?.season == @game.season { return :take_back }
+  if rng.chance(0.35) and @game.entries.last()?.season == @game.season { return :ask(:take_back) }
   if @game.next_dispute() is none { :stand_again } else { :sign }
 }
 
@@ -55,6 +72,21 @@ fn Club.change(edit self, at: Size, seen: Model, next: Model) {
   for edit seat in @seats { seat.hear(next) }
 }
 
+// A yes acts on the game that the question was about, or else does nothing and says why.
+fn Club.accept(edit self, at: Size) {
+  (_, seen) = @seats[at].asked.take() else panic("there's a question to answer")
+  tab = copy @seats[at].tab
+  @seats[at].hear(@saved)
+  is_stale = @seats[at].game != seen
+  var next = copy seen
+  tab.click("Take it back")
+  _ = next.take_back()
+  @change(at, seen, next)
+  refusal = "No. {seen.entries.size} couldn’t be taken back. {changed}"
+  expect tab.texts(role(:alert)).has(refusal) == is_stale
+  expect tab.is_visible("Sign the ruling") == not is_stale
+}
+
 // Makes the move both on the page and in the model.
 fn Club.make(edit self, at: Size, move: Move, edit rng: Rng) {
   (tab, seen) = (copy @seats[at].tab, copy @seats[at].game)
@@ -70,12 +102,11 @@ fn Club.make(edit self, at: Size, move: Move, edit rng: Rng) {
       next.decide(decision)
       @change(at, seen, next)
     }
-    :take_back => {
+    :ask(question) => {
       tab.click(css(".take-back"))
-      tab.click("Take it back")
-      _ = next.take_back()
-      @change(at, seen, next)
+      @seats[at].asked = (question, seen)
     }
+    :accept => @accept(at)
     :stand_again => {
       tab.click("Stand for another season")
       expect next.stand_again()
@@ -103,6 +134,7 @@ fn Club.make(edit self, at: Size, move: Move, edit rng: Rng) {
 }
 
 fn Seat.expect_shown(self) {
+  if @asked is not none { return }
   notices = @tab.texts(role(:alert))
   expect notices.has(unsaved) == (@game != @known) and notices.has(dropped) == @has_dropped
 
@@ -114,7 +146,7 @@ fn Seat.expect_shown(self) {
   @tab.click("Committee room")
 }
 
-test "each tab shows the saved game or says that it doesn't, and says when it drops changes" {
+test "nothing is unsaved or dropped without a word, and a yes acts only on the game in question" {
   set_time_limit(120s)
   seed = each(0..12)
   var rng = random.new(seed)

@@ -13,7 +13,7 @@ pub const unsaved = "This game isn’t saved. The browser’s storage is full or
 
 pub const dropped = "This tab’s unsaved changes were dropped, since another tab saved first."
 
-const changed = "The game has changed in another tab since you were asked."
+pub const changed = "The game has changed in another tab since you were asked."
 
 fn notices(tab: BrowserTab) -> List<Text> { tab.texts(role(:alert)) }
 
