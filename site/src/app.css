@@ -37,6 +37,6 @@ main :global([role="tabpanel"]) { margin: 0; padding: 0 }
 
 @media print {
   .masthead, #top { background: none }
-  footer, .refusal, .masthead :global([role="tablist"]) { display: none }
+  footer, .notice, .masthead :global([role="tablist"]) { display: none }
   h1, hgroup p { color: var(--ink) }
 }

@@ -92,13 +92,25 @@ view Page() {
       </tabs.Tabs>
     </header>
     <main id="business" tabindex="-1">
-      if desk.is_save_unreadable {
+      if not desk.game.is_saved() {
+        <p class="aside notice unsaved" role="alert">
+          <strong>"This game isn’t saved. "</strong>
+          "The browser’s storage is full or blocked, so a reload would lose your latest changes. "
+          "Once there’s room, your next change will save everything."
+        </p>
+      }
+      if desk.game.has_dropped {
+        <p class="aside notice dropped" role="alert">
+          "This tab’s unsaved changes were dropped, since another tab saved first."
+        </p>
+      }
+      if desk.game.save.is_unreadable {
         <p class="aside" role="alert">
           "Your saved season couldn’t be read, and has been set aside."
         </p>
       }
       if desk.refusal is some(refusal) {
-        <p class="aside refusal" role="alert">
+        <p class="aside notice" role="alert">
           "{wording.number(refusal.position)} couldn’t be taken back. {excuse(refusal.why)}"
         </p>
       }

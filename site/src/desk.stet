@@ -2,24 +2,24 @@
 import storage
 import ./argument { Decision }
 import ./facts { Fact, Verdict }
+import ./game { Game }
 import ./precedent { Precedent }
+import ./saves
 import ./season { Season }
 import ./stories { tell }
 
-// The first release saved the season here. It's only read, and stands in until there's a newer
-// save that can be read.
-live inherited = storage.slot("season", Season(), on.outside_change: clear())
+// The first release saved the season here, and it's only read. This slot is also what has Stet
+// check that old seasons still load.
+live first_release = storage.slot("season", Season())
+live inherited = if @first_release.is_unreadable { none } else { some(@first_release.value) }
 
-// Only this area outlasts a browser that's killed. A draft belongs to one dispute, so it goes if
-// another tab moves the season on.
-live saved = storage.slot("season", @inherited.value, area: :unsent, on.outside_change: clear())
+live other_tabs = storage.watch(saves.key, on.outside_change: catch_up())
 
-pub live season = @saved.value
+pub var game = Game(saves.open(saves.read(), @inherited))
+
+pub live season = @game.season
 pub live rulings = @season.book.rulings
 pub live disputes = tell(@season.cases)
-
-pub live is_save_unreadable =
-  @saved.is_unreadable or (@saved.found is none and @inherited.is_unreadable)
 
 // The draft on show. There's none until a verdict has been chosen.
 pub var draft: Decision? = none
@@ -38,6 +38,27 @@ pub var refusal: Refusal? = none
 
 fn clear() {
   (@draft, @set_aside, @is_announcing, @refusal) = (none, none, false, none)
+}
+
+// Follows whatever another tab has saved. A draft belongs to one dispute, so it goes if the season
+// has moved on.
+fn catch_up() {
+  text = saves.read()
+  if text is not none and text == @game.save.text { return }
+  @first_release.read_again()
+  if @game.follow(saves.open(text, @inherited)) { clear() }
+}
+
+// Another tab may have changed the game a moment ago, and this one not have heard yet.
+fn is_still(seen: Season) -> Bool {
+  catch_up()
+  @game.season == seen
+}
+
+// Shows the season, and saves it if the browser allows.
+fn keep(take next: Season) {
+  written = saves.write(@game.save, next)
+  @game.change(next, written)
 }
 
 pub fn choose(verdict: Verdict) {
@@ -96,13 +117,12 @@ pub fn sign() {
   claim if succeeds and old @draft is not none { @draft is none and @set_aside is none }
 
   decision = @draft else return
-  seen = @season
-  was_entered = @saved.change(latest => {
-    // Another tab may have ruled a moment ago, and this one not have heard yet.
-    if latest != seen { return false }
-    latest.decide(decision)
-    true
-  })
+  var next = @season
+  was_entered = is_still(next)
+  if was_entered {
+    next.decide(decision)
+    keep(next)
+  }
 
   go_to_top()
   clear()
@@ -119,16 +139,14 @@ pub fn take_back(seen: Season) -> Bool {
   // A refusal is never silent.
   claim if succeeds { result == (@refusal is none) }
 
-  returned = @saved.change(latest => {
-    if latest != seen { return none }
-    some(latest.take_back())
-  })
-
-  decision = returned else {
+  if not is_still(seen) {
     refuse(seen.book.rulings.size - 1, :changed_elsewhere)
     return false
   }
 
+  var earlier = seen
+  decision = earlier.take_back()
+  keep(earlier)
   clear()
   @draft = decision
   true
@@ -140,11 +158,13 @@ pub fn refuse(position: Size, why: Hindrance) {
 }
 
 pub fn stand_again() {
-  seen = @season
-  @saved.change(latest => {
-    // The offer may have been taken up already, by a first press or in another tab.
-    if latest == seen and latest.bar() is none { latest.stand_again() }
-  })
+  var next = @season
+
+  // The offer may have been taken up already, by a first press or in another tab.
+  if is_still(next) and next.bar() is none {
+    next.stand_again()
+    keep(next)
+  }
 
   move_on()
 }
@@ -155,7 +175,8 @@ pub fn move_on() {
 }
 
 pub fn start_again() {
-  @saved.set(Season())
+  catch_up()
+  keep(Season())
   clear()
 }
 

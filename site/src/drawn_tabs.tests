@@ -129,6 +129,7 @@ fn Club.make(edit self, at: Size, move: Move, edit rng: Rng) {
     :save_unheard => {
       @saved = draw_game(rng.below(13), edit rng)
       tab.store(:unsent, "season", json.encode(@saved.steps), is_heard: false)
+      @seats[1 - at].hear(@saved)
     }
   }
 }

@@ -45,6 +45,6 @@ await withPage(async (page) => {
     }
   }
 
-  assert.ok(read.has("Dismiss") && read.has("Pulp it"), "Stet's own notice and dialog were measured");
+  assert.ok(read.has("This game isn’t saved. ") && read.has("Pulp it"), "the warning and Stet's own dialog were measured");
   assert.deepEqual(faults, [], "these can't be read");
 });
