@@ -113,3 +113,34 @@ test "nor if it has taken back" {
   expect not tab.is_visible("Sign the ruling")
   for one in [tab, other] { expect_book(one, 1, "The Spaniel") }
 }
+
+test "nothing is pulped if another tab has changed the game since the question" {
+  tab = open_season(lenient_season(1))
+  other = open_tab("/")
+  tab.click("Pulp the casebook")
+  for target in ["Pulp the casebook", "Pulp it"] { other.click(target) }
+  for fact in [steam, "The Vicar saw it", steam] { rule(other, "The bowl counts", [fact]) }
+  tab.click("Pulp it")
+  expect notices(tab) == ["Nothing was pulped. {changed}"]
+  for one in [tab, other] { expect_book(one, 3, "The Mole") }
+
+  for target in ["Pulp the casebook", "Pulp it"] { tab.click(target) }
+  expect notices(tab) == []
+  for one in [tab, other] { expect_book(one, 0, "The Tea Tent") }
+}
+
+test "nor if it has only signed, only taken back or only stood again" {
+  (rulings, clicks) = each(
+    (1, ["The bowl counts", "The Vicar saw it", "Sign the ruling"][..]),
+    (1, ["Take back No. 1", "Take it back"][..]),
+    (12, ["Stand for another season"][..]),
+  )
+  tab = open_season(lenient_season(rulings))
+  other = open_tab("/")
+  for target in ["Trophy", "Pulp the casebook"] { tab.click(target) }
+  for target in clicks { other.click(target) }
+  elsewhere = saved(other)
+  tab.click("Pulp it")
+  expect notices(tab) == ["Nothing was pulped. {changed}"] and saved(tab) == elsewhere
+  expect tab.texts(css("h2")) == ["The Quibbling Cup"]
+}
