@@ -14,6 +14,9 @@ claim before desk.start_again() { dialog.confirm returned true }
 claim before desk.take_back(_) { dialog.confirm returned true }
 claim never uses Storage.set except [desk.sign, desk.take_back, desk.stand_again, desk.start_again]
 
+// No change goes ahead until the game has been found to be the one that the Secretary saw.
+claim before desk.keep(_) { desk.is_still returned true }
+
 table Room  | label: Str {
   committee | "Committee room"
   casebook  | "Casebook"

@@ -50,13 +50,15 @@ fn catch_up() {
 }
 
 // Another tab may have changed the game a moment ago, and this one not have heard yet.
-fn is_still(seen: Season) -> Bool {
+pub fn is_still(seen: Season) -> Bool {
+  claim if succeeds { result == (@game.season == seen) }
+
   catch_up()
   @game.season == seen
 }
 
 // Shows the season, and saves it if the browser allows.
-fn keep(take next: Season) {
+pub fn keep(take next: Season) {
   written = saves.write(@game.save, next)
   @game.change(next, written)
 }

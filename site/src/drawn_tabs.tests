@@ -22,17 +22,9 @@ data Seat {
 
 data Club { saved: Model, seats: List<Seat>, is_full: Bool = false }
 
-type Question = take_back
+type Question = take_back | pulp
 
-type Move =
-  | sign
-  | stand_again
-  | ask(Question)
-  | accept
-  | pulp
-  | reload
-  | fill_or_empty
-  | save_unheard
+type Move = sign | stand_again | ask(Question) | accept | reload | fill_or_empty | save_unheard
 
 // Every bowl counts, so there's never a citation to answer.
 fn draw_ruling(game: Model, edit rng: Rng) -> Decision {
@@ -51,7 +43,7 @@ fn Seat.draw_move(self, edit rng: Rng) -> Move {
   if rng.chance(0.05) { return :reload }
   if rng.chance(0.08) { return :save_unheard }
   if @asked is not none { return :accept }
-  if rng.chance(0.1) and not @game.entries.is_empty() { return :pulp }
+  if rng.chance(0.1) and not @game.entries.is_empty() { return :ask(:pulp) }
   if rng.chance(0.35) and @game.entries.last()?.season == @game.season { return :ask(:take_back) }
   if @game.next_dispute() is none { :stand_again } else { :sign }
 }
@@ -74,10 +66,17 @@ fn Club.change(edit self, at: Size, seen: Model, next: Model) {
 
 // A yes acts on the game that the question was about, or else does nothing and says why.
 fn Club.accept(edit self, at: Size) {
-  (_, seen) = @seats[at].asked.take() else panic("there's a question to answer")
+  (question, seen) = @seats[at].asked.take() else panic("there's a question to answer")
   tab = copy @seats[at].tab
   @seats[at].hear(@saved)
   is_stale = @seats[at].game != seen
+  if question == :pulp {
+    tab.click("Pulp it")
+    @change(at, seen, Model {})
+    expect tab.texts(role(:alert)).has("Nothing was pulped. {changed}") == is_stale
+    return
+  }
+
   var next = copy seen
   tab.click("Take it back")
   _ = next.take_back()
@@ -103,7 +102,7 @@ fn Club.make(edit self, at: Size, move: Move, edit rng: Rng) {
       @change(at, seen, next)
     }
     :ask(question) => {
-      tab.click(css(".take-back"))
+      tab.click(if question == :pulp { css(".pulp") } else { css(".take-back") })
       @seats[at].asked = (question, seen)
     }
     :accept => @accept(at)
@@ -111,12 +110,6 @@ fn Club.make(edit self, at: Size, move: Move, edit rng: Rng) {
       tab.click("Stand for another season")
       expect next.stand_again()
       @change(at, seen, next)
-    }
-    :pulp => {
-      tab.click("Pulp the casebook")
-      tab.click("Pulp it")
-      @seats[at].hear(@saved)
-      @change(at, copy @seats[at].game, Model {})
     }
     :reload => {
       tab.reload()
