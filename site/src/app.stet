@@ -1,6 +1,6 @@
 import widgets/dialog
 import widgets/tabs
-import ./desk { Hindrance }
+import ./desk { Hindrance, Refusal }
 import ./views/announcement { Announcement }
 import ./views/cabinet { Cabinet }
 import ./views/casebook { Casebook }
@@ -10,7 +10,7 @@ import ./wording
 
 // Neither a season nor a ruling is thrown away without asking, and nothing else writes over them
 // but signing and standing again.
-claim before desk.start_again() { dialog.confirm returned true }
+claim before desk.start_again(_) { dialog.confirm returned true }
 claim before desk.take_back(_) { dialog.confirm returned true }
 claim never uses Storage.set except [desk.sign, desk.take_back, desk.stand_again, desk.start_again]
 
@@ -42,7 +42,7 @@ action offer_to_take_back() {
   seen = copy desk.season
   position = desk.rulings.size - 1
   if not seen.can_take_back() {
-    desk.refuse(position, :season_opened)
+    desk.refuse(:take_back(position, :season_opened))
     return
   }
 
@@ -62,9 +62,17 @@ table excuse(why: Hindrance) -> Str {
   :season_opened     => "A new season has opened since it was signed, and its disputes are fixed."
 }
 
+fn explain(refusal: Refusal) -> Text {
+  match refusal {
+    :take_back(position, why) => "{wording.number(position)} couldn’t be taken back. {excuse(why)}"
+    :pulp => "Nothing was pulped. {excuse(:changed_elsewhere)}"
+  }
+}
+
 action offer_to_pulp() {
   skip if running
 
+  seen = copy desk.season
   detail = "Every season’s rulings will go, and the trophy will be polished blank."
   if await dialog.confirm(
     "Pulp the casebook?",
@@ -72,8 +80,7 @@ action offer_to_pulp() {
     accept: "Pulp it",
     is_destructive: true,
   ) {
-    desk.start_again()
-    enter(:committee)
+    if desk.start_again(seen) { enter(:committee) }
   }
 }
 
@@ -113,9 +120,7 @@ view Page() {
         </p>
       }
       if desk.refusal is some(refusal) {
-        <p class="aside notice" role="alert">
-          "{wording.number(refusal.position)} couldn’t be taken back. {excuse(refusal.why)}"
-        </p>
+        <p class="aside notice" role="alert">{explain(refusal)}</p>
       }
       <tabs.Panel id="rooms">
         match @room {

@@ -10,7 +10,7 @@ import ./stories { tell }
 
 // The first release saved the season here, and it's only read. This slot is also what has Stet
 // check that old seasons still load.
-live first_release = storage.slot("season", Season())
+live first_release = storage.slot("season", Season(), on.outside_change: catch_up())
 live inherited = if @first_release.is_unreadable { none } else { some(@first_release.value) }
 
 live other_tabs = storage.watch(saves.key, on.outside_change: catch_up())
@@ -31,9 +31,9 @@ var set_aside: Decision? = none
 pub var is_announcing = false
 
 pub type Hindrance = changed_elsewhere | season_opened
-pub data Refusal { position: Size, why: Hindrance }
+pub type Refusal = take_back(position: Size, why: Hindrance) | pulp
 
-// A ruling that the Secretary has just tried to take back, and couldn't.
+// What the Secretary has just tried to do, and couldn't.
 pub var refusal: Refusal? = none
 
 fn clear() {
@@ -45,7 +45,6 @@ fn clear() {
 fn catch_up() {
   text = saves.read()
   if text is not none and text == @game.save.text { return }
-  @first_release.read_again()
   if @game.follow(saves.open(text, @inherited)) { clear() }
 }
 
@@ -138,11 +137,12 @@ pub fn take_back(seen: Season) -> Bool {
     @draft is not none and @set_aside is none and not @is_announcing
   }
 
-  // A refusal is never silent.
+  // It goes by the game in question, and a refusal is never silent.
+  claim before keep(_) { is_still(seen) returned true }
   claim if succeeds { result == (@refusal is none) }
 
   if not is_still(seen) {
-    refuse(seen.book.rulings.size - 1, :changed_elsewhere)
+    refuse(:take_back(seen.book.rulings.size - 1, :changed_elsewhere))
     return false
   }
 
@@ -154,9 +154,9 @@ pub fn take_back(seen: Season) -> Bool {
   true
 }
 
-pub fn refuse(position: Size, why: Hindrance) {
+pub fn refuse(take refused: Refusal) {
   go_to_top()
-  @refusal = Refusal { position, why }
+  @refusal = refused
 }
 
 pub fn stand_again() {
@@ -176,10 +176,20 @@ pub fn move_on() {
   go_to_top()
 }
 
-pub fn start_again() {
-  catch_up()
+// `seen` is the season as it was when the Secretary was asked. Returns false if it has changed.
+pub fn start_again(seen: Season) -> Bool {
+  // It goes by the game in question, and a refusal is never silent.
+  claim before keep(_) { is_still(seen) returned true }
+  claim if succeeds { result == (@refusal is none) }
+
+  if not is_still(seen) {
+    refuse(:pulp)
+    return false
+  }
+
   keep(Season())
   clear()
+  true
 }
 
 pub fn go_to_top() {
