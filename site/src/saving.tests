@@ -15,6 +15,8 @@ pub const dropped = "This tab’s unsaved changes were dropped, since another ta
 
 pub const changed = "The game has changed in another tab since you were asked."
 
+pub const unreadable = "Your saved season couldn’t be read, and has been set aside."
+
 fn notices(tab: BrowserTab) -> List<Text> { tab.texts(role(:alert)) }
 
 fn saved(tab: BrowserTab) -> Text? { tab.stored(:unsent, "season") }
@@ -143,4 +145,22 @@ test "nor if it has only signed, only taken back or only stood again" {
   tab.click("Pulp it")
   expect notices(tab) == ["Nothing was pulped. {changed}"] and saved(tab) == elsewhere
   expect tab.texts(css("h2")) == ["The Quibbling Cup"]
+}
+
+test "the first release's game doesn't come back when a later save is damaged" {
+  tab = open_tab("/")
+  tab.store(:local, "season", json.encode(lenient_season(3)))
+  tab.reload()
+  expect tab.texts(css("h2")) == ["The Mole"] and notices(tab) == []
+  for target in ["Pulp the casebook", "Pulp it"] { tab.click(target) }
+  rule(tab, "The bowl counts", [steam])
+  tab.store(:unsent, "season", "jam")
+  tab.reload()
+  expect_book(tab, 0, "The Tea Tent")
+  expect notices(tab) == [unreadable]
+
+  rule(tab, "The bowl counts", [steam])
+  tab.reload()
+  expect_book(tab, 1, "The Spaniel")
+  expect notices(tab) == [] and tab.stored(:unsent, "season.unread") == "jam"
 }
