@@ -20,11 +20,19 @@ data Seat {
   asked: (Question, Model)? = none,
 }
 
-data Club { saved: Model, seats: List<Seat>, is_full: Bool = false }
+data Club { saved: Model, seats: List<Seat>, is_full: Bool = false, is_damaged: Bool = false }
 
 type Question = take_back | pulp
 
-type Move = sign | stand_again | ask(Question) | accept | reload | fill_or_empty | save_unheard
+type Move =
+  | sign
+  | stand_again
+  | ask(Question)
+  | accept
+  | reload
+  | fill_or_empty
+  | save_unheard
+  | damage
 
 // Every bowl counts, so there's never a citation to answer.
 fn draw_ruling(game: Model, edit rng: Rng) -> Decision {
@@ -42,6 +50,7 @@ fn Seat.draw_move(self, edit rng: Rng) -> Move {
   if rng.chance(0.2) { return :fill_or_empty }
   if rng.chance(0.05) { return :reload }
   if rng.chance(0.08) { return :save_unheard }
+  if rng.chance(0.04) { return :damage }
   if @asked is not none { return :accept }
   if rng.chance(0.1) and not @game.entries.is_empty() { return :ask(:pulp) }
   if rng.chance(0.35) and @game.entries.last()?.season == @game.season { return :ask(:take_back) }
@@ -59,7 +68,9 @@ fn Club.change(edit self, at: Size, seen: Model, next: Model) {
   @seats[at].hear(@saved)
   if @seats[at].game != seen { return }
   (@seats[at].game, @seats[at].has_dropped) = (next, false)
-  if @is_full or next == @saved { return }
+  if @is_full { return }
+  @is_damaged = false
+  if next == @saved { return }
   @saved = next
   for edit seat in @seats { seat.hear(next) }
 }
@@ -120,9 +131,15 @@ fn Club.make(edit self, at: Size, move: Move, edit rng: Rng) {
       for seat in @seats { seat.tab.set_storage_full(@is_full) }
     }
     :save_unheard => {
-      @saved = draw_game(rng.below(13), edit rng)
+      (@saved, @is_damaged) = (draw_game(rng.below(13), edit rng), false)
       tab.store(:unsent, "season", json.encode(@saved.steps), is_heard: false)
       @seats[1 - at].hear(@saved)
+    }
+    :damage => {
+      if @is_damaged { return }
+      (@saved, @is_damaged) = (Model {}, true)
+      tab.store(:unsent, "season", "jam")
+      for edit seat in @seats { seat.hear(Model {}) }
     }
   }
 }
@@ -146,11 +163,15 @@ test "nothing is unsaved or dropped without a word, and a yes acts only on the g
   var rng = random.new(seed)
   saved = draw_game([0, 2, 11, 12][seed % 4], edit rng)
   tabs = [open_model(saved), open_tab("/")]
+
+  // The first release's game is never seen, since there's always a newer save.
+  tabs[0].store(:local, "season", json.encode(draw_game(3, edit rng).steps))
   var club = Club { saved, seats: tabs.map(tab => Seat { tab, game: saved, known: saved }) }
   for _ in 0..40 {
     at = rng.below(2)
     club.make(at, club.seats[at].draw_move(edit rng), edit rng)
-    expect tabs[0].stored(:unsent, "season") == json.encode(club.saved.steps)
+    text = if club.is_damaged { "jam" } else { json.encode(club.saved.steps) }
+    expect tabs[0].stored(:unsent, "season") == text
     for seat in club.seats { seat.expect_shown() }
   }
 }

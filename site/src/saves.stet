@@ -13,8 +13,22 @@ pub fn read() -> Text? { Storage.get(:unsent, key) }
 
 // `inherited` is what the first release left, or none if that can't be read.
 pub fn open(take text: Text?, inherited: Season?) -> Save {
+  // The first release's game is opened only when there's no newer save at all.
+  claim if old text is some(newer) {
+    result.season == (json.try_decode<Season>(newer) else Season())
+      and result.is_unreadable == (json.try_decode<Season>(newer) is none)
+  } else {
+    result.season == (inherited else Season()) and result.is_unreadable == (inherited is none)
+  }
+
   found = if text is some(newer) { json.try_decode<Season>(newer) } else { inherited }
   Save { text, season: found else inherited else Season(), is_unreadable: found is none }
+}
+
+// Pulping leaves the first release's save where it is. So nothing in that may show through a newer
+// one, whatever has become of its text.
+pub proof fn hides_what_was_pulped(text: Text, pulped: Season) {
+  claim open(text, pulped) == open(text, Season())
 }
 
 // Returns the new save, or none if the browser has refused it or no longer holds `was`.
