@@ -180,12 +180,12 @@ test "a player whose save was cut short is told that it couldn't be read" {
   expect tab.texts(role(:alert)) == ["Your saved season couldn’t be read, and has been set aside."]
 }
 
-test "the player is told of an unreadable save even when the first release's can stand in" {
+test "the player is told of an unreadable save even when the first release left one" {
   tab = open_tab("/")
   tab.store(:local, "season", json.encode(season_of([:counts])))
   tab.store(:unsent, "season", "jam")
   tab.reload()
-  expect tab.is_visible(role(:alert)) and tab.texts(css("h2")) == ["The Spaniel"]
+  expect tab.is_visible(role(:alert)) and tab.texts(css("h2")) == ["The Tea Tent"]
 }
 
 test "the season goes on when the browser won't save it" {

@@ -22,7 +22,7 @@ pub fn open(take text: Text?, inherited: Season?) -> Save {
   }
 
   found = if text is some(newer) { json.try_decode<Season>(newer) } else { inherited }
-  Save { text, season: found else inherited else Season(), is_unreadable: found is none }
+  Save { text, season: found else Season(), is_unreadable: found is none }
 }
 
 // Pulping leaves the first release's save where it is. So nothing in that may show through a newer
