@@ -33,6 +33,19 @@ pub proof fn hides_what_was_pulped(text: Text, pulped: Season) {
 
 // Returns the new save, or none if the browser has refused it or no longer holds `was`.
 pub fn write(was: Save, season: Season) -> Save? {
+  // Nothing counts as saved until the browser has taken all of it.
+  claim if result is some(save) {
+    save.season == season
+      and any Storage.set_if_unchanged(_, _, _, value) returned is_stored {
+        is_stored and save.text == value and value == json.encode(season)
+      }
+  }
+
+  // A text that can't be read is never written over until there's a copy.
+  claim before Storage.set_if_unchanged(_, _, _, _) {
+    if was.is_unreadable and was.text is some(damaged) { set_aside(damaged) returned true }
+  }
+
   if was.is_unreadable and was.text is some(damaged) and not set_aside(damaged) { return none }
   text = json.encode(season)
   if not Storage.set_if_unchanged(:unsent, key, was.text, text) { return none }

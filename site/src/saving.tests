@@ -164,3 +164,37 @@ test "the first release's game doesn't come back when a later save is damaged" {
   expect_book(tab, 1, "The Spaniel")
   expect notices(tab) == [] and tab.stored(:unsent, "season.unread") == "jam"
 }
+
+test "a damaged save isn't written over until there's room for its text, beside any others" {
+  tab = open_tab("/")
+  for damaged in ["jam", "scones", "jam"] {
+    tab.store(:unsent, "season", damaged)
+    tab.set_storage_full(true)
+    rule(tab, "The bowl counts", [steam])
+    expect notices(tab) == [unsaved, unreadable] and saved(tab) == damaged
+    tab.set_storage_full(false)
+    rule(tab, "The bowl counts", ["The Vicar saw it"])
+    expect notices(tab) == [] and saved(tab) == json.encode(lenient_season(2))
+  }
+
+  expect tab.stored_keys(:unsent)
+      .filter(key => key.starts_with("season."))
+      .map(key => tab.stored(:unsent, key))
+    == ["jam", "scones"]
+}
+
+test "a save with more in it than this release reads is opened, and kept when it's replaced" {
+  later = `[{"verdict":"dead","deciding":["tea"],"dissent":"Hmph"}]`
+  tab = open_tab("/")
+  tab.store(:unsent, "season", later)
+  for _ in 0..2 { rule(tab, "The bowl is dead", ["It left the green"]) }
+  expect notices(tab) == [] and tab.stored(:unsent, "season.replaced") == later
+}
+
+test "nothing is said to be dropped if another tab has saved the very same game" {
+  (tab, other) = after_a_failed_save()
+  tab.set_storage_full(false)
+  rule(other, "The bowl counts", [steam])
+  expect notices(tab) == []
+  expect_book(tab, 3, "The Mole")
+}
