@@ -79,7 +79,7 @@ async function openTab(call, url) {
   }
 
   await reload();
-  return { send, run, until, shows, click, reload };
+  return { send, run, until, shows, click, reload, openAnother: () => openTab(call, url) };
 }
 
 async function withChromium(profile, url, check) {
