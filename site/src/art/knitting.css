@@ -33,6 +33,21 @@ svg { display: block; width: 100%; text-anchor: middle }
 .offer { display: grid; min-height: 2.4rem; margin-top: 0.3rem; place-items: center; text-align: center }
 .offer button { height: auto; padding-block: 0.3rem; white-space: normal }
 
+/* A high-contrast theme changes the background but not a drawing, so this takes the theme's colours.
+   Those may be alike, so the three kinds of line differ in width or dashes too. */
+@media screen and (forced-colors: active) {
+  .strand-followed { color: LinkText }
+  .strand-distinguished { color: CanvasText; stroke-width: 2 }
+  .strand-overturned { color: CanvasText; stroke-width: 4 }
+  .key.strand-followed::before { border-top-width: 2px }
+  .key.strand-overturned::before { border-top-width: 4px }
+  .name, .cut .name, .cut .numeral { fill: CanvasText }
+  .cut circle { fill: Canvas }
+  .choice:focus-visible rect { stroke: CanvasText }
+  .choice[aria-pressed="true"] rect { fill: transparent }
+  .choice[aria-pressed="true"] circle { stroke: CanvasText; stroke-width: 5 }
+}
+
 .printed-row { padding-block: 0.5rem; border-top: 1px solid var(--line); break-inside: avoid }
 
 /* A long name at the end of a row is a little wider than its place. */
