@@ -80,7 +80,7 @@ MISTAKES = [
 
     # Mistakes in showing a later season.
     Mistake("a stale offer is taken up", "desk.stet",
-            "latest == seen and latest.bar()", "(latest == seen or latest.number() > 1) and latest.bar()", test("views/meeting")),
+            "if is_still(next) and next.bar()", "_ = is_still(next)\n  next = @game.season\n  if next.bar()", test("views/meeting")),
     Mistake("the reputation goes by the whole book", "views/meeting.stet",
             "earned(signed)", "earned(desk.rulings)", test("views/meeting")),
     Mistake("a story has the wrong fact", "yarns/yarn.stet",
@@ -100,7 +100,7 @@ MISTAKES = [
     Mistake("two distinctions earn no asterisk", "honours.stet",
             "not ruling.distinguished.is_empty()", "ruling.distinguished.size == 1", test("drawn_seasons")),
     Mistake("a stale draft is signed", "desk.stet",
-            "latest != seen { return false", "latest.book.rulings.size < seen.book.rulings.size { return false",
+            "was_entered = is_still(next)", "was_entered = is_still(next) or @rulings.size > next.book.rulings.size",
             test("app") + " --only unheard"),
 
     # Mistakes in drafting.
@@ -121,8 +121,7 @@ MISTAKES = [
     Mistake("taking back is offered across a season's opening", "season.stet",
             "@steps.last() is some(some(_))", "@book.rulings.size > 0", prove("Season.take_back")),
     Mistake("taking back goes by the ruling's number alone", "desk.stet",
-            "latest != seen { return none", "latest.book.rulings.size != seen.book.rulings.size { return none",
-            test("taking_back")),
+            "  @game.season == seen\n", "  @rulings.size == seen.book.rulings.size\n", test("taking_back")),
     Mistake("taking back goes by the game as it is after the question", "app.stet",
             "desk.take_back(seen)", "desk.take_back(desk.season)", test("taking_back")),
     Mistake("taking back loses the draft's differences", "desk.stet",
@@ -130,6 +129,17 @@ MISTAKES = [
     Mistake("taking back keeps the other side's draft", "desk.stet",
             "  clear()\n  @draft = decision", "  (@is_announcing, @refusal) = (false, none)\n  @draft = decision",
             test("drawn_drafts")),
+
+    # Mistakes in saving.
+    Mistake("a save that failed counts as saved", "saves.stet",
+            "if not Storage.set_if_unchanged(:unsent, key, was.text, text) { return none }",
+            "_ = Storage.set_if_unchanged(:unsent, key, was.text, text)", prove("write")),
+    Mistake("another tab's next save takes away the word about dropped changes", "game.stet",
+            "if not @is_saved() { @has_dropped = true }", "@has_dropped = not @is_saved()", test("drawn_tabs")),
+    Mistake("a change is saved without looking for another tab's", "desk.stet",
+            "  catch_up()\n  @game.season", "  @game.season", test("drawn_tabs")),
+    Mistake("pulping goes by the game as it is after the question", "app.stet",
+            "desk.start_again(seen)", "desk.start_again(desk.season)", test("drawn_tabs")),
 
     # Mistakes in the animation, the chart and printing.
     Mistake("the bowl rolls from half way", "art/scene.css",
@@ -140,6 +150,8 @@ MISTAKES = [
             "@replays += 1", "@replays *= 2", script("rolling")),
     Mistake("a wide window scrolls short of the latest ruling", "art/knitting.stet",
             "widest_frame = 1100", "widest_frame = 9000", script("latest_ruling")),
+    Mistake("a chosen knot's name is lost in a high-contrast theme", "art/knitting.css",
+            '  .choice[aria-pressed="true"] rect { fill: transparent }\n', "", script("high_contrast")),
     Mistake("printing splits an entry", "views/casebook.css",
             "; break-inside: avoid", "", script("printing")),
     Mistake("printing never starts", "views/casebook.stet",

@@ -103,7 +103,7 @@ view Page() {
     </header>
     <main id="business" tabindex="-1">
       if not desk.game.is_saved() {
-        <p class="aside notice unsaved" role="alert">
+        <p class="aside notice" role="alert">
           <strong>"This game isn’t saved. "</strong>
           "The browser’s storage is full or blocked, so a reload would lose your latest changes. "
           "Once there’s room, your next change will save everything."
