@@ -9,7 +9,7 @@ whatever is cited against you: **follow** it, **point to a real difference**, or
 reopen the old results. The season leaves an illustrated casebook, a much amended trophy and a
 reputation. You can then stand for another, up to five in all, and the losers come back with disputes
 aimed at your own rulings. If you sign a slip, you can take it back. Signed rulings are saved in your
-browser, and you're told if a save fails or can't be read.
+browser, and you're told if the game isn't saved or a save can't be read.
 
 The page is HTML and SVG, written in Stet. Stet's pages are experimental, and this one has been tried
 only in Chromium.
@@ -32,6 +32,10 @@ only in Chromium.
 7. Once a ruling is taken back, the casebook, chart, trophy and citations are as they were just before
    it was signed.
 8. Signing the returned draft unchanged gives the same game as if it had never been taken back.
+9. The game on show is saved, or the page says that it isn't. Unsaved changes are never dropped for
+   another tab's without a word.
+10. Saying yes to taking back or pulping acts only on the game that you were asked about.
+11. A pulped game never comes back because a later save can't be read.
 
 The brief leaves the rest open, and this is how it's settled here.
 
@@ -65,6 +69,28 @@ The brief leaves the rest open, and this is how it's settled here.
   far ends. It fades the rest, and offers to go to the casebook entry. Choosing it again restores them.
   The choice isn't saved or printed. Tab or the arrows reach a knot, and Enter or Space chooses it. Tab
   then goes to the offer.
+- **In a high-contrast theme,** the chart takes the theme's colours. Names stand out by 4.5 to 1, and
+  threads and the keyboard's ring by 3 to 1, unless they've been faded. "Followed" is a thin line,
+  "Distinguished" a dashed one and "Overturned" a thick one, and a chosen knot has a thick rim.
+
+### Saving
+
+- **While the game on show isn't the one that a reload would open,** the top of every room says so, and
+  that can't be dismissed. Play goes on. Once there's room, your next change saves everything. A change
+  is signing, taking back, standing again or pulping.
+- **Unsaved changes last only until another tab saves.** Its game wins, and the two are never merged.
+  This tab follows it, says that its own changes were dropped, and saves as usual from then on. That
+  message stays until your next change in this tab, or a reload. If the other tab has saved the very
+  same game, nothing is lost and nothing is said.
+- **Nothing is pulped if another tab has changed the game** since you were asked. The page says so at
+  its top, as it does for taking back. For both, a game that was changed and then put back exactly as it
+  was counts as unchanged.
+- **A save that can't be read gives an empty book,** with a notice, even in a tab that's already open.
+  The next save copies its text to the key "season.unread", or "season.unread.2" and so on, and fails
+  if there's no room for that.
+- **The first release's game** is opened only when there's no newer save at all.
+- **A browser has no lock on its storage,** so if two tabs save within a few milliseconds, one's change
+  can be lost without a word.
 
 ### Taking back
 
@@ -159,16 +185,26 @@ The proofs are about the game's rules, and [stop short of what's on screen](#whe
   once, as new or as a rehearing, and never the one on the table. It counts one as bound exactly when
   the ruling, while it's in force, would be cited there as Binding.
 
+**Saving.** These hold for any saved text and any game.
+
+- **Rule 9.** A change counts as saved only if the browser has accepted the whole game's text. When a tab
+  takes in a save, unsaved changes stay unless the saved game has changed, and then that game wins. The
+  tab records a drop exactly when that has cost it unsaved changes, and no later save clears the record.
+- **Rule 11.** If there's a newer save, what's opened doesn't depend on the first release's. It's the
+  game in that save, or an empty book if that can't be read.
+
 **The page.** These rest on Stet's experimental model of a page.
 
 - Pulping and taking back happen only after you've said yes to a question. Only those two, signing and
   standing again write to the saved game.
+- **Rule 10.** Each of those four goes ahead only after a check that the game is unchanged has passed.
+  For pulping and taking back, that's a check against the game that the question handed over.
 - Choosing a verdict never loses the draft that was on show, and brings back that side's if it was set
   aside. Letting a ruling stand withdraws that overturning and changes nothing else. Signing leaves
   neither draft behind.
 - At the moment that it finishes, taking back has left one draft, on show, or else a reason why it
-  couldn't. A change from another tab can clear either straight away, and after a failed save you may
-  see neither (REVIEWS.md, bug 2).
+  couldn't, and a refused pulping has left its reason. A change from another tab can clear those
+  straight away.
 
 ### Where the proofs stop
 
@@ -176,9 +212,11 @@ The proofs are about the game's rules, and [stop short of what's on screen](#whe
   facts and members for each dispute, gives the prize to the right one, words the reach correctly, and
   shows each room as it was once a ruling is taken back.
 - **At the buttons.** It's only tested that clicks build the draft that you meant, that signing enters
-  just that draft, and that taking back removes the ruling that you were asked about and shows its draft.
-- **At the browser's storage.** Writing and reading the saved list, and keeping two tabs in step, are only
-  tested. After a failed save, a tab can fall out of step and lose what it signs (REVIEWS.md, bug 1).
+  just that draft, that a question hands over the game as it was when you were asked, and that taking
+  back removes that game's latest ruling and shows its draft.
+- **At the browser's storage.** It's only tested that the saved list reads back from its text, that a tab
+  hears of another's save and reads the storage before each change, that a damaged text is kept, and
+  that the warning and the message about dropped changes show when they should.
 - **At the data.** The claims take as given the first twelve disputes, the side that each fact favours,
   and the order of the facts and of the members.
 - **At a panic.** The claims are about calls that return. An index or a sum that the compiler can't prove
@@ -213,6 +251,12 @@ The proofs are about the game's rules, and [stop short of what's on screen](#whe
 - That pressing the offer twice, or in a tab that's out of date, opens no further season.
 - That nothing is taken back if another tab has changed the game since the question, heard or unheard,
   and that a double click takes back one ruling and leaves its draft alone, in five sizes of window.
+- That two tabs keep to "Saving". In twelve runs, forty moves are made at random in either tab, with
+  questions left open, storage that fills and empties, and saves that go unheard or are damaged. After
+  each, the save has to match a plain model, and so do the casebook, warning and message of each tab
+  that has no question open. One run by script is on storage that's really full.
+- That the chart's names, threads, ring and key keep to "In a high-contrast theme", in all three charts
+  and with each knot chosen. That's in the dark and light themes that Chromium emulates.
 - That the trophy's names and prizes are whole, uncovered and at least 12 pixels, in six sizes of window.
 - That choosing a knot picks out just its threads, by pointer or keyboard, that its offer leads to its
   entry from all three charts, and that the printed sheets are the same with a knot chosen.
@@ -237,9 +281,9 @@ The proofs are about the game's rules, and [stop short of what's on screen](#whe
   rulings. That's read from PDFs on A4 and Letter, upright, on their side and with margins of an inch.
   Each thread can be traced from both of its knots, and in three drawn seasons the tags match the model.
 
-The drawings were only checked by eye.
+The drawings were otherwise only checked by eye.
 
-slow/plant_mistakes.py plants 49 mistakes, one at a time, and each is caught. Six stand for those that
+slow/plant_mistakes.py plants 54 mistakes, one at a time, and each is caught. Six stand for those that
 once got past the tests. The originals weren't recorded, so these were worked out from the tests that
 were added for them.
 
@@ -247,8 +291,9 @@ were added for them.
 
 In site/src, the rules are `precedent`, `rulings`, `argument`, `book`, `challenges` and `season`, best
 read in that order. `reach` works out what a draft would bind. The first season's stories are in
-`disputes`, and `stories` makes the later ones from yarns/. `desk` has the saved season and the two
-drafts. The screens are in views/, and the drawings in art/. The model is model.tests, and the scripts
+`disputes`, and `stories` makes the later ones from yarns/. `saves` reads and writes the browser's
+storage, `game` sets the season on show beside the saved one, and `desk` has that and the two drafts.
+The screens are in views/, and the drawings in art/. The model is model.tests, and the scripts
 that drive the built site are in site/test.
 
 A season is saved as every decision so far, with a null wherever you stood again, and is loaded by
@@ -258,12 +303,13 @@ load the same. That can take ten minutes. A new claim on the type `Book` or `Sea
 and has to be vouched for. See `stet doc SCHEMAS.confirm`. Taking back drops the last decision from that
 list and loads the rest, so it adds nothing to the save.
 
-The first release saved in the area `:local`, and the page now saves in `:unsent`. It still reads the
-older save when there's no newer one that can be read, and never changes it. A release from before
-there were later seasons can't read a save that has one, and sets it aside.
+The first release saved in the area `:local`, and the page now saves in `:unsent`. The older save is
+never changed. A release from before there were later seasons can't read a save that has one, and sets
+it aside.
 
 The page uses Stet's look, icons, tabs, dialogs and list keys. It leaves out extra/data_table, since
 nothing here is a table; extra/tree_view, since a ruling can hang on several others; extra/diff_view,
 since spotting the difference is the player's job; extra/zoomable, since the chart only needs to scroll
 sideways; extra/undo, since its history wouldn't outlast a reload, and the save has every step already;
-and toasts and tooltips, since what they would say stays on the page.
+and toasts and tooltips, since what they would say stays on the page. It doesn't save through
+`storage.slot`, since a slot whose save has failed stops following other tabs.
