@@ -88,6 +88,8 @@ The brief leaves the rest open, and this is how it's settled here.
 - **A save that can't be read gives an empty book,** with a notice, even in a tab that's already open.
   The next save copies its text to the key "season.unread", or "season.unread.2" and so on, and fails
   if there's no room for that.
+- **A save with more in it than this release reads** is opened. The next save copies its text to the key
+  "season.replaced", over any earlier copy, if there's room.
 - **The first release's game** is opened only when there's no newer save at all.
 - **A browser has no lock on its storage,** so if two tabs save within a few milliseconds, one's change
   can be lost without a word.
@@ -130,6 +132,15 @@ The brief leaves the rest open, and this is how it's settled here.
 - **A dispute's title, prize and date** go by its season and who brought it. Its story and its picture
   are put together from its facts.
 - **The trophy** gains a tier for each season. Its names are never under 12 pixels.
+
+## Limits
+
+- After a crash, an older game can show for a moment, and a change in that moment loses the newer one.
+- The page can't get back a save that's been set aside, and a release from before the later seasons can
+  replace a newer game.
+- Standing again doesn't ask first.
+- In a window as small as 320 by 200, the member's reply hides the facts in "What's different?".
+- A pronoun in the Pillar Box, and one in the Snowman, can be misread.
 
 ## What's proved
 
