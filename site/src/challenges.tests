@@ -1,7 +1,7 @@
 import ./disputes { first_cases }
 import ./facts { Verdict }
 import ./season { Season }
-import ./secretaries { play_leniently, season_of }
+import ./secretaries { lenient_seasons, season_of }
 
 fn brought_after(season: Season) -> List<Case> {
   with_challenges(season.book.rulings, first_cases, 2)[12..]
@@ -14,9 +14,7 @@ fn summary(case: Case) -> Text {
 }
 
 test "after a lenient season, each member brings the kind that they prefer" {
-  var season = Season()
-  play_leniently(edit season)
-  expect brought_after(season).map(summary) == [
+  expect brought_after(lenient_seasons(1)).map(summary) == [
     "pargeter’s try-on at 12, pargeter v blount: own_steam left_green tea animal slow dressed",
     "blount’s loophole at 8, kevin v blount: vicar left_green animal slow",
     "thrupp’s try-on at 11, thrupp v nair: own_steam left_green slow",

@@ -2,7 +2,7 @@
 import json
 import test_tabs { BrowserTab, css, open_tab, role }
 import ./playing { open_season, rule, take_back }
-import ./secretaries { lenient_season }
+import ./secretaries { lenient_rulings }
 
 with test_tabs
 
@@ -30,7 +30,7 @@ fn expect_book(tab: BrowserTab, rulings: Int, next: Str) {
 
 // Two rulings are saved, and the first tab has a third that isn't. Its storage is still full.
 fn after_a_failed_save() -> (BrowserTab, BrowserTab) {
-  tab = open_season(lenient_season(2))
+  tab = open_season(lenient_rulings(2))
   other = open_tab("/")
   tab.set_storage_full(true)
   rule(tab, "The bowl counts", [steam])
@@ -44,9 +44,9 @@ fn sign_two_more(other: BrowserTab) {
 }
 
 test "every room says that the game isn't saved, until a change saves all of it" {
-  tab = open_season(lenient_season(2))
+  tab = open_season(lenient_rulings(2))
   tab.set_storage_full(true)
-  for ruling in lenient_season(6).book.rulings[2..] {
+  for ruling in lenient_rulings(6).book.rulings[2..] {
     rule(tab, "The bowl counts", [ruling.precedent.deciding[0].label])
     for room in ["Casebook", "Trophy", "Committee room"] {
       tab.click(room)
@@ -57,7 +57,7 @@ test "every room says that the game isn't saved, until a change saves all of it"
 
   tab.set_storage_full(false)
   expect notices(tab) == [unsaved]
-  rule(tab, "The bowl counts", [lenient_season(7).book.rulings[6].precedent.deciding[0].label])
+  rule(tab, "The bowl counts", [lenient_rulings(7).book.rulings[6].precedent.deciding[0].label])
   expect notices(tab) == []
   tab.reload()
   expect_book(tab, 7, "The Tortoise")
@@ -69,7 +69,7 @@ test "taking back the one unsaved ruling leaves nothing to warn of" {
   take_back(tab, 3)
   expect tab.texts(css("#marks label:has(:checked)")) == [steam] and notices(tab) == []
   expect_book(tab, 2, "The Drainpipe")
-  expect saved(tab) == json.encode(lenient_season(2))
+  expect saved(tab) == json.encode(lenient_rulings(2))
 }
 
 test "a tab with unsaved changes follows one that saves first, says so, and then saves as usual" {
@@ -117,7 +117,7 @@ test "nor if it has taken back" {
 }
 
 test "nothing is pulped if another tab has changed the game since the question" {
-  tab = open_season(lenient_season(1))
+  tab = open_season(lenient_rulings(1))
   other = open_tab("/")
   tab.click("Pulp the casebook")
   for target in ["Pulp the casebook", "Pulp it"] { other.click(target) }
@@ -137,7 +137,7 @@ test "nor if it has only signed, only taken back or only stood again" {
     (1, ["Take back No. 1", "Take it back"][..]),
     (12, ["Stand for another season"][..]),
   )
-  tab = open_season(lenient_season(rulings))
+  tab = open_season(lenient_rulings(rulings))
   other = open_tab("/")
   for target in ["Trophy", "Pulp the casebook"] { tab.click(target) }
   for target in clicks { other.click(target) }
@@ -149,7 +149,7 @@ test "nor if it has only signed, only taken back or only stood again" {
 
 test "the first release's game doesn't come back when a later save is damaged" {
   tab = open_tab("/")
-  tab.store(:local, "season", json.encode(lenient_season(3)))
+  tab.store(:local, "season", json.encode(lenient_rulings(3)))
   tab.reload()
   expect tab.texts(css("h2")) == ["The Mole"] and notices(tab) == []
   for target in ["Pulp the casebook", "Pulp it"] { tab.click(target) }
@@ -174,7 +174,7 @@ test "a damaged save isn't written over until there's room for its text, beside 
     expect notices(tab) == [unsaved, unreadable] and saved(tab) == damaged
     tab.set_storage_full(false)
     rule(tab, "The bowl counts", ["The Vicar saw it"])
-    expect notices(tab) == [] and saved(tab) == json.encode(lenient_season(2))
+    expect notices(tab) == [] and saved(tab) == json.encode(lenient_rulings(2))
   }
 
   expect tab.stored_keys(:unsent)

@@ -23,40 +23,40 @@ pub fn season_of(verdicts: [Verdict]) -> Season {
 }
 
 // Every bowl is dead for a single reason, so each ruling reaches as far as it can.
-pub fn sweeping_season(length: Size) -> Season {
+pub fn sweeping_rulings(count: Size) -> Season {
   var season = Season()
-  for dispute in first_disputes[..length] {
+  for dispute in first_disputes[..count] {
     season.decide(Decision { verdict: :dead, deciding: dispute.facts_for(:dead)[..1] })
   }
 
   season
 }
 
-// Every bowl counts, for the first reason that there is.
-pub fn lenient_season(length: Size) -> Season {
-  var season = Season()
-  for dispute in first_disputes[..length] {
-    season.decide(Decision { verdict: :counts, deciding: dispute.facts_for(:counts)[..1] })
-  }
+// The bowl counts, for the first reason that there is.
+fn rule_leniently(edit season: Season) {
+  facts = season.cases[season.next_dispute() else panic("the season is over")].facts
+  deciding = facts.filter(fact => fact.favours == :counts)[..1]
+  season.decide(Decision { verdict: :counts, deciding })
+}
 
+// Signs that many of the first season's rulings leniently.
+pub fn lenient_rulings(count: Size) -> Season {
+  var season = Season()
+  for _ in 0..count { rule_leniently(edit season) }
   season
 }
 
-// Every bowl counts, for the first reason that there is, until the season ends.
-pub fn play_leniently(edit season: Season) {
-  while season.next_dispute() is some(next) {
-    deciding = season.cases[next].facts.filter(fact => fact.favours == :counts)[..1]
-    season.decide(Decision { verdict: :counts, deciding, missing: Fact.all })
-  }
+pub fn finish_leniently(edit season: Season) {
+  while season.next_dispute() is not none { rule_leniently(edit season) }
 }
 
 // Plays that many seasons leniently, and stops at the last one's meeting.
 pub fn lenient_seasons(count: Size) -> Season {
   var season = Season()
-  play_leniently(edit season)
+  finish_leniently(edit season)
   for _ in 1..count {
     season.stand_again()
-    play_leniently(edit season)
+    finish_leniently(edit season)
   }
 
   season

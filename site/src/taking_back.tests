@@ -3,7 +3,7 @@ import json
 import test_tabs { BrowserTab, TabStorageArea, css, open_tab, role }
 import ./playing { open_season, overturn, rule, take_back }
 import ./season { Season }
-import ./secretaries { lenient_season, lenient_seasons, season_of }
+import ./secretaries { lenient_rulings, lenient_seasons, season_of }
 
 with test_tabs
 
@@ -55,7 +55,7 @@ test "from any room, the draft comes back with its difference, ready to sign" {
 }
 
 test "what was overturned or reopened is in force again, and every other draft goes" {
-  tab = open_season(lenient_season(3))
+  tab = open_season(lenient_rulings(3))
   overturn(tab, 1)
   rule(tab, "The bowl is dead", ["An animal took part"])
   tab.reload()
@@ -81,7 +81,7 @@ test "what was overturned or reopened is in force again, and every other draft g
 }
 
 test "signing the returned draft gives the same words, and the same save" {
-  tab = open_season(lenient_season(3))
+  tab = open_season(lenient_rulings(3))
   for number in [3, 1] { overturn(tab, number) }
   for target in ["An animal took part", "Sign the ruling"] { tab.click(target) }
   expect tab.texts(css(".treatment")).join(" ")
@@ -93,7 +93,7 @@ test "signing the returned draft gives the same words, and the same save" {
 }
 
 test "rulings go one after another, and only this tab has the returned draft" {
-  tab = open_season(lenient_season(3))
+  tab = open_season(lenient_rulings(3))
   other = open_tab("/")
   other.click("The bowl is dead")
   for number in [3, 2] { take_back(tab, number) }
@@ -109,28 +109,28 @@ const changed = "couldn’t be taken back. The game has changed in another tab s
 
 test "nothing goes if another tab signs meanwhile, and a double click takes back one ruling" {
   set_time_limit(120s)
-  tab = open_season(lenient_season(3))
+  tab = open_season(lenient_rulings(3))
   other = open_tab("/")
   tab.click("Take back No. 3")
   rule(other, "The bowl counts", [steam])
   tab.click("Take it back")
   expect tab.texts(role(:alert)) == ["No. 3 {changed}"]
-  expect saved(tab) == json.encode(lenient_season(4)) and not tab.is_visible("Sign the ruling")
+  expect saved(tab) == json.encode(lenient_rulings(4)) and not tab.is_visible("Sign the ruling")
 
   tab.click("Take back No. 4")
   tab.double_click("Take it back")
-  expect saved(tab) == json.encode(lenient_season(3)) and marks(tab) == [steam]
+  expect saved(tab) == json.encode(lenient_rulings(3)) and marks(tab) == [steam]
   expect not tab.is_visible(role(:alert))
 }
 
 test "in any window, the rest of a double click doesn't change the returned draft, or sign it" {
   set_time_limit(120s)
-  tab = open_season(lenient_season(12))
+  tab = open_season(lenient_rulings(12))
   (width, height) = each((1280, 800), (844, 390), (640, 512), (390, 664), (320, 568))
   tab.resize(width, height)
   tab.click("Take back No. 12")
   tab.double_click("Take it back")
-  expect saved(tab) == json.encode(lenient_season(11)) and marks(tab) == [steam]
+  expect saved(tab) == json.encode(lenient_rulings(11)) and marks(tab) == [steam]
   expect tab.bounding_box(css("h1")).y >= 0.0
 }
 
@@ -141,7 +141,7 @@ test "nothing goes after any other change, whether or not this tab has heard of 
 
   // The first of these has a different No. 12.
   elsewhere =
-    json.encode(each(season_of(List.filled(12, :dead)), lenient_season(11), stood_again, Season()))
+    json.encode(each(season_of(List.filled(12, :dead)), lenient_rulings(11), stood_again, Season()))
   tab.click("Trophy")
   tab.click("Take back No. 12")
   tab.store(:unsent, "season", elsewhere, is_heard: each(true, false))
@@ -151,11 +151,11 @@ test "nothing goes after any other change, whether or not this tab has heard of 
 }
 
 test "of two tabs that are both asked, only the first to accept takes a ruling back" {
-  tab = open_season(lenient_season(3))
+  tab = open_season(lenient_rulings(3))
   other = open_tab("/")
   for one in [tab, other] { one.click("Take back No. 3") }
   for one in [tab, other] { one.click("Take it back") }
-  expect saved(tab) == json.encode(lenient_season(2)) and marks(tab) == [steam]
+  expect saved(tab) == json.encode(lenient_rulings(2)) and marks(tab) == [steam]
   expect other.texts(role(:alert)) == ["No. 3 {changed}"] and marks(other) == []
 }
 
@@ -204,7 +204,7 @@ test "a game that an older release saved gets the offer, and its last ruling sta
 }
 
 test "taking back goes on when the browser won't save it, as signing does" {
-  tab = open_season(lenient_season(3))
+  tab = open_season(lenient_rulings(3))
   tab.set_storage_full(true)
   rule(tab, "The bowl counts", [steam])
   for number in [4, 3, 2] { take_back(tab, number) }

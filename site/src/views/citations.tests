@@ -1,7 +1,7 @@
 import test_tabs { BrowserTab, css, open_tab, role }
 import ../disputes { first_disputes }
 import ../playing { open_season, rule, sign_and_move_on }
-import ../secretaries { season_of, sweeping_season }
+import ../secretaries { season_of, sweeping_rulings }
 
 with test_tabs
 
@@ -93,7 +93,7 @@ test "no fact tells a case apart from a ruling that binds it, and trying changes
 
 test "the member's reply doesn't hide the fact that the keyboard is on" {
   set_time_limit(120s)
-  tab = open_season(sweeping_season(11))
+  tab = open_season(sweeping_rulings(11))
   tab.resize(1280, 800)
   tab.click("Point to a difference from No. 1")
   for _ in first_disputes[0].facts + first_disputes[11].facts {

@@ -5,7 +5,7 @@ import ../disputes { first_disputes }
 import ../facts { Fact, Verdict }
 import ../playing { open_season, rule }
 import ../season { Season }
-import ../secretaries { eventful, lenient_seasons, play_leniently, season_of }
+import ../secretaries { eventful, finish_leniently, lenient_seasons, season_of }
 
 with test_tabs
 
@@ -127,7 +127,7 @@ test "a meeting goes by its own season's rulings, but the leading case is from t
   var season = season_of(eventful[..7] + List.filled(9, Verdict.counts))
   expect open_season(season).texts(css("h2")) == ["The Reformer"]
   season.stand_again()
-  play_leniently(edit season)
+  finish_leniently(edit season)
   tab = open_season(season)
   expect tab.texts(css("h2")) == ["The Soft Touch"]
   expect tab.texts(css(".record dd"))[0] == "6" and tab.texts(css(".record dd"))[3] == "0"

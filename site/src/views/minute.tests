@@ -2,7 +2,7 @@
 import test_tabs { BrowserTab, css, wait }
 import ../disputes { first_disputes }
 import ../playing { open_season }
-import ../secretaries { eventful, season_of, sweeping_season }
+import ../secretaries { eventful, season_of, sweeping_rulings }
 
 with test_tabs
 
@@ -40,7 +40,7 @@ test "the draft doesn't cover the facts to mark, and leads to a ruling that need
 
 test "a long draft doesn't hide the fact that the keyboard is on" {
   set_time_limit(120s)
-  tab = open_season(sweeping_season(11))
+  tab = open_season(sweeping_rulings(11))
   tab.resize(320, 568)
   tab.click("The bowl counts")
   tab.focus("The bowl counts")

@@ -1,6 +1,6 @@
 import test_tabs { BrowserTab, css, open_tab }
 import ../playing { at_the_drainpipe, open_season, overturn, rule, sign_and_move_on }
-import ../secretaries { eventful, lenient_season, season_of, sweeping_season }
+import ../secretaries { eventful, lenient_rulings, season_of, sweeping_rulings }
 
 with test_tabs
 
@@ -44,7 +44,7 @@ test "overturning lists the results that relied on a ruling, directly or not, an
 
 test "a list that's longer than the window opens at its beginning" {
   set_time_limit(120s)
-  tab = open_season(sweeping_season(11))
+  tab = open_season(sweeping_rulings(11))
   tab.resize(390, 664)
   tab.click("Overturn No. 1")
   expect tab.count(css(".reopened li")) == 5
@@ -82,7 +82,7 @@ test "reopened disputes come back in order, and nobody cites their old rulings" 
 }
 
 test "a reopened result that the same ruling overturns is marked so, and no other is" {
-  tab = open_season(lenient_season(4))
+  tab = open_season(lenient_rulings(4))
   for number in [3, 1] { overturn(tab, number) }
   tab.click("The tea suffered")
   tab.click("Sign the ruling")
