@@ -2,7 +2,8 @@ import json
 import test_tabs { css, open_tab, role }
 import ./disputes { first_disputes }
 import ./facts { Fact, Verdict }
-import ./playing { open_season, rule }
+import ./notices { notices, unreadable }
+import ./playing { open_save, open_season, pulp, rule, saved_text }
 import ./secretaries { eventful, lenient_seasons, season_of }
 
 with test_tabs
@@ -73,14 +74,11 @@ test "a signed ruling is announced, and outlasts a reload" {
 }
 
 test "a season that the first release left in the browser is carried on, and stays pulped" {
-  tab = open_tab("/")
-  tab.store(:local, "season", json.encode(season_of([:counts])))
-  tab.reload()
+  tab = open_save(json.encode(season_of([:counts])), area: :local)
   rule(tab, "The bowl counts", ["The Vicar saw it"])
   tab.reload()
   expect tab.texts(css("h2")) == ["The Drainpipe"]
-  tab.click("Pulp the casebook")
-  tab.click("Pulp it")
+  pulp(tab)
   tab.reload()
   expect tab.texts(css("h2")) == ["The Tea Tent"]
 }
@@ -103,7 +101,7 @@ test "a draft isn't signed into a season that has moved on unheard" {
   elsewhere = json.encode(season_of([:counts]))
   tab.store(:unsent, "season", elsewhere, is_heard: false)
   tab.click("Sign the ruling")
-  expect tab.stored(:unsent, "season") == elsewhere
+  expect saved_text(tab) == elsewhere
   expect tab.texts(css("h2")) == ["The Spaniel"]
 }
 
@@ -114,8 +112,7 @@ test "pulping has to be confirmed, and leaves nothing behind" {
   tab.click("Pulp the casebook")
   tab.click("Cancel")
   expect tab.count(css(".engraved")) == 1
-  tab.click("Pulp the casebook")
-  tab.click("Pulp it")
+  pulp(tab)
   expect tab.texts(css("h2")) == ["The Tea Tent"]
   expect not tab.is_visible("Sign the ruling")
   tab.reload()
@@ -135,8 +132,7 @@ test "an open dialog goes when another tab pulps the casebook" {
   tab = open_season(season_of([:dead]))
   tab.click("Overturn No. 1")
   other = open_tab("/")
-  other.click("Pulp the casebook")
-  other.click("Pulp it")
+  pulp(other)
   expect tab.texts(css("h2")) == ["The Tea Tent"]
 }
 
@@ -161,13 +157,7 @@ test "whatever is on show from a later season goes when another tab pulps the ca
 }
 
 test "a damaged save gives a fresh season that can be played" {
-  tab = open_tab("/")
-  tab.store(
-    :unsent,
-    "season",
-    each("jam", `[{"verdict":"dead","deciding":["tea"],"overturns":[7]}]`),
-  )
-  tab.reload()
+  tab = open_save(each("jam", `[{"verdict":"dead","deciding":["tea"],"overturns":[7]}]`))
   rule(tab, "The bowl counts", ["The Vicar saw it"])
   expect tab.texts(css("h2")) == ["The Spaniel"]
 }
@@ -177,7 +167,7 @@ test "a player whose save was cut short is told that it couldn't be read" {
   expect not tab.is_visible(role(:alert))
   tab.store(:unsent, "season", json.encode(season_of(eventful)).first_bytes(200))
   tab.reload()
-  expect tab.texts(role(:alert)) == ["Your saved season couldn’t be read, and has been set aside."]
+  expect notices(tab) == [unreadable]
 }
 
 test "the player is told of an unreadable save even when the first release left one" {

@@ -1,5 +1,5 @@
 import test_tabs { BrowserTab, css, open_tab }
-import ./playing { at_the_drainpipe, overturn, rule }
+import ./playing { at_the_drainpipe, marked_facts, overturn, pulp, rule }
 
 with test_tabs
 
@@ -48,13 +48,12 @@ test "a card's button that changes sides adds to that side's draft" {
   tab.click("The shot was called")
   tab.click("The bowl is dead")
   tab.click("Follow No. 1")
-  expect tab.texts(css("#marks label:has(:checked)")) == ["The Vicar saw it", "The shot was called"]
+  expect marked_facts(tab) == ["The Vicar saw it", "The shot was called"]
 }
 
 test "both drafts go when the casebook is pulped" {
   tab = with_both_drafts()
-  tab.click("Pulp the casebook")
-  tab.click("Pulp it")
+  pulp(tab)
   expect_no_drafts(tab)
 }
 

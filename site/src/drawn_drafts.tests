@@ -4,10 +4,11 @@ import random { Rng }
 import test_tabs { BrowserTab, css }
 import ./argument { Decision }
 import ./disputes { first_disputes }
-import ./drawn_seasons { open_model, reach }
 import ./facts { Fact, Verdict }
 import ./model { Model, draw_season }
-import ./playing { overturn, sign_and_move_on, take_back }
+import ./playing {
+  marked_facts, open_save, overturn, pulp, saved_text, sign_and_move_on, take_back,
+}
 
 with test_tabs
 
@@ -23,7 +24,7 @@ type Move =
   | let_stand(Size)
   | sign
   | take_back
-  | start_again
+  | pulp
   | rule_in_another_tab
 
 fn Desk.facts(self) -> List<Fact> {
@@ -81,7 +82,7 @@ fn Desk.card_moves(self, position: Size) -> List<Move> {
 // The moves that end a hearing are rare, so that both drafts have time to grow.
 fn Desk.draw_move(self, edit rng: Rng) -> Move {
   if rng.chance(0.01) { return :rule_in_another_tab }
-  if rng.chance(0.01) and not @model.entries.is_empty() { return :start_again }
+  if rng.chance(0.01) and not @model.entries.is_empty() { return :pulp }
   if rng.chance(0.04) and not @model.entries.is_empty() { return :take_back }
   if rng.chance(0.08) and @can_sign() { return :sign }
   on_cards = @cards().flat_map(position => @card_moves(position))
@@ -146,7 +147,7 @@ fn Desk.make(edit self, move: Move, tab: BrowserTab, edit rng: Rng) {
     :sign => {
       sign_and_move_on(tab)
       @model.decide(@draft() else panic("there's a draft to sign"))
-      saved = json.decode<List<Decision>>(tab.stored(:unsent, "season") else panic("it's saved"))
+      saved = json.decode<List<Decision>>(saved_text(tab) else panic("it's saved"))
       expect with_marks_sorted(saved) == with_marks_sorted(@decisions())
       self = Desk { model: @model }
     }
@@ -157,9 +158,8 @@ fn Desk.make(edit self, move: Move, tab: BrowserTab, edit rng: Rng) {
       edit draft = @turn_to(returned.verdict)
       draft = returned
     }
-    :start_again => {
-      tab.click("Pulp the casebook")
-      tab.click("Pulp it")
+    :pulp => {
+      pulp(tab)
       self = Desk { model: Model {} }
     }
     :rule_in_another_tab => {
@@ -173,7 +173,7 @@ fn Desk.make(edit self, move: Move, tab: BrowserTab, edit rng: Rng) {
 fn Desk.expect_shown(self, tab: BrowserTab) {
   marked = @facts().filter(fact => @draft()?.deciding.has(fact) else false)
   expect tab.texts(css(".chosen .verdict")).first() == @shown?.wording
-  expect tab.texts(css("#marks label:has(:checked)")) == marked.map(fact => "{fact.label}")
+  expect marked_facts(tab) == marked.map(fact => "{fact.label}")
   for position in @cards() {
     expect tab.texts(css("#citation-{position} .answer")).join("").cut(' ').0 == @answer(position)
   }
@@ -182,7 +182,7 @@ fn Desk.expect_shown(self, tab: BrowserTab) {
   if @draft() is some(draft) and @can_sign() {
     var signed = @model
     signed.decide(draft)
-    expect tab.texts(css(".advice")) == [reach(signed)]
+    expect tab.texts(css(".advice")) == [signed.reach()]
   }
 }
 
@@ -191,7 +191,7 @@ test "each side keeps its own draft for one hearing, and only the one on show co
   seed = each(0..16)
   var rng = random.new(seed)
   var desk = Desk { model: draw_season(2 + seed % 10, edit rng) }
-  tab = open_model(desk.model)
+  tab = open_save(desk.model.save())
   for _ in 0..40 {
     desk.make(desk.draw_move(edit rng), tab, edit rng)
     if desk.model.next_dispute() is none { break }

@@ -6,7 +6,7 @@ import ./argument { Decision }
 import ./disputes { first_disputes }
 import ./facts { Verdict }
 import ./model { Listing, Model, draw_season, draw_seasons }
-import ./playing { rule, take_back }
+import ./playing { open_save, rule, saved_text, take_back }
 import ./stories { yarn_for }
 import ./wording { listed }
 
@@ -72,13 +72,6 @@ fn draw_long_season(seed: Int) -> Model {
   }
 
   longest
-}
-
-pub fn open_model(model: Model) -> BrowserTab {
-  tab = open_tab("/")
-  tab.store(:unsent, "season", json.encode(model.steps))
-  tab.reload()
-  tab
 }
 
 fn title(model: Model, dispute: Size) -> Text {
@@ -150,24 +143,6 @@ fn draft(tab: BrowserTab, model: Model, decision: Decision) -> List<Text> {
   warned_of
 }
 
-// What the draft of the latest ruling should have said that it binds, out of every dispute that the
-// signing left without a result.
-pub fn reach(model: Model) -> Text {
-  latest = model.entries.last() else panic("a ruling has been signed")
-  var parts = List<Text>()
-  for (noun, waiting) in [("new dispute", model.unheard()), ("rehearing", model.to_rehear())] {
-    if waiting.is_empty() { continue }
-    bound = waiting.count(index => latest.force(model.listings[index].facts) == "Binding")
-    parts.push("{bound} of the {waiting.size} {noun}{if waiting.size == 1 { "" } else { "s" }}")
-  }
-
-  match parts {
-    [only] => "As worded, this binds {only} still to come."
-    [first, second] => "As worded, this binds {first} still to come, and {second}."
-    else => "There are no new disputes left for this to bind."
-  }
-}
-
 test "the page cites what the model does, and signing reopens just what the dialogs listed" {
   set_time_limit(120s)
   expect_sitting(draw_sitting(each(0..30)))
@@ -180,7 +155,7 @@ test "it does so across seasons too" {
 
 fn expect_sitting(sitting: Sitting) {
   var model = sitting.saved
-  tab = open_model(model)
+  tab = open_save(model.save())
   for decision in sitting.to_make {
     index = model.next_dispute() else panic("it was drawn for a dispute")
     dispute = copy model.listings[index]
@@ -200,7 +175,7 @@ fn expect_sitting(sitting: Sitting) {
 
     model.decide(decision)
     expect model.entries.last()?.followed == shown_as_followed
-    expect advice == [reach(model)]
+    expect advice == [model.reach()]
     tab.click("Next business")
   }
 }
@@ -271,7 +246,7 @@ fn expect_meeting(tab: BrowserTab, model: Model) {
 test "the meeting, the casebook, the chart and the trophy show the model's season" {
   set_time_limit(120s)
   model = draw_long_season(each(0..long_seasons))
-  tab = open_model(model)
+  tab = open_save(model.save())
   expect_meeting(tab, model)
   expect_casebook(tab, model)
   expect_trophy(tab, model)
@@ -290,7 +265,7 @@ fn draw_to_meeting(number: Size) -> Model {
 test "they show the model's later seasons too" {
   set_time_limit(120s)
   model = draw_to_meeting(each(2..=5))
-  tab = open_model(model)
+  tab = open_save(model.save())
   expect_meeting(tab, model)
   expect_casebook(tab, model)
   expect_trophy(tab, model)
@@ -309,13 +284,13 @@ test "taking back a ruling that reopened results puts every room back, and signi
   number = each(1..=5)
   sitting = if number == 1 { draw_sitting(9) } else { draw_later_sitting(number, 2) }
   var model = sitting.saved
-  tab = open_model(model)
+  tab = open_save(model.save())
   before = look_round(tab)
   tab.click("Committee room")
   _ = draft(tab, model, sitting.to_make[0])
   drafted = tab.screen()
   tab.click("Sign the ruling")
-  (signed, save) = (look_round(tab), tab.stored(:unsent, "season"))
+  (signed, save) = (look_round(tab), saved_text(tab))
   model.decide(sitting.to_make[0])
 
   take_back(tab, model.entries.size)
@@ -326,7 +301,7 @@ test "taking back a ruling that reopened results puts every room back, and signi
   expect_trophy(tab, model)
 
   for target in ["Committee room", "Sign the ruling"] { tab.click(target) }
-  expect look_round(tab) == signed and tab.stored(:unsent, "season") == save
+  expect look_round(tab) == signed and saved_text(tab) == save
 }
 
 // What the tag on a printed knot should say, in rows of eight.
@@ -359,7 +334,7 @@ fn tag(model: Model, position: Size) -> List<Text> {
 test "on paper, each of the model's threads is drawn within a row, or tagged at both ends" {
   set_time_limit(120s)
   model = draw_long_season(each(3, 7, 11))
-  tab = open_model(model)
+  tab = open_save(model.save())
   tab.click("Casebook")
   tab.set_printing(true)
   var within_rows = 0

@@ -1,12 +1,11 @@
 // Two tabs against a plain model of saving, from README.md's words, while the storage fills and
 // empties at random.
-import json
 import random { Rng }
-import test_tabs { BrowserTab, css, open_tab, role }
+import test_tabs { BrowserTab, css, open_tab }
 import ./argument { Decision }
-import ./drawn_seasons { open_model }
 import ./model { Model }
-import ./saving { changed, dropped, unsaved }
+import ./notices { dropped, not_pulped, not_taken_back, notices, unsaved }
+import ./playing { marked_facts, open_save, saved_text }
 
 with test_tabs
 
@@ -84,7 +83,7 @@ fn Club.accept(edit self, at: Size) {
   if question == :pulp {
     tab.click("Pulp it")
     @change(at, seen, Model {})
-    expect tab.texts(role(:alert)).has("Nothing was pulped. {changed}") == is_stale
+    expect notices(tab).has(not_pulped) == is_stale
     return
   }
 
@@ -92,8 +91,7 @@ fn Club.accept(edit self, at: Size) {
   tab.click("Take it back")
   _ = next.take_back()
   @change(at, seen, next)
-  refusal = "No. {seen.entries.size} couldn’t be taken back. {changed}"
-  expect tab.texts(role(:alert)).has(refusal) == is_stale
+  expect notices(tab).has(not_taken_back(seen.entries.size)) == is_stale
   expect tab.is_visible("Sign the ruling") == not is_stale
 }
 
@@ -105,7 +103,7 @@ fn Club.make(edit self, at: Size, move: Move, edit rng: Rng) {
     :sign => {
       decision = draw_ruling(seen, edit rng)
       tab.click("The bowl counts")
-      for marked in tab.texts(css("#marks label:has(:checked)")) { tab.click(marked) }
+      for marked in marked_facts(tab) { tab.click(marked) }
       tab.click(decision.deciding[0].label)
       tab.click("Sign the ruling")
       if tab.is_visible("Next business") { tab.click("Next business") }
@@ -132,7 +130,7 @@ fn Club.make(edit self, at: Size, move: Move, edit rng: Rng) {
     }
     :save_unheard => {
       (@saved, @is_damaged) = (draw_game(rng.below(13), edit rng), false)
-      tab.store(:unsent, "season", json.encode(@saved.steps), is_heard: false)
+      tab.store(:unsent, "season", @saved.save(), is_heard: false)
       @seats[1 - at].hear(@saved)
     }
     :damage => {
@@ -146,8 +144,8 @@ fn Club.make(edit self, at: Size, move: Move, edit rng: Rng) {
 
 fn Seat.expect_shown(self) {
   if @asked is not none { return }
-  notices = @tab.texts(role(:alert))
-  expect notices.has(unsaved) == (@game != @known) and notices.has(dropped) == @has_dropped
+  shown = notices(@tab)
+  expect shown.has(unsaved) == (@game != @known) and shown.has(dropped) == @has_dropped
 
   @tab.click("Casebook")
   reasons = @tab.texts(css(".entry .held")).map(it => "{it.cut(',').0}")
@@ -162,16 +160,16 @@ test "nothing is unsaved or dropped without a word, and a yes acts only on the g
   seed = each(0..12)
   var rng = random.new(seed)
   saved = draw_game([0, 2, 11, 12][seed % 4], edit rng)
-  tabs = [open_model(saved), open_tab("/")]
+  tabs = [open_save(saved.save()), open_tab("/")]
 
   // The first release's game is never seen, since there's always a newer save.
-  tabs[0].store(:local, "season", json.encode(draw_game(3, edit rng).steps))
+  tabs[0].store(:local, "season", draw_game(3, edit rng).save())
   var club = Club { saved, seats: tabs.map(tab => Seat { tab, game: saved, known: saved }) }
   for _ in 0..40 {
     at = rng.below(2)
     club.make(at, club.seats[at].draw_move(edit rng), edit rng)
-    text = if club.is_damaged { "jam" } else { json.encode(club.saved.steps) }
-    expect tabs[0].stored(:unsent, "season") == text
+    text = if club.is_damaged { "jam" } else { club.saved.save() }
+    expect saved_text(tabs[0]) == text
     for seat in club.seats { seat.expect_shown() }
   }
 }

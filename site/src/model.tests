@@ -1,5 +1,6 @@
 // A plain model of the seasons, from README.md's words, with a Secretary who rules at random. It
 // uses the first disputes and the Decision record, and none of the rules' code.
+import json
 import random { Rng }
 import ./argument { Decision }
 import ./disputes { first_disputes }
@@ -56,6 +57,8 @@ pub fn Entry.force(self, facts: [Fact]) -> Text {
   if not @gone(facts).is_empty() { return "A stretch" }
   if @new_opposing(facts).is_empty() { "Binding" } else { "Arguable" }
 }
+
+pub fn Model.save(self) -> Text { json.encode(@steps) }
 
 pub fn Model.standing(self) -> List<Size> {
   var found = List<Size>()
@@ -162,6 +165,24 @@ pub fn Model.decide(edit self, decision: Decision) {
   })
 
   @steps.push(decision)
+}
+
+// What the draft of the latest ruling should have said that it binds, out of every dispute that the
+// signing left without a result.
+pub fn Model.reach(self) -> Text {
+  latest = @entries.last() else panic("a ruling has been signed")
+  var parts = List<Text>()
+  for (noun, waiting) in [("new dispute", @unheard()), ("rehearing", @to_rehear())] {
+    if waiting.is_empty() { continue }
+    bound = waiting.count(index => latest.force(@listings[index].facts) == "Binding")
+    parts.push("{bound} of the {waiting.size} {noun}{if waiting.size == 1 { "" } else { "s" }}")
+  }
+
+  match parts {
+    [only] => "As worded, this binds {only} still to come."
+    [first, second] => "As worded, this binds {first} still to come, and {second}."
+    else => "There are no new disputes left for this to bind."
+  }
 }
 
 // Returns none, and changes nothing, unless the latest ruling was signed in this season.

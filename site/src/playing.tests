@@ -1,7 +1,23 @@
 // Steps that the page tests share.
 import json
-import test_tabs { BrowserTab, open_blank_tab, open_tab }
+import test_tabs { BrowserTab, TabStorageArea, css, open_tab }
 import ./season { Season }
+
+pub const steam = "It arrived under its own steam"
+
+// The first release saved in the area `:local`.
+pub fn open_save(text: Str, area: TabStorageArea = :unsent) -> BrowserTab {
+  tab = open_tab("/")
+  tab.store(area, "season", text)
+  tab.reload()
+  tab
+}
+
+pub fn open_season(season: Season) -> BrowserTab { open_save(json.encode(season)) }
+
+pub fn saved_text(tab: BrowserTab) -> Text? { tab.stored(:unsent, "season") }
+
+pub fn marked_facts(tab: BrowserTab) -> List<Text> { tab.texts(css("#marks label:has(:checked)")) }
 
 pub fn rule(tab: BrowserTab, verdict: Str, facts: [Str]) {
   tab.click(verdict)
@@ -24,18 +40,15 @@ pub fn take_back(tab: BrowserTab, number: Int) {
   tab.click("Take it back")
 }
 
+pub fn pulp(tab: BrowserTab) {
+  tab.click("Pulp the casebook")
+  tab.click("Pulp it")
+}
+
 // Nos. 1 and 2 both count because of the Vicar, and both bind the dispute that's on the table.
 pub fn at_the_drainpipe() -> BrowserTab {
   tab = open_tab("/")
   rule(tab, "The bowl counts", ["The Vicar saw it"])
   rule(tab, "The bowl counts", ["The Vicar saw it"])
-  tab
-}
-
-pub fn open_season(season: Season) -> BrowserTab {
-  tab = open_blank_tab()
-  tab.visit("/")
-  tab.store(:unsent, "season", json.encode(season))
-  tab.reload()
   tab
 }

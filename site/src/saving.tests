@@ -1,25 +1,11 @@
 // Saving the game, when the storage is full or another tab is open.
 import json
-import test_tabs { BrowserTab, css, open_tab, role }
-import ./playing { open_season, rule, take_back }
+import test_tabs { BrowserTab, css, open_tab }
+import ./notices { dropped, not_pulped, not_taken_back, notices, unreadable, unsaved }
+import ./playing { marked_facts, open_save, open_season, pulp, rule, saved_text, steam, take_back }
 import ./secretaries { lenient_rulings }
 
 with test_tabs
-
-const steam = "It arrived under its own steam"
-
-pub const unsaved = "This game isn’t saved. The browser’s storage is full or blocked, so a reload "
-  + "would lose your latest changes. Once there’s room, your next change will save everything."
-
-pub const dropped = "This tab’s unsaved changes were dropped, since another tab saved first."
-
-pub const changed = "The game has changed in another tab since you were asked."
-
-pub const unreadable = "Your saved season couldn’t be read, and has been set aside."
-
-fn notices(tab: BrowserTab) -> List<Text> { tab.texts(role(:alert)) }
-
-fn saved(tab: BrowserTab) -> Text? { tab.stored(:unsent, "season") }
 
 fn expect_book(tab: BrowserTab, rulings: Int, next: Str) {
   tab.click("Casebook")
@@ -67,9 +53,9 @@ test "taking back the one unsaved ruling leaves nothing to warn of" {
   (tab, _) = after_a_failed_save()
   expect notices(tab) == [unsaved]
   take_back(tab, 3)
-  expect tab.texts(css("#marks label:has(:checked)")) == [steam] and notices(tab) == []
+  expect marked_facts(tab) == [steam] and notices(tab) == []
   expect_book(tab, 2, "The Drainpipe")
-  expect saved(tab) == json.encode(lenient_rulings(2))
+  expect saved_text(tab) == json.encode(lenient_rulings(2))
 }
 
 test "a tab with unsaved changes follows one that saves first, says so, and then saves as usual" {
@@ -97,7 +83,7 @@ test "after a failed save, nothing is taken back if another tab has signed since
   tab.click("Take back No. 3")
   sign_two_more(other)
   tab.click("Take it back")
-  expect notices(tab) == [dropped, "No. 3 couldn’t be taken back. {changed}"]
+  expect notices(tab) == [dropped, not_taken_back(3)]
   expect not tab.is_visible("Sign the ruling")
   for one in [tab, other] { expect_book(one, 4, "The Trifle") }
 }
@@ -111,7 +97,7 @@ test "nor if it has taken back" {
   take_back(other, 2)
   tab.set_storage_full(true)
   tab.click("Take it back")
-  expect notices(tab) == [dropped, "No. 3 couldn’t be taken back. {changed}"]
+  expect notices(tab) == [dropped, not_taken_back(3)]
   expect not tab.is_visible("Sign the ruling")
   for one in [tab, other] { expect_book(one, 1, "The Spaniel") }
 }
@@ -120,13 +106,13 @@ test "nothing is pulped if another tab has changed the game since the question" 
   tab = open_season(lenient_rulings(1))
   other = open_tab("/")
   tab.click("Pulp the casebook")
-  for target in ["Pulp the casebook", "Pulp it"] { other.click(target) }
+  pulp(other)
   for fact in [steam, "The Vicar saw it", steam] { rule(other, "The bowl counts", [fact]) }
   tab.click("Pulp it")
-  expect notices(tab) == ["Nothing was pulped. {changed}"]
+  expect notices(tab) == [not_pulped]
   for one in [tab, other] { expect_book(one, 3, "The Mole") }
 
-  for target in ["Pulp the casebook", "Pulp it"] { tab.click(target) }
+  pulp(tab)
   expect notices(tab) == []
   for one in [tab, other] { expect_book(one, 0, "The Tea Tent") }
 }
@@ -141,18 +127,16 @@ test "nor if it has only signed, only taken back or only stood again" {
   other = open_tab("/")
   for target in ["Trophy", "Pulp the casebook"] { tab.click(target) }
   for target in clicks { other.click(target) }
-  elsewhere = saved(other)
+  elsewhere = saved_text(other)
   tab.click("Pulp it")
-  expect notices(tab) == ["Nothing was pulped. {changed}"] and saved(tab) == elsewhere
+  expect notices(tab) == [not_pulped] and saved_text(tab) == elsewhere
   expect tab.texts(css("h2")) == ["The Quibbling Cup"]
 }
 
 test "the first release's game doesn't come back when a later save is damaged" {
-  tab = open_tab("/")
-  tab.store(:local, "season", json.encode(lenient_rulings(3)))
-  tab.reload()
+  tab = open_save(json.encode(lenient_rulings(3)), area: :local)
   expect tab.texts(css("h2")) == ["The Mole"] and notices(tab) == []
-  for target in ["Pulp the casebook", "Pulp it"] { tab.click(target) }
+  pulp(tab)
   rule(tab, "The bowl counts", [steam])
   tab.store(:unsent, "season", "jam")
   tab.reload()
@@ -171,10 +155,10 @@ test "a damaged save isn't written over until there's room for its text, beside 
     tab.store(:unsent, "season", damaged)
     tab.set_storage_full(true)
     rule(tab, "The bowl counts", [steam])
-    expect notices(tab) == [unsaved, unreadable] and saved(tab) == damaged
+    expect notices(tab) == [unsaved, unreadable] and saved_text(tab) == damaged
     tab.set_storage_full(false)
     rule(tab, "The bowl counts", ["The Vicar saw it"])
-    expect notices(tab) == [] and saved(tab) == json.encode(lenient_rulings(2))
+    expect notices(tab) == [] and saved_text(tab) == json.encode(lenient_rulings(2))
   }
 
   expect tab.stored_keys(:unsent)

@@ -1,33 +1,30 @@
 // Taking back the latest ruling, on the page.
 import json
 import test_tabs { BrowserTab, TabStorageArea, css, open_tab, role }
-import ./playing { open_season, overturn, rule, take_back }
+import ./notices { not_taken_back, notices }
+import ./playing {
+  marked_facts, open_save, open_season, overturn, rule, saved_text, steam, take_back,
+}
 import ./season { Season }
 import ./secretaries { lenient_rulings, lenient_seasons, season_of }
 
 with test_tabs
 
-const steam = "It arrived under its own steam"
-
 fn offers(tab: BrowserTab) -> List<Text> { tab.texts(css(".take-back")) }
-
-fn marks(tab: BrowserTab) -> List<Text> { tab.texts(css("#marks label:has(:checked)")) }
-
-fn saved(tab: BrowserTab) -> Text? { tab.stored(:unsent, "season") }
 
 test "a slip is taken back after asking, and leaves no trace once it's mended" {
   tab = open_tab("/")
   expect offers(tab) == []
   for target in ["The bowl counts", steam, "Sign the ruling"] { tab.click(target) }
-  (screen, save) = (tab.screen(), saved(tab))
+  (screen, save) = (tab.screen(), saved_text(tab))
   tab.click("Take back No. 1")
   expect tab.texts(css("dialog h2")) == ["Take back The Tea Tent (No. 1)?"]
   tab.click("Cancel")
-  expect tab.screen() == screen and saved(tab) == save
+  expect tab.screen() == screen and saved_text(tab) == save
 
   take_back(tab, 1)
   expect tab.texts(css("h2")) == ["The Tea Tent"] and offers(tab) == []
-  expect tab.texts(css(".chosen .verdict")) == ["The bowl counts"] and marks(tab) == [steam]
+  expect tab.texts(css(".chosen .verdict")) == ["The bowl counts"] and marked_facts(tab) == [steam]
   tab.click("Casebook")
   expect tab.has_text(css(".casebook"), "The pages are blank.")
   tab.click("Trophy")
@@ -48,7 +45,7 @@ test "from any room, the draft comes back with its difference, ready to sign" {
   rule(tab, "The bowl is dead", ["It left the green"])
   tab.click(each("Committee room", "Casebook", "Trophy"))
   take_back(tab, 2)
-  expect tab.texts(css("h2")) == ["The Spaniel"] and marks(tab) == ["It left the green"]
+  expect tab.texts(css("h2")) == ["The Spaniel"] and marked_facts(tab) == ["It left the green"]
   expect tab.texts(css("#citation-0 .answer"))
     == ["Distinguished: this time it did not arrive under its own steam."]
   expect not tab.is_disabled("Sign the ruling") and tab.is_focused(css("main"))
@@ -70,14 +67,14 @@ test "what was overturned or reopened is in force again, and every other draft g
   expect tab.count(css(".engraved")) == 3 and tab.count(css(".struck")) == 0
 
   tab.click("Committee room")
-  expect tab.texts(css("h2")) == ["The Mole"] and marks(tab) == ["An animal took part"]
+  expect tab.texts(css("h2")) == ["The Mole"] and marked_facts(tab) == ["An animal took part"]
   expect tab.texts(css(".citation h4")) == ["The Tea Tent (No. 1)", "The Drainpipe (No. 3)"]
   expect tab.texts(css(".force")) == ["Arguable", "Arguable"]
   expect tab.texts(css("#citation-0 .answer")) == ["Overturned when you sign."]
   expect tab.texts(css(".advice"))
     == ["As worded, this binds 1 of the 8 new disputes still to come, and 0 of the 2 rehearings."]
   tab.click("The bowl counts")
-  expect tab.texts(css(".wording")) == ["The bowl counts because…"] and marks(tab) == []
+  expect tab.texts(css(".wording")) == ["The bowl counts because…"] and marked_facts(tab) == []
 }
 
 test "signing the returned draft gives the same words, and the same save" {
@@ -86,10 +83,10 @@ test "signing the returned draft gives the same words, and the same save" {
   for target in ["An animal took part", "Sign the ruling"] { tab.click(target) }
   expect tab.texts(css(".treatment")).join(" ")
     == "Overturns The Drainpipe (No. 3). Overturns The Tea Tent (No. 1), which reopens The Drainpipe (No. 3, also overturned)."
-  (screen, save) = (tab.screen(), saved(tab))
+  (screen, save) = (tab.screen(), saved_text(tab))
   take_back(tab, 4)
   tab.click("Sign the ruling")
-  expect tab.screen() == screen and saved(tab) == save
+  expect tab.screen() == screen and saved_text(tab) == save
 }
 
 test "rulings go one after another, and only this tab has the returned draft" {
@@ -97,15 +94,13 @@ test "rulings go one after another, and only this tab has the returned draft" {
   other = open_tab("/")
   other.click("The bowl is dead")
   for number in [3, 2] { take_back(tab, number) }
-  expect tab.texts(css("h2")) == ["The Spaniel"] and marks(tab) == ["The Vicar saw it"]
+  expect tab.texts(css("h2")) == ["The Spaniel"] and marked_facts(tab) == ["The Vicar saw it"]
   tab.reload()
   for one in [other, tab] {
     expect one.texts(css("h2")) == ["The Spaniel"] and offers(one) == ["Take back No. 1"]
     expect not one.is_visible("Sign the ruling")
   }
 }
-
-const changed = "couldn’t be taken back. The game has changed in another tab since you were asked."
 
 test "nothing goes if another tab signs meanwhile, and a double click takes back one ruling" {
   set_time_limit(120s)
@@ -114,12 +109,13 @@ test "nothing goes if another tab signs meanwhile, and a double click takes back
   tab.click("Take back No. 3")
   rule(other, "The bowl counts", [steam])
   tab.click("Take it back")
-  expect tab.texts(role(:alert)) == ["No. 3 {changed}"]
-  expect saved(tab) == json.encode(lenient_rulings(4)) and not tab.is_visible("Sign the ruling")
+  expect notices(tab) == [not_taken_back(3)]
+  expect saved_text(tab) == json.encode(lenient_rulings(4))
+    and not tab.is_visible("Sign the ruling")
 
   tab.click("Take back No. 4")
   tab.double_click("Take it back")
-  expect saved(tab) == json.encode(lenient_rulings(3)) and marks(tab) == [steam]
+  expect saved_text(tab) == json.encode(lenient_rulings(3)) and marked_facts(tab) == [steam]
   expect not tab.is_visible(role(:alert))
 }
 
@@ -130,7 +126,7 @@ test "in any window, the rest of a double click doesn't change the returned draf
   tab.resize(width, height)
   tab.click("Take back No. 12")
   tab.double_click("Take it back")
-  expect saved(tab) == json.encode(lenient_rulings(11)) and marks(tab) == [steam]
+  expect saved_text(tab) == json.encode(lenient_rulings(11)) and marked_facts(tab) == [steam]
   expect tab.bounding_box(css("h1")).y >= 0.0
 }
 
@@ -146,7 +142,7 @@ test "nothing goes after any other change, whether or not this tab has heard of 
   tab.click("Take back No. 12")
   tab.store(:unsent, "season", elsewhere, is_heard: each(true, false))
   tab.click("Take it back")
-  expect tab.texts(role(:alert)) == ["No. 12 {changed}"] and saved(tab) == elsewhere
+  expect notices(tab) == [not_taken_back(12)] and saved_text(tab) == elsewhere
   expect tab.texts(css("h2")) == ["The Quibbling Cup"]
 }
 
@@ -155,15 +151,16 @@ test "of two tabs that are both asked, only the first to accept takes a ruling b
   other = open_tab("/")
   for one in [tab, other] { one.click("Take back No. 3") }
   for one in [tab, other] { one.click("Take it back") }
-  expect saved(tab) == json.encode(lenient_rulings(2)) and marks(tab) == [steam]
-  expect other.texts(role(:alert)) == ["No. 3 {changed}"] and marks(other) == []
+  expect saved_text(tab) == json.encode(lenient_rulings(2)) and marked_facts(tab) == [steam]
+  expect notices(other) == [not_taken_back(3)] and marked_facts(other) == []
 }
 
 test "a season's last ruling is taken back from its meeting, and signing leads there again" {
   tab = open_season(lenient_seasons(2))
   meeting = tab.screen()
   take_back(tab, 18)
-  expect tab.texts(css("h2")) == ["The Trampoline"] and marks(tab) == ["The opponent clapped"]
+  expect tab.texts(css("h2")) == ["The Trampoline"]
+    and marked_facts(tab) == ["The opponent clapped"]
   expect tab.has_text(css(".kicker"), "Dispute 6 of 6")
   expect tab.texts(css("#citation-9 .force")) == ["Arguable"]
   expect tab.has_text(
@@ -177,28 +174,27 @@ test "a season's last ruling is taken back from its meeting, and signing leads t
 test "taking back stops at the season's opening, says why, and keeps the draft" {
   tab = open_season(lenient_seasons(1))
   tab.click("Stand for another season")
-  opened = saved(tab)
+  opened = saved_text(tab)
   rule(tab, "The bowl counts", [steam])
   take_back(tab, 13)
   tab.click("Take back No. 12")
-  expect tab.texts(role(:alert)) == [
+  expect notices(tab) == [
     "No. 12 couldn’t be taken back. A new season has opened since it was signed, and its disputes are fixed.",
   ]
-  expect saved(tab) == opened and tab.texts(css("h2")) == ["The Mangle"] and marks(tab) == [steam]
+  expect saved_text(tab) == opened
+    and tab.texts(css("h2")) == ["The Mangle"]
+    and marked_facts(tab) == [steam]
   tab.click("Sign the ruling")
   expect not tab.is_visible(role(:alert))
 }
 
 test "a game that an older release saved gets the offer, and its last ruling stays gone" {
-  tab = open_tab("/")
-  tab.store(
-    each(TabStorageArea.local, :unsent),
-    "season",
+  tab = open_save(
     `[{"verdict":"dead","deciding":["tea"]}]`,
+    area: each(TabStorageArea.local, :unsent),
   )
-  tab.reload()
   take_back(tab, 1)
-  expect marks(tab) == ["The tea suffered"]
+  expect marked_facts(tab) == ["The tea suffered"]
   tab.reload()
   expect tab.texts(css("h2")) == ["The Tea Tent"] and offers(tab) == []
 }

@@ -3,7 +3,7 @@ import test_tabs { TabStorageArea, css, open_tab, role }
 import ../argument { Decision }
 import ../disputes { first_disputes }
 import ../facts { Fact, Verdict }
-import ../playing { open_season, rule }
+import ../playing { open_save, open_season, pulp, rule, saved_text }
 import ../season { Season }
 import ../secretaries { eventful, finish_leniently, lenient_seasons, season_of }
 
@@ -45,9 +45,7 @@ fn lenient_save() -> Text {
 }
 
 test "a season that's already saved can go on to a second, and another tab follows" {
-  tab = open_tab("/")
-  tab.store(each(TabStorageArea.unsent, :local), "season", lenient_save())
-  tab.reload()
+  tab = open_save(lenient_save(), area: each(TabStorageArea.unsent, :local))
   other = open_tab("/")
   for one in [tab, other] {
     expect one.texts(css("h2")) == ["The Soft Touch"] and one.is_visible(offer)
@@ -74,7 +72,7 @@ test "pressing the offer twice, or in two tabs at once, opens only the second se
     tab.click(offer)
   }
 
-  expect tab.stored(:unsent, "season") == json.encode(season)
+  expect saved_text(tab) == json.encode(season)
   expect tab.texts(css("h2")) == ["The Mangle"] and not tab.is_visible(role(:alert))
 }
 
@@ -83,7 +81,7 @@ test "an offer that has gone stale opens nothing, even if there's a later one to
   elsewhere = json.encode(each(lenient_seasons(2), Season()))
   tab.store(:unsent, "season", elsewhere, is_heard: false)
   tab.click(offer)
-  expect tab.stored(:unsent, "season") == elsewhere
+  expect saved_text(tab) == elsewhere
 }
 
 test "the fifth meeting makes no offer, and pulping leads back to the Tea Tent" {
@@ -96,8 +94,7 @@ test "the fifth meeting makes no offer, and pulping leads back to the Tea Tent" 
   tab.click("Read the casebook")
   expect tab.is_visible("31 rulings, with 31 still in force.")
 
-  tab.click("Pulp the casebook")
-  tab.click("Pulp it")
+  pulp(tab)
   expect tab.texts(css("h2")) == ["The Tea Tent"]
   tab.click("Casebook")
   expect tab.has_text(css(".casebook"), "The pages are blank.")

@@ -122,9 +122,7 @@ test "letting a ruling stand withdraws that overturning and no other" {
 }
 
 test "a cited ruling that falls with an overturned one needs no answer of its own" {
-  tab = open_tab("/")
-  rule(tab, "The bowl counts", ["The Vicar saw it"])
-  rule(tab, "The bowl counts", ["The Vicar saw it"])
+  tab = at_the_drainpipe()
   overturn(tab, 1)
   tab.click("It left the green")
   expect tab.texts(css(".answer"))
