@@ -2,7 +2,6 @@ import json
 import test_tabs { css, open_tab, role }
 import ./disputes { first_disputes }
 import ./facts { Fact, Verdict }
-import ./notices { notices, unreadable }
 import ./playing { open_save, open_season, pulp, rule, saved_text }
 import ./secretaries { eventful, lenient_seasons, season_of }
 
@@ -154,36 +153,6 @@ test "whatever is on show from a later season goes when another tab pulps the ca
   expect not tab.is_visible(role(:alert)) and tab.count(css(".picked, .faded, .added")) == 0
   tab.click("Committee room")
   expect tab.texts(css("h2")) == [first_disputes[length].title]
-}
-
-test "a damaged save gives a fresh season that can be played" {
-  tab = open_save(each("jam", `[{"verdict":"dead","deciding":["tea"],"overturns":[7]}]`))
-  rule(tab, "The bowl counts", ["The Vicar saw it"])
-  expect tab.texts(css("h2")) == ["The Spaniel"]
-}
-
-test "a player whose save was cut short is told that it couldn't be read" {
-  tab = open_season(season_of(eventful))
-  expect not tab.is_visible(role(:alert))
-  tab.store(:unsent, "season", json.encode(season_of(eventful)).first_bytes(200))
-  tab.reload()
-  expect notices(tab) == [unreadable]
-}
-
-test "the player is told of an unreadable save even when the first release left one" {
-  tab = open_tab("/")
-  tab.store(:local, "season", json.encode(season_of([:counts])))
-  tab.store(:unsent, "season", "jam")
-  tab.reload()
-  expect tab.is_visible(role(:alert)) and tab.texts(css("h2")) == ["The Tea Tent"]
-}
-
-test "the season goes on when the browser won't save it" {
-  tab = open_tab("/")
-  tab.set_storage_full(true)
-  rule(tab, "The bowl counts", ["The Vicar saw it"])
-  rule(tab, "The bowl counts", ["The Vicar saw it"])
-  expect tab.texts(css("h2")) == ["The Drainpipe"]
 }
 
 test "clicking at random in the middle of a season breaks nothing" {

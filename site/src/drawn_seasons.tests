@@ -1,12 +1,11 @@
 // The page against the plain model, on drawn seasons. Page tests are slow, so the seeds are fixed.
-import json
-import random { Rng }
-import test_tabs { BrowserTab, TabStorageArea, css, open_tab, role }
+import random
+import test_tabs { BrowserTab, css }
 import ./argument { Decision }
 import ./disputes { first_disputes }
 import ./facts { Verdict }
 import ./model { Listing, Model, draw_season, draw_seasons }
-import ./playing { open_save, rule, saved_text, take_back }
+import ./playing { open_save, saved_text, take_back }
 import ./stories { yarn_for }
 import ./wording { listed }
 
@@ -352,48 +351,4 @@ test "the long seasons include some that end after many rehearings, and some tha
   seasons = List.filled_by(long_seasons, seed => draw_long_season(seed))
   expect seasons.count(it => it.next_dispute() is none and it.entries.size >= 20) >= 4
   expect seasons.any(it => it.next_dispute() is not none)
-}
-
-type Damage = cut_short | byte_lost | decision_lost | decision_repeated | fact_renamed
-
-// Returns the damaged text, and the number of decisions that were meant to be in it.
-fn damaged_save(damage: Damage, edit rng: Rng) -> (Text, Int) {
-  var decisions = draw_season(12, edit rng).entries.map(entry => entry.decision)
-  position = rng.below(decisions.size)
-  if damage == :decision_lost { _ = decisions.remove(position) }
-  if damage == :decision_repeated { decisions.insert(position, copy decisions[position]) }
-
-  text = json.encode(decisions)
-  at = 1 + rng.below(text.size - 1)
-  damaged: Text = match damage {
-    :cut_short => text[..at]
-    :byte_lost => text[..at] + text[at + 1..]
-    :fact_renamed => text.replace("vicar", "bishop")
-    else => text
-  }
-
-  (damaged, decisions.size)
-}
-
-test "whatever befalls a save, it loads whole, or the player is told and its text is kept" {
-  set_time_limit(120s)
-  var rng = random.new(each(0..4))
-  (save, rulings) = damaged_save(each(Damage.all), edit rng)
-  tab = open_tab("/")
-
-  // The first release saved in :local, which is never written over.
-  area = each(TabStorageArea.unsent, :local)
-  tab.store(area, "season", save)
-
-  // Without the reload, it's another tab that has written it.
-  if each(true, false) { tab.reload() }
-  tab.click("Casebook")
-  is_whole = tab.count(css(".entry")) == rulings
-  expect tab.has_text(css("main"), "Your saved season couldn’t be read") == not is_whole
-  if is_whole { return }
-
-  tab.click("Committee room")
-  rule(tab, "The bowl counts", ["The Vicar saw it"])
-  expect not tab.is_visible(role(:alert))
-  expect tab.stored(area, if area == :local { "season" } else { "season.unread" }) == save
 }

@@ -52,3 +52,11 @@ pub fn at_the_drainpipe() -> BrowserTab {
   rule(tab, "The bowl counts", ["The Vicar saw it"])
   tab
 }
+
+// The casebook has that many rulings, and `next` is on the table.
+pub fn expect_book(tab: BrowserTab, rulings: Int, next: Str) {
+  tab.click("Casebook")
+  expect tab.count(css(".entry")) == rulings
+  tab.click("Committee room")
+  expect tab.texts(css("h2")) == [next]
+}

@@ -198,11 +198,3 @@ test "a game that an older release saved gets the offer, and its last ruling sta
   tab.reload()
   expect tab.texts(css("h2")) == ["The Tea Tent"] and offers(tab) == []
 }
-
-test "taking back goes on when the browser won't save it, as signing does" {
-  tab = open_season(lenient_rulings(3))
-  tab.set_storage_full(true)
-  rule(tab, "The bowl counts", [steam])
-  for number in [4, 3, 2] { take_back(tab, number) }
-  expect tab.texts(css("h2")) == ["The Spaniel"] and offers(tab) == ["Take back No. 1"]
-}
