@@ -40,7 +40,7 @@ MISTAKES = [
     Mistake("the dialog names supports that aren't falling", "views/overturn.stet",
             "falling.has(earlier)", "falling.has(earlier) or earlier < position", test("views/overturn")),
     Mistake("reopened disputes count as new", "reach.stet",
-            "heard.push(dispute) } else", "unheard.push(dispute) } else", test("views/overturn")),
+            "heard.push(dispute) } else", "unheard.push(dispute) } else", test("reach")),
     Mistake("the loser looks pleased", "art/scene.stet",
             "given == side", "given != side", test("views/overturn")),
     Mistake("a new winner is said to keep the prize", "views/announcement.stet",
@@ -101,7 +101,7 @@ MISTAKES = [
             "not ruling.distinguished.is_empty()", "ruling.distinguished.size == 1", test("drawn_seasons")),
     Mistake("a stale draft is signed", "desk.stet",
             "was_entered = is_still(next)", "was_entered = is_still(next) or @rulings.size > next.book.rulings.size",
-            test("app") + " --only unheard"),
+            test("drafts") + " --only unheard"),
 
     # Mistakes in drafting.
     Mistake("letting one ruling stand spares those before it", "desk.stet",

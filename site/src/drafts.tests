@@ -1,7 +1,39 @@
+import json
 import test_tabs { BrowserTab, css, open_tab }
-import ./playing { at_the_drainpipe, marked_facts, overturn, pulp, rule }
+import ./playing { at_the_drainpipe, marked_facts, overturn, pulp, rule, saved_text }
+import ./secretaries { season_of }
 
 with test_tabs
+
+test "the draft follows the marks, and can't be signed without one" {
+  tab = open_tab("/")
+  tab.click("The bowl counts")
+  expect tab.is_disabled("Sign the ruling")
+  tab.click("It arrived under its own steam")
+
+  // Those are the Drainpipe and the Sprinkler, and the Vicar only saw the first.
+  expect tab.is_visible("As worded, this binds 2 of the 11 new disputes still to come.")
+  tab.click("The Vicar saw it")
+  expect tab.is_visible("As worded, this binds 1 of the 11 new disputes still to come.")
+  tab.click("It arrived under its own steam")
+  expect tab.texts(css(".wording")) == [
+    "The bowl counts because the Vicar saw it, even though it left the green and the tea suffered.",
+  ]
+  tab.click("The Vicar saw it")
+  expect tab.is_disabled("Sign the ruling")
+}
+
+test "each side has its own marks, and choosing a side again keeps them" {
+  tab = open_tab("/")
+  tab.click("The bowl counts")
+  tab.click("The Vicar saw it")
+  tab.click("The bowl counts")
+  expect tab.is_checked("The Vicar saw it")
+  tab.click("The bowl is dead")
+  expect tab.texts(css(".wording")) == ["The bowl is dead because…"]
+  tab.click("The bowl counts")
+  expect tab.is_checked("The Vicar saw it")
+}
 
 // Drafts a dead bowl that overturns No. 1, and then looks at the other verdict.
 fn with_both_drafts() -> BrowserTab {
@@ -67,6 +99,28 @@ test "both drafts go when another tab moves the season on, even if this one only
   }
 
   expect_no_drafts(tab)
+}
+
+test "a draft is dropped when another tab settles its dispute" {
+  (tab, other) = (open_tab("/"), open_tab("/"))
+  tab.click("The bowl counts")
+  tab.click("The Vicar saw it")
+  rule(other, "The bowl is dead", ["The tea suffered"])
+  expect tab.texts(css("h2")) == ["The Spaniel"]
+  expect not tab.is_visible("Sign the ruling")
+}
+
+test "a draft isn't signed into a season that has moved on unheard" {
+  tab = open_tab("/")
+  tab.click("The bowl counts")
+  tab.click("The Vicar saw it")
+
+  // This draft is for the Tea Tent, but the book would take it for the Spaniel too.
+  elsewhere = json.encode(season_of([:counts]))
+  tab.store(:unsent, "season", elsewhere, is_heard: false)
+  tab.click("Sign the ruling")
+  expect saved_text(tab) == elsewhere
+  expect tab.texts(css("h2")) == ["The Spaniel"]
 }
 
 fn expect_no_drafts(tab: BrowserTab) {

@@ -2,7 +2,7 @@ import test_tabs { css, open_tab }
 import ./disputes { first_disputes }
 import ./facts { Verdict }
 import ./playing { at_the_drainpipe, open_season, overturn, rule, sign_and_move_on }
-import ./secretaries { season_of }
+import ./secretaries { eventful, season_of }
 
 with test_tabs
 
@@ -51,4 +51,34 @@ test "with nothing left to hear, the draft says so" {
   tab = open_season(season_of(List.filled(11, Verdict.dead)))
   tab.click("Follow No. 1")
   expect tab.texts(css(".advice")) == ["There are no new disputes left for this to bind."]
+}
+
+test "a rehearing's reach counts the other rehearing apart" {
+  tab = open_season(season_of(eventful[..3]))
+  tab.click("Follow No. 3")
+  expect tab.is_visible(
+    "As worded, this binds 0 of the 9 new disputes still to come, and 1 of the 1 rehearing."
+  )
+}
+
+test "a draft that binds a reopened dispute doesn't say that it binds none of those to come" {
+  tab = open_season(season_of(eventful[..3]))
+  tab.click("Follow No. 3")
+  advice = tab.texts(css(".advice"))
+  sign_and_move_on(tab)
+  expect tab.has_text(
+    css(".position"),
+    "You are bound by The Drainpipe (No. 3) and The Tea Tent (No. 4)",
+  )
+  expect advice
+    == ["As worded, this binds 0 of the 9 new disputes still to come, and 1 of the 1 rehearing."]
+}
+
+test "the reach counts the second season's new disputes" {
+  tab = open_season(season_of(List.filled(12, Verdict.dead)))
+  tab.click("Stand for another season")
+  tab.click("The bowl is dead")
+  tab.click("It left the green")
+  expect tab.texts(css(".advice"))
+    == ["As worded, this binds 1 of the 5 new disputes still to come."]
 }

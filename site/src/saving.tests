@@ -1,40 +1,32 @@
-// Saving the game, when the storage is full or another tab is open.
+// Saves that can be read, from this release or another. See also failed_saves.tests and
+// damaged_saves.tests.
+import json
 import test_tabs { css, open_tab }
-import ./notices { not_pulped, notices }
-import ./playing { expect_book, open_season, pulp, rule, saved_text, steam }
-import ./secretaries { lenient_rulings }
+import ./notices { notices }
+import ./playing { open_save, pulp, rule }
+import ./secretaries { season_of }
 
 with test_tabs
 
-test "nothing is pulped if another tab has changed the game since the question" {
-  tab = open_season(lenient_rulings(1))
-  other = open_tab("/")
-  tab.click("Pulp the casebook")
-  pulp(other)
-  for fact in [steam, "The Vicar saw it", steam] { rule(other, "The bowl counts", [fact]) }
-  tab.click("Pulp it")
-  expect notices(tab) == [not_pulped]
-  for one in [tab, other] { expect_book(one, 3, "The Mole") }
-
-  pulp(tab)
-  expect notices(tab) == []
-  for one in [tab, other] { expect_book(one, 0, "The Tea Tent") }
+test "a signed ruling is announced, and outlasts a reload" {
+  tab = open_tab("/")
+  tab.click("The bowl is dead")
+  tab.click("The tea suffered")
+  tab.click("Sign the ruling")
+  expect tab.texts(css("h2")) == ["Major Blount takes the Opening Singles"]
+  expect tab.texts(css(".remark:has([data-mood=cross]) small")) == ["Mrs Pargeter"]
+  tab.reload()
+  expect tab.texts(css("h2")) == ["The Spaniel"]
 }
 
-test "nor if it has only signed, only taken back or only stood again" {
-  (rulings, clicks) = each(
-    (1, ["The bowl counts", "The Vicar saw it", "Sign the ruling"][..]),
-    (1, ["Take back No. 1", "Take it back"][..]),
-    (12, ["Stand for another season"][..]),
-  )
-  tab = open_season(lenient_rulings(rulings))
-  other = open_tab("/")
-  for target in ["Trophy", "Pulp the casebook"] { tab.click(target) }
-  for target in clicks { other.click(target) }
-  elsewhere = saved_text(other)
-  tab.click("Pulp it")
-  expect notices(tab) == [not_pulped] and saved_text(tab) == elsewhere
-  expect tab.texts(css("h2")) == ["The Quibbling Cup"]
+test "a season that the first release left in the browser is carried on, and stays pulped" {
+  tab = open_save(json.encode(season_of([:counts])), area: :local)
+  rule(tab, "The bowl counts", ["The Vicar saw it"])
+  tab.reload()
+  expect tab.texts(css("h2")) == ["The Drainpipe"]
+  pulp(tab)
+  tab.reload()
+  expect tab.texts(css("h2")) == ["The Tea Tent"]
 }
 
 test "a save with more in it than this release reads is opened, and kept when it's replaced" {

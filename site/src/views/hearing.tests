@@ -1,9 +1,17 @@
-import test_tabs { BrowserTab, css }
-import ../facts { Fact, Verdict }
+import test_tabs { BrowserTab, css, open_tab }
+import ../facts { Fact }
 import ../playing { open_season, sign_and_move_on }
-import ../secretaries { lenient_seasons, season_of }
+import ../secretaries { lenient_seasons }
 
 with test_tabs
+
+test "the first dispute sets out each member's facts" {
+  tab = open_tab("/")
+  expect tab.texts(css("h2")) == ["The Tea Tent"]
+  expect tab.texts(css(".party.for-counts li"))
+    == ["It arrived under its own steam", "The Vicar saw it"]
+  expect tab.texts(css(".party.for-dead li")) == ["It left the green", "The tea suffered"]
+}
 
 fn at_the_first_try_on() -> BrowserTab {
   tab = open_season(lenient_seasons(1))
@@ -53,15 +61,6 @@ test "a loophole names its new fact, both members speak of it, and nothing binds
   expect speeches(tab)[0].ends_with("But I won this one! Does it matter that it left the green?”")
   expect speeches(tab)[1].contains("gap in your line, Secretary. This time it left the green.")
   expect tab.has_text(css(".position"), "Nothing binds you")
-}
-
-test "the reach counts the second season's new disputes" {
-  tab = open_season(season_of(List.filled(12, Verdict.dead)))
-  tab.click("Stand for another season")
-  tab.click("The bowl is dead")
-  tab.click("It left the green")
-  expect tab.texts(css(".advice"))
-    == ["As worded, this binds 1 of the 5 new disputes still to come."]
 }
 
 // Mrs Pargeter's try-on is dead, which takes overturning the Brook, and so reopens the Final.

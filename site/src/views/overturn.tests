@@ -146,12 +146,9 @@ test "a result that followed two rulings is reopened with either, and the list s
   expect tab.texts(css(".reopened p")) == ["The Drainpipe (No. 7) followed The Tea Tent (No. 6)."]
 }
 
-test "a rehearing can move the prize, and its reach counts the other rehearing apart" {
+test "a rehearing can move the prize" {
   tab = open_season(season_of(eventful[..3]))
   tab.click("Follow No. 3")
-  expect tab.is_visible(
-    "As worded, this binds 0 of the 9 new disputes still to come, and 1 of the 1 rehearing."
-  )
   expect tab.texts(css(".party:has([data-mood=pleased]) h3")) == ["Major Blount"]
   tab.click("Sign the ruling")
   expect tab.texts(css("h2")) == ["Major Blount takes the Opening Singles"]
@@ -160,17 +157,4 @@ test "a rehearing can move the prize, and its reach counts the other rehearing a
 test "a dispute that's reopened twice names its latest holder" {
   tab = open_season(season_of(eventful[..5]))
   expect tab.has_text(css(".aside"), "This was Major Blount’s Opening Singles.")
-}
-
-test "a draft that binds a reopened dispute doesn't say that it binds none of those to come" {
-  tab = open_season(season_of(eventful[..3]))
-  tab.click("Follow No. 3")
-  advice = tab.texts(css(".advice"))
-  sign_and_move_on(tab)
-  expect tab.has_text(
-    css(".position"),
-    "You are bound by The Drainpipe (No. 3) and The Tea Tent (No. 4)",
-  )
-  expect advice
-    == ["As worded, this binds 0 of the 9 new disputes still to come, and 1 of the 1 rehearing."]
 }
