@@ -20,7 +20,7 @@ test "clicking at random in the middle of a season breaks nothing" {
   tab.run_random_steps(150)
 }
 
-test "nor does clicking at random from a general meeting on" {
+test "clicking at random from a general meeting on breaks nothing" {
   set_time_limit(120s)
   tab = open_season(lenient_seasons(each(1, 4)))
   tab.run_random_steps(100)

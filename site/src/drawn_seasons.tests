@@ -147,7 +147,7 @@ test "the page cites what the model does, and signing reopens just what the dial
   expect_sitting(draw_sitting(each(0..30)))
 }
 
-test "it does so across seasons too" {
+test "across seasons, the page cites what the model does, and reopens what the dialogs listed" {
   set_time_limit(120s)
   expect_sitting(draw_later_sitting(each(2..=5), each(0..2)))
 }
@@ -261,7 +261,7 @@ fn draw_to_meeting(number: Size) -> Model {
   }
 }
 
-test "they show the model's later seasons too" {
+test "the meeting, the casebook, the chart and the trophy show the model's later seasons" {
   set_time_limit(120s)
   model = draw_to_meeting(each(2..=5))
   tab = open_save(model.save())

@@ -106,7 +106,7 @@ test "after a failed save, nothing is taken back if another tab has signed since
   for one in [tab, other] { expect_book(one, 4, "The Trifle") }
 }
 
-test "nor if it has taken back" {
+test "after a failed save, nothing is taken back if another tab has taken back since the question" {
   (tab, other) = after_a_failed_save()
   tab.click("Take back No. 3")
 

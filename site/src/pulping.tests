@@ -37,7 +37,7 @@ test "nothing is pulped if another tab has changed the game since the question" 
   for one in [tab, other] { expect_book(one, 0, "The Tea Tent") }
 }
 
-test "nor if it has only signed, only taken back or only stood again" {
+test "nothing is pulped if another tab has only signed, only taken back or only stood again" {
   (rulings, clicks) = each(
     (1, ["The bowl counts", "The Vicar saw it", "Sign the ruling"][..]),
     (1, ["Take back No. 1", "Take it back"][..]),

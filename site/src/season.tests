@@ -138,7 +138,7 @@ test "a drawn season goes as it does in a plain model, and reads back the same" 
   expect_to_go_as(draw_season(60, edit rng))
 }
 
-test "so does a drawn run of seasons, with the same disputes brought to each" (seed: u32) {
+test "a drawn run of seasons goes as it does in a plain model, with the same disputes" (seed: u32) {
   set_time_limit(120s)
   var rng = random.new(seed)
   expect_to_go_as(draw_seasons(80, edit rng))

@@ -37,7 +37,7 @@ test "a slip is taken back after asking, and leaves no trace once it's mended" {
   expect tab.count(css(".struck")) == 0
 }
 
-test "from any room, the draft comes back with its difference, ready to sign" {
+test "taking back from any room returns the draft with its difference, ready to sign" {
   tab = open_tab("/")
   rule(tab, "The bowl counts", [steam, "The Vicar saw it"])
   tab.click("Point to a difference from No. 1")
@@ -51,7 +51,7 @@ test "from any room, the draft comes back with its difference, ready to sign" {
   expect not tab.is_disabled("Sign the ruling") and tab.is_focused(css("main"))
 }
 
-test "what was overturned or reopened is in force again, and every other draft goes" {
+test "taking back restores what was overturned or reopened, and every other draft goes" {
   tab = open_season(lenient_rulings(3))
   overturn(tab, 1)
   rule(tab, "The bowl is dead", ["An animal took part"])
@@ -89,7 +89,7 @@ test "signing the returned draft gives the same words, and the same save" {
   expect tab.screen() == screen and saved_text(tab) == save
 }
 
-test "rulings go one after another, and only this tab has the returned draft" {
+test "rulings are taken back one after another, and only this tab has the returned draft" {
   tab = open_season(lenient_rulings(3))
   other = open_tab("/")
   other.click("The bowl is dead")
@@ -102,7 +102,7 @@ test "rulings go one after another, and only this tab has the returned draft" {
   }
 }
 
-test "nothing goes if another tab signs meanwhile, and a double click takes back one ruling" {
+test "nothing is taken back if another tab signs meanwhile, and a double click takes back one" {
   set_time_limit(120s)
   tab = open_season(lenient_rulings(3))
   other = open_tab("/")
@@ -130,7 +130,7 @@ test "in any window, the rest of a double click doesn't change the returned draf
   expect tab.bounding_box(css("h1")).y >= 0.0
 }
 
-test "nothing goes after any other change, whether or not this tab has heard of it" {
+test "nothing is taken back after any change in another tab, heard or unheard" {
   tab = open_season(lenient_seasons(1))
   var stood_again = lenient_seasons(1)
   stood_again.stand_again()
@@ -188,7 +188,7 @@ test "taking back stops at the season's opening, says why, and keeps the draft" 
   expect not tab.is_visible(role(:alert))
 }
 
-test "a game that an older release saved gets the offer, and its last ruling stays gone" {
+test "a ruling that an older release saved can be taken back, and stays gone" {
   tab = open_save(
     `[{"verdict":"dead","deciding":["tea"]}]`,
     area: each(TabStorageArea.local, :unsent),

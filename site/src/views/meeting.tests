@@ -34,7 +34,7 @@ test "the record counts reheard disputes, distinctions and overturnings" {
 
 const offer = "Stand for another season"
 
-// This is how the last release saved a lenient season.
+// This is how a release from before the later seasons saved a lenient one.
 fn lenient_save() -> Text {
   marks = "own_steam vicar own_steam own_steam own_steam committee announced vicar own_steam "
     + "applause own_steam own_steam"
@@ -60,7 +60,7 @@ test "a season that's already saved can go on to a second, and another tab follo
   expect tab.texts(css("h2")) == ["The Mangle"]
 }
 
-test "pressing the offer twice, or in two tabs at once, opens only the second season" {
+test "standing again twice, or in two tabs at once, opens only the second season" {
   set_time_limit(120s)
   var season = lenient_seasons(1)
   tab = open_season(season)
@@ -76,7 +76,7 @@ test "pressing the offer twice, or in two tabs at once, opens only the second se
   expect tab.texts(css("h2")) == ["The Mangle"] and not tab.is_visible(role(:alert))
 }
 
-test "an offer that has gone stale opens nothing, even if there's a later one to take" {
+test "a stale offer to stand again opens nothing, even if there's a later one to take" {
   tab = open_season(lenient_seasons(1))
   elsewhere = json.encode(each(lenient_seasons(2), Season()))
   tab.store(:unsent, "season", elsewhere, is_heard: false)

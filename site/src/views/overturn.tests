@@ -42,7 +42,7 @@ test "overturning lists the results that relied on a ruling, directly or not, an
   expect tab.is_visible("No later result relies on it.")
 }
 
-test "a list that's longer than the window opens at its beginning" {
+test "an overturning's list that's longer than the window opens at its beginning" {
   set_time_limit(120s)
   tab = open_season(sweeping_rulings(11))
   tab.resize(390, 664)
@@ -95,7 +95,7 @@ test "a reopened result that the same ruling overturns is marked so, and no othe
   expect tab.texts(css("#entry-4 .treatment")) == lines
 }
 
-test "an overturning can be taken back until it's signed" {
+test "a ruling isn't overturned if it's let stand, or if the other side's draft is signed" {
   tab = open_tab("/")
   rule(tab, "The bowl is dead", ["The tea suffered"])
   overturn(tab, 1)
@@ -104,7 +104,6 @@ test "an overturning can be taken back until it's signed" {
   tab.click("Let No. 1 stand")
   expect tab.is_disabled("Sign the ruling")
 
-  // Nor does it happen if the other side's draft is the one that's signed.
   overturn(tab, 1)
   rule(tab, "The bowl is dead", ["An animal took part"])
   expect tab.texts(css("h2")) == ["The Drainpipe"]
