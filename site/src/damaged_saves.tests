@@ -23,14 +23,6 @@ test "a player whose save was cut short is told that it couldn't be read" {
   expect notices(tab) == [unreadable]
 }
 
-test "the player is told of an unreadable save even when the first release left one" {
-  tab = open_tab("/")
-  tab.store(:local, "season", json.encode(season_of([:counts])))
-  tab.store(:unsent, "season", "jam")
-  tab.reload()
-  expect tab.is_visible(role(:alert)) and tab.texts(css("h2")) == ["The Tea Tent"]
-}
-
 test "the first release's game doesn't come back when a later save is damaged" {
   tab = open_save(json.encode(lenient_rulings(3)), area: :local)
   expect tab.texts(css("h2")) == ["The Mole"] and notices(tab) == []

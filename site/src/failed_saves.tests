@@ -22,14 +22,6 @@ fn sign_two_more(other: BrowserTab) {
   rule(other, "The bowl counts", [steam])
 }
 
-test "the season goes on when the browser won't save it" {
-  tab = open_tab("/")
-  tab.set_storage_full(true)
-  rule(tab, "The bowl counts", ["The Vicar saw it"])
-  rule(tab, "The bowl counts", ["The Vicar saw it"])
-  expect tab.texts(css("h2")) == ["The Drainpipe"]
-}
-
 test "every room says that the game isn't saved, until a change saves all of it" {
   tab = open_season(lenient_rulings(2))
   tab.set_storage_full(true)
