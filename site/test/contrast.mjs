@@ -2,34 +2,22 @@
 // The page's words stand out from what's behind them. A page test can't see colours.
 import assert from "node:assert/strict";
 import { withPage } from "./support/chromium.mjs";
+import { behind, contrast } from "./support/colours.mjs";
 import { screens, show, windows } from "./support/screens.mjs";
 
 // This is WCAG's least ratio for large text.
 const leastContrast = 3;
 
 // Gives each piece of text that shows, with its ratio. It leaves out the drawings and disabled buttons.
-function measureText() {
-  const paint = new OffscreenCanvas(1, 1).getContext("2d", { willReadFrequently: true });
-  function luminance(layers) {
-    for (const colour of ["white", ...layers]) {
-      paint.fillStyle = colour;
-      paint.fillRect(0, 0, 1, 1);
-    }
-
-    const [r, g, b] = [...paint.getImageData(0, 0, 1, 1).data].map((part) => ((part / 255 + 0.055) / 1.055) ** 2.4);
-    return 0.2126 * r + 0.7152 * g + 0.0722 * b;
-  }
-
-  const behind = (element) => (element ? [...behind(element.parentElement), getComputedStyle(element).backgroundColor] : []);
+function measureText(contrast, behind) {
   const hasText = (element) => [...element.childNodes].some((node) => node instanceof Text && node.data.trim());
   const showing = [...document.body.querySelectorAll("*")].filter(
     (element) => hasText(element) && element.checkVisibility() && !element.closest("svg, :disabled, .sr-only"),
   );
-  return showing.map((element) => {
-    const ground = behind(element);
-    const pair = [luminance(ground), luminance([...ground, getComputedStyle(element).color])];
-    return { text: element.textContent, contrast: (Math.max(...pair) + 0.05) / (Math.min(...pair) + 0.05) };
-  });
+  return showing.map((element) => ({
+    text: element.textContent,
+    ratio: contrast(getComputedStyle(element).color, behind(element)),
+  }));
 }
 
 await withPage(async (page) => {
@@ -38,9 +26,9 @@ await withPage(async (page) => {
     await page.send("Emulation.setEmulatedMedia", { features: [{ name: "prefers-color-scheme", value: scheme }] });
     for (const screen of screens) {
       await show(page, screen, windows[0]);
-      for (const { text, contrast } of await page.run(measureText)) {
+      for (const { text, ratio } of await page.run(measureText, contrast, behind)) {
         read.add(text);
-        if (contrast < leastContrast) faults.push(`${screen.name}, in ${scheme} mode: ${text}`);
+        if (ratio < leastContrast) faults.push(`${screen.name}, in ${scheme} mode: ${text}`);
       }
     }
   }

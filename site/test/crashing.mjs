@@ -5,6 +5,7 @@
 import assert from "node:assert/strict";
 import { setTimeout as sleep } from "node:timers/promises";
 import { withPage } from "./support/chromium.mjs";
+import { accept, rule, standAgain } from "./support/controls.mjs";
 
 // The page can't tell when its write reaches the disk. Chromium keeps a plain one back for longer than this.
 const timeForDisk = 2000;
@@ -15,11 +16,7 @@ const title = () => document.querySelector("h2").textContent;
 const reach = (page, wanted) => page.until((text) => document.querySelector("h2").textContent === text, wanted);
 
 async function sign(page, rulings) {
-  for (let signed = 0; signed < rulings; signed++) {
-    for (const control of [".for-dead .verdict", "#marks input", ".sign", ".announcement .primary"]) {
-      await page.click(control);
-    }
-  }
+  for (let signed = 0; signed < rulings; signed++) await page.click(...rule("dead"));
 }
 
 await withPage(
@@ -39,24 +36,24 @@ await withPage(
     await reach(page, "The Goose");
     for (const dispute of ["The Trifle", "The Mole"]) {
       await page.click(".take-back");
-      await page.click("dialog .danger");
+      await page.click(accept);
       await reach(page, dispute);
     }
 
     await sleep(timeForDisk);
   },
-  async function standAgain(page) {
+  async function standForASecondSeason(page) {
     await sleep(timeForDisk);
     assert.equal(await page.run(title), "The Mole", "the rulings that were taken back don't return");
     await sign(page, 9);
-    await page.click(".business .primary");
+    await page.click(standAgain);
     await reach(page, "The Mangle");
     await sleep(timeForDisk);
   },
-  async function startAgain(page) {
+  async function pulp(page) {
     await reach(page, "The Mangle");
     await page.click(".pulp");
-    await page.click("dialog .danger");
+    await page.click(accept);
     await reach(page, "The Tea Tent");
     await sleep(timeForDisk);
   },

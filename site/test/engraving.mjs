@@ -2,7 +2,8 @@
 // Every name and prize on the trophy can be read, however many seasons there are and however small the window.
 import assert from "node:assert/strict";
 import { withPage } from "./support/chromium.mjs";
-import { room, show, windows } from "./support/screens.mjs";
+import { room } from "./support/controls.mjs";
+import { show, windows } from "./support/screens.mjs";
 import { lenient, secondThoughts, wellThumbed } from "./support/seasons.mjs";
 
 const leastPixels = 12;

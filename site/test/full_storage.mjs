@@ -3,6 +3,7 @@
 // last. A page test's storage only pretends, and takes nothing.
 import assert from "node:assert/strict";
 import { withPage } from "./support/chromium.mjs";
+import { accept, rule } from "./support/controls.mjs";
 import { sweeping } from "./support/seasons.mjs";
 
 function fill() {
@@ -28,10 +29,10 @@ async function expectPage(tab, title, ...notices) {
 
 async function press(tab, ...controls) {
   await tab.send("Page.bringToFront");
-  for (const control of controls) await tab.click(control);
+  await tab.click(...controls);
 }
 
-const sign = (tab) => press(tab, ".for-dead .verdict", "#marks input", ".sign", ".announcement .primary");
+const sign = (tab) => press(tab, ...rule("dead"));
 const unsaved = "This game isn’t saved";
 const dropped = "This tab’s unsaved changes were dropped";
 
@@ -45,9 +46,9 @@ await withPage(async (first) => {
   await expectPage(first, "The Mole", unsaved);
 
   await press(first, ".take-back");
-  await press(second, ".take-back", "dialog .danger");
+  await press(second, ".take-back", accept);
   await first.shows(".dropped");
-  await press(first, "dialog .danger");
+  await press(first, accept);
   await first.until(() => document.querySelectorAll("[role=alert]").length === 2);
   await expectPage(first, "The Spaniel", dropped, "No. 3 couldn’t be taken back");
   await expectPage(second, "The Spaniel");

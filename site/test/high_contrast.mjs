@@ -3,14 +3,16 @@
 // backgrounds there, but leaves a drawing's alone.
 import assert from "node:assert/strict";
 import { withPage } from "./support/chromium.mjs";
-import { room, show, windows } from "./support/screens.mjs";
+import { behind, contrast } from "./support/colours.mjs";
+import { accept, mark, overturn, room } from "./support/controls.mjs";
+import { show, windows } from "./support/screens.mjs";
 import { lenient, wellThumbed } from "./support/seasons.mjs";
 
 const leastContrast = { name: 4.5, thread: 3, ring: 3 };
 
 // The Mole overturns No. 1, which reopens No. 3.
 const save = JSON.stringify(lenient(1).slice(0, 3));
-const overturning = [`[aria-label="Overturn No. 1"]`, "dialog .danger", "#marks input", ".sign"];
+const overturning = [overturn(1), accept, mark(1), ".sign"];
 const charts = [
   { name: "an announcement", save, clicks: overturning, struckOut: ["Tea Tent", "Drainpipe"] },
   { name: "the casebook", save, clicks: [...overturning, room(2)], struckOut: ["Tea Tent", "Drainpipe"] },
@@ -20,27 +22,10 @@ const charts = [
 
 // Gives how each part of the chart stands out, and how each line in the key and each thread looks.
 // It leaves out whatever has been faded.
-function measureChart() {
-  const paint = new OffscreenCanvas(1, 1).getContext("2d", { willReadFrequently: true });
-  function luminance(layers) {
-    for (const colour of ["white", ...layers.filter((it) => it !== "none")]) {
-      paint.fillStyle = colour;
-      paint.fillRect(0, 0, 1, 1);
-    }
-
-    const [r, g, b] = [...paint.getImageData(0, 0, 1, 1).data].map((part) => ((part / 255 + 0.055) / 1.055) ** 2.4);
-    return 0.2126 * r + 0.7152 * g + 0.0722 * b;
-  }
-
-  function contrast(colour, ground) {
-    const pair = [luminance(ground), luminance([...ground, colour])];
-    return (Math.max(...pair) + 0.05) / (Math.min(...pair) + 0.05);
-  }
-
+function measureChart(contrast, behind) {
   const style = getComputedStyle;
   const all = (selector) => [...document.querySelectorAll(selector)];
   const unfaded = (selector) => all(selector).filter((it) => style(it.closest(".choice") ?? it).opacity === "1");
-  const behind = (element) => (element ? [...behind(element.parentElement), style(element).backgroundColor] : []);
   const inKnot = (element) => [...behind(element), style(element.closest(".choice").querySelector("rect")).fill];
   const strand = (element) => element.classList.value.match(/strand-(\w+)/)[1];
   const look = (colour, width, isDashed) => ({ colour, width: parseFloat(width), isDashed });
@@ -98,7 +83,7 @@ await withPage(async (page) => {
         if (chosen >= 0) await page.click(`#knot-${chosen}`);
         for (let position = 0; position < knots; position++) {
           await reachKnot(page, position);
-          const measured = await page.run(measureChart);
+          const measured = await page.run(measureChart, contrast, behind);
           assert.deepEqual(measured.struckOut, chart.struckOut);
           for (const [name] of [...measured.parts, ...measured.threads]) met.add(name);
           for (const fault of faultsOf(measured)) faults.add(`${chart.name}, in a ${theme} theme: ${fault}`);

@@ -3,7 +3,8 @@
 // season. The page stays at its top, and the first ruling can still be scrolled to.
 import assert from "node:assert/strict";
 import { withPage } from "./support/chromium.mjs";
-import { room, show, windows } from "./support/screens.mjs";
+import { accept, choose, mark, nextBusiness, overturn, room } from "./support/controls.mjs";
+import { show, windows } from "./support/screens.mjs";
 import { seesaw, sweeping, wellThumbed } from "./support/seasons.mjs";
 
 async function lookAtChart() {
@@ -30,12 +31,11 @@ await withPage(async (page) => {
   for (const size of [[390, 800], [1280, 800]]) {
     await show(page, { save: "[]", clicks: [] }, size);
     for (const [position, { verdict }] of seesaw(40).entries()) {
-      const overturning = position ? [`[aria-label="Overturn No. ${position}"]`, "dialog .danger"] : [];
-      const mark = `#marks label:nth-of-type(${verdict === "dead" ? 2 : 1}) input`;
-      for (const control of [`.for-${verdict} .verdict`, mark, ...overturning, ".sign"]) await page.click(control);
+      const overturning = position ? [overturn(position), accept] : [];
+      await page.click(choose(verdict), mark(verdict === "dead" ? 2 : 1), ...overturning, ".sign");
       await page.shows(".announcement");
       await expectLatest(page, position + 1, `the announcement at ${size[0]} pixels`);
-      await page.click(".announcement .primary");
+      await page.click(nextBusiness);
     }
   }
 

@@ -3,8 +3,9 @@
 // browser may shrink a page to fit its sheet.
 import assert from "node:assert/strict";
 import { withPage } from "./support/chromium.mjs";
+import { room } from "./support/controls.mjs";
 import { papers, readSheets, readText } from "./support/pdf.mjs";
-import { room, show, windows } from "./support/screens.mjs";
+import { show, windows } from "./support/screens.mjs";
 import { lenient, seesaw, sweeping, wellThumbed } from "./support/seasons.mjs";
 
 const leastPoints = 7;

@@ -3,8 +3,9 @@
 // asked to print, or see where the sheets of paper end.
 import assert from "node:assert/strict";
 import { withPage } from "./support/chromium.mjs";
+import { room, rule } from "./support/controls.mjs";
 import { papers, readText } from "./support/pdf.mjs";
-import { room, show, windows } from "./support/screens.mjs";
+import { show, windows } from "./support/screens.mjs";
 import { lenient } from "./support/seasons.mjs";
 
 // A tagged PDF has a tree of the page's elements, which says what sheet each piece is on. This gives
@@ -23,11 +24,7 @@ function sheetsOfEntries(pdf) {
 }
 
 await withPage(async (page) => {
-  for (let dispute = 0; dispute < 12; dispute++) {
-    for (const control of [".for-dead .verdict", "#marks input", ".sign", ".announcement .primary"]) {
-      await page.click(control);
-    }
-  }
+  for (let dispute = 0; dispute < 12; dispute++) await page.click(...rule("dead"));
 
   await page.click(".business button:last-child");
   await page.run(() => {

@@ -2,6 +2,7 @@
 // The bowl's animation, on the built site. A page test only ever sees where the bowl ends up.
 import assert from "node:assert/strict";
 import { withPage } from "./support/chromium.mjs";
+import { choose, mark, nextBusiness, standAgain } from "./support/controls.mjs";
 
 // Winds the animation by hand, so that a slow machine sees the same. At each tenth of it, this gives
 // the middle of the bowl, in the drawing's units, and how far that is from the dotted trail.
@@ -54,7 +55,7 @@ await withPage(async (page) => {
 
   const courses = new Set();
   for (let dispute = 0; dispute < 23; dispute++) {
-    if (dispute === 12 || dispute === 18) await page.click(".business .primary");
+    if (dispute === 12 || dispute === 18) await page.click(standAgain);
     await page.shows(".hearing");
     if (dispute >= 12) {
       const { isFact, isDrawn } = await page.run(leavesTheGreen);
@@ -67,11 +68,11 @@ await withPage(async (page) => {
     await page.until(bowlsRolling);
     await expectOneRoll(page);
 
-    await page.click(".for-dead .verdict");
-    await page.click("#marks input");
+    await page.click(choose("dead"));
+    await page.click(mark(1));
     assert.equal(await page.run(bowlsRolling), 0, "drafting a ruling doesn't bowl it again");
     await page.click(".sign");
-    await page.click(".announcement .primary");
+    await page.click(nextBusiness);
   }
 
   assert.equal(courses.size, 2, "the later disputes had both kinds of trail");

@@ -46,9 +46,9 @@ async function openTab(call, url) {
   const { sessionId } = await call("Target.attachToTarget", { targetId, flatten: true });
   const send = (method, params) => call(method, params, sessionId);
 
-  // `code` is sent to the page as text, so it can only use its arguments.
+  // `code` is sent to the page as text, so it can only use its arguments. They may be such functions too.
   async function run(code, ...values) {
-    const expression = `(${code})(...${JSON.stringify(values)})`;
+    const expression = `(${code})(${values.map((it) => (typeof it === "function" ? it : JSON.stringify(it)))})`;
     const reply = await send("Runtime.evaluate", { expression, awaitPromise: true, returnByValue: true });
     if (reply.exceptionDetails) throw new Error(reply.exceptionDetails.exception.description);
     return reply.result.value;
@@ -63,11 +63,13 @@ async function openTab(call, url) {
 
   const shows = (selector) => until((wanted) => document.querySelector(wanted) !== null, selector);
 
-  // A knot in the chart is SVG, which has no `click` method.
-  async function click(selector) {
-    await shows(`${selector}:is(:enabled, [role=button])`);
+  // Clicks each in turn. A knot in the chart is SVG, which has no `click` method.
+  async function click(...selectors) {
     const options = { bubbles: true, cancelable: true };
-    await run((wanted, init) => document.querySelector(wanted).dispatchEvent(new PointerEvent("click", init)), selector, options);
+    for (const selector of selectors) {
+      await shows(`${selector}:is(:enabled, [role=button])`);
+      await run((wanted, init) => document.querySelector(wanted).dispatchEvent(new PointerEvent("click", init)), selector, options);
+    }
   }
 
   // Each load has its own address, which tells the new page from the one that it replaces.

@@ -1,4 +1,5 @@
 // Every screen of the page at its most crowded, for the scripts that check what can be seen.
+import { accept, choose, compare, mark, nextBusiness, overturn, room } from "./controls.mjs";
 import { lenient, secondThoughts, sweeping } from "./seasons.mjs";
 
 export const windows = [[1280, 800], [1366, 650], [640, 512], [844, 390], [390, 664], [320, 568]];
@@ -6,35 +7,31 @@ export const windows = [[1280, 800], [1366, 650], [640, 512], [844, 390], [390, 
 // All eleven rulings are cited in the Final.
 const toTheFinal = JSON.stringify(sweeping(11));
 
-export const room = (number) => `[role=tab]:nth-child(${number})`;
-const mark = (number) => `#marks label:nth-of-type(${number}) input`;
-const overturn = (number) => `[aria-label="Overturn No. ${number}"]`;
-const compare = (number) => `[aria-label="Point to a difference from No. ${number}"]`;
-const everyMark = [".for-counts .verdict", ...[1, 2, 3, 4, 5].map(mark)];
-const signed = [".for-dead .verdict", mark(1), ".sign"];
-const overturned = [overturn(1), "dialog .danger", ...[1, 2, 3, 4, 5].map(mark), ".sign"];
+const everyMark = [choose("counts"), ...[1, 2, 3, 4, 5].map(mark)];
+const signed = [choose("dead"), mark(1), ".sign"];
+const overturned = [overturn(1), accept, ...[1, 2, 3, 4, 5].map(mark), ".sign"];
 
 export const screens = [
   { name: "the first dispute", save: "[]", clicks: [] },
   { name: "the Final", clicks: [] },
-  { name: "a draft with no marks", clicks: [".for-counts .verdict"] },
-  { name: "a draft with citations to answer", clicks: [".for-counts .verdict", mark(1)] },
+  { name: "a draft with no marks", clicks: [choose("counts")] },
+  { name: "a draft with citations to answer", clicks: [choose("counts"), mark(1)] },
   { name: "a draft with every mark", clicks: everyMark },
   {
     name: "a draft that reaches new disputes and rehearings",
     save: JSON.stringify(sweeping(10)),
-    clicks: [overturn(1), "dialog .danger", ...[1, 2, 3, 4].map(mark)],
+    clicks: [overturn(1), accept, ...[1, 2, 3, 4].map(mark)],
   },
   { name: "a difference to find", clicks: [compare(11)] },
   { name: "a false difference", clicks: [compare(11), ".case button"] },
   { name: "a long overturning", clicks: [overturn(1)] },
   { name: "a short overturning", clicks: [overturn(11)] },
   { name: "an announcement", clicks: overturned },
-  { name: "a rehearing", clicks: [...overturned, ".announcement .primary"] },
+  { name: "a rehearing", clicks: [...overturned, nextBusiness] },
   { name: "the casebook", clicks: [...overturned, room(2)] },
   { name: "the trophy", clicks: [...overturned, room(3)] },
-  { name: "the general meeting", clicks: [...signed, ".announcement .primary"] },
-  { name: "a try-on", save: JSON.stringify([...lenient(1), null]), clicks: [".for-dead .verdict", mark(1)] },
+  { name: "the general meeting", clicks: [...signed, nextBusiness] },
+  { name: "a try-on", save: JSON.stringify([...lenient(1), null]), clicks: [choose("dead"), mark(1)] },
   { name: "a rehearing from an earlier season", save: JSON.stringify(secondThoughts), clicks: [] },
   { name: "the last meeting", save: JSON.stringify(lenient(5)), clicks: [] },
   { name: "a chosen knot", save: JSON.stringify(lenient(2)), clicks: [room(2), "#knot-7"] },
@@ -70,6 +67,6 @@ export async function show(page, { save = toTheFinal, isStorageFull = false, cli
   await page.run(saveAsTheFirstRelease, save);
   await page.reload();
   if (isStorageFull) await page.run(refuseToSave);
-  for (const control of clicks) await page.click(control);
+  await page.click(...clicks);
   await settle(page);
 }
