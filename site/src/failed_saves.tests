@@ -3,7 +3,7 @@ import json
 import test_tabs { BrowserTab, css, open_tab }
 import ./notices { dropped, not_taken_back, notices, unsaved }
 import ./playing { expect_book, marked_facts, open_season, rule, saved_text, steam, take_back }
-import ./secretaries { lenient_rulings }
+import ./secretaries { lenient_rulings, lenient_seasons }
 
 with test_tabs
 
@@ -40,6 +40,27 @@ test "every room says that the game isn't saved, until a change saves all of it"
   expect notices(tab) == []
   tab.reload()
   expect_book(tab, 7, "The Tortoise")
+}
+
+test "a season opens on full storage, with a warning that isn't printed, and is saved later" {
+  set_time_limit(120s)
+  tab = open_season(lenient_seasons(1))
+  tab.set_storage_full(true)
+  tab.click("Stand for another season")
+  expect tab.texts(css("h2")) == ["The Mangle"] and notices(tab) == [unsaved]
+
+  tab.click("Casebook")
+  tab.set_printing(true)
+  expect tab.count(css(".entry")) == 12 and notices(tab) == []
+  tab.set_printing(false)
+  expect notices(tab) == [unsaved]
+
+  tab.click("Committee room")
+  tab.set_storage_full(false)
+  rule(tab, "The bowl counts", [steam])
+  expect notices(tab) == []
+  tab.reload()
+  expect_book(tab, 13, "The Cannon")
 }
 
 test "taking back the one unsaved ruling leaves nothing to warn of" {

@@ -1,7 +1,7 @@
 import ./challenges { Challenge }
-import ./facts { Fact }
+import ./facts { Fact, Verdict }
 import ./season { last_season }
-import ./secretaries { lenient_seasons }
+import ./secretaries { lenient_seasons, season_of }
 import ./yarns/yarn { Beast, Dish }
 
 // A reader would take any of these words to mean that the fact is there.
@@ -46,6 +46,19 @@ test "a story names the bowler, whoever clapped, and just what its picture is gi
   expect Beast.all.filter(beast => story.contains(" {beast.name}")) == [yarn.beast]
   expect Dish.all.filter(dish => story.contains("the {dish.name}")) == [yarn.dish]
   expect yarn.worn.contains(yarn.outfit.name)
+}
+
+fn titles_with(words: Str, disputes: [Dispute]) -> List<Text> {
+  disputes.filter(it => it.story.contains(words)).map(it => it.title)
+}
+
+test "each of the second season's stories brings the Vicar in at its own point" {
+  var season = season_of(List.filled(12, Verdict.dead))
+  season.stand_again()
+  later = tell(season.cases)[12..]
+  expect titles_with("in full view of the Vicar", later) == ["The Mangle", "The Tuba"]
+  expect titles_with("saw what followed", later) == ["The Cannon", "The Telescope"]
+  expect titles_with("saw it all", later) == ["The Armour", "The Trampoline"]
 }
 
 test "the Mangle names its rollers, since the Vicar can come in just before them" {

@@ -1,6 +1,6 @@
 import test_tabs { css, open_tab }
 import ../playing { open_season }
-import ../secretaries { eventful, lenient_seasons, season_of }
+import ../secretaries { eventful, lenient_rulings, lenient_seasons, season_of }
 
 with test_tabs
 
@@ -43,4 +43,12 @@ test "the trophy gains a tier as each season opens, with a plate for each of its
   expect [4, 5, 6].map(n => tab.count(css(".tier:nth-of-type({n}) .ornament"))) == [6, 6, 0]
   expect tab.texts(css("[data-dispute='13'] p")) == ["Waterloo Stakes", "KEVIN"]
   expect tab.count(css(".engraved")) == 24
+}
+
+test "beside the trophy, a winner looks pleased, a loser looks cross and the rest are waiting" {
+  tab = open_season(lenient_rulings(1))
+  tab.click("Trophy")
+  expect tab.texts(css(".honours li:has([data-mood=pleased]) strong")) == ["Mrs Pargeter"]
+  expect tab.texts(css(".honours li:has([data-mood=cross]) strong")) == ["Major Blount"]
+  expect tab.count(css(".honours li:has([data-mood=waiting])")) == 4
 }

@@ -91,6 +91,24 @@ test "no fact tells a case apart from a ruling that binds it, and trying changes
   expect not tab.is_visible(role(:dialog)) and not tab.is_visible("Sign the ruling")
 }
 
+const no_difference = "This ruling binds, so there isn’t one. You are welcome to try."
+
+test "the search for a difference says so if the ruling binds, and the member waits" {
+  tab = open_tab("/")
+  rule(tab, "The bowl is dead", ["The tea suffered"])
+  tab.click("Point to a difference from No. 1")
+  expect tab.has_text(role(:dialog), no_difference)
+  expect tab.texts(css(".reply small, .reply .speech")) == ["Mrs Pargeter", "“Take your time.”"]
+}
+
+test "an arguable ruling is cited as near enough, and isn't said to bind" {
+  tab = at_the_spaniel()
+  expect tab.texts(css("[aria-label='Lady Thrupp'] .opening"))
+    == ["“It is near enough, and I am in a hurry.”"]
+  tab.click("Point to a difference from No. 1")
+  expect tab.is_visible(role(:dialog)) and not tab.has_text(role(:dialog), no_difference)
+}
+
 test "the member's reply doesn't hide the fact that the keyboard is on" {
   set_time_limit(120s)
   tab = open_season(sweeping_rulings(11))

@@ -1,9 +1,11 @@
 import test_tabs { BrowserTab, css, open_tab }
 import ../facts { Fact }
-import ../playing { open_season, sign_and_move_on }
+import ../playing { open_season, rule, sign_and_move_on, steam }
 import ../secretaries { lenient_seasons }
 
 with test_tabs
+
+fn notes(tab: BrowserTab) -> List<Text> { tab.texts(css(".aside")) }
 
 test "the first dispute sets out each member's facts" {
   tab = open_tab("/")
@@ -11,6 +13,16 @@ test "the first dispute sets out each member's facts" {
   expect tab.texts(css(".party.for-counts li"))
     == ["It arrived under its own steam", "The Vicar saw it"]
   expect tab.texts(css(".party.for-dead li")) == ["It left the green", "The tea suffered"]
+}
+
+test "the first two disputes each have a note that teaches the game, and the third has none" {
+  tab = open_tab("/")
+  expect notes(tab).size == 1 and notes(tab)[0].starts_with("You are the Secretary")
+  rule(tab, "The bowl counts", [steam])
+  expect notes(tab).size == 1 and notes(tab)[0].starts_with("A ruling binds when")
+  expect tab.is_visible("Nobody can find anything in the casebook. You have a free hand.")
+  rule(tab, "The bowl counts", ["The Vicar saw it"])
+  expect tab.texts(css("h2")) == ["The Drainpipe"] and notes(tab) == []
 }
 
 fn at_the_first_try_on() -> BrowserTab {

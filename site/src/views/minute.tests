@@ -1,5 +1,5 @@
-// These need a real layout, so they run in Chromium.
-import test_tabs { BrowserTab, css, wait }
+// Most of these need a real layout, so they run in Chromium.
+import test_tabs { BrowserTab, css, open_tab, role, wait }
 import ../disputes { first_disputes }
 import ../playing { open_season }
 import ../secretaries { eventful, season_of, sweeping_rulings }
@@ -49,4 +49,13 @@ test "a long draft doesn't hide the fact that the keyboard is on" {
     expect is_above_the_draft(tab, "#marks :focus")
     tab.press("space")
   }
+}
+
+test "a draft with no marks asks for one, and leads to the facts" {
+  tab = open_tab("/")
+  tab.click("The bowl counts")
+  expect tab.texts(css(".advice span"))
+    == ["Mark at least one fact. The fewer you mark, the further the ruling can reach."]
+  tab.click("Show me")
+  expect tab.is_focused(role(:group, "Which facts mattered?"))
 }
