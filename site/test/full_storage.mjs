@@ -1,9 +1,10 @@
 #!/usr/bin/env node
-// Two tabs share storage that's really full, and so still takes a save that's no longer than the
-// last. A page test's storage only pretends, and takes nothing.
+// Storage that's really full still takes a save that's no longer than the last. A page test's storage
+// only pretends, and takes nothing.
 import assert from "node:assert/strict";
 import { withPage } from "./support/chromium.mjs";
-import { accept, rule } from "./support/controls.mjs";
+import { accept, room, rule } from "./support/controls.mjs";
+import { dropped, expectPage, unsaved } from "./support/notices.mjs";
 import { sweeping } from "./support/seasons.mjs";
 
 function fill() {
@@ -16,27 +17,14 @@ function fill() {
   }
 }
 
-const readPage = () => [
-  document.querySelector("h2").textContent,
-  ...[...document.querySelectorAll("[role=alert]")].map((it) => it.textContent.split(/[.,] [A-Za-z]/)[0]),
-];
-
-// The page is on that dispute, with just those notices, each given by its first words.
-async function expectPage(tab, title, ...notices) {
-  await tab.until((wanted) => document.querySelector("h2").textContent === wanted, title);
-  assert.deepEqual(await tab.run(readPage), [title, ...notices]);
-}
-
 async function press(tab, ...controls) {
   await tab.send("Page.bringToFront");
   await tab.click(...controls);
 }
 
 const sign = (tab) => press(tab, ...rule("dead"));
-const unsaved = "This game isn’t saved";
-const dropped = "This tab’s unsaved changes were dropped";
 
-await withPage(async (first) => {
+await withPage(async function shareItBetweenTwoTabs(first) {
   await first.run((text) => (localStorage.season = text), JSON.stringify(sweeping(1)));
   await first.reload();
   await sign(first);
@@ -66,4 +54,19 @@ await withPage(async (first) => {
   await expectPage(second, "The Trifle");
   await first.reload();
   await expectPage(first, "The Trifle");
+});
+
+await withPage(async function pulpWhileItIsFull(page) {
+  await page.click(...rule("counts"), ...rule("counts"));
+  await page.run(fill);
+  await page.click(...rule("counts"));
+  await expectPage(page, "The Mole", unsaved);
+
+  await page.click(".pulp", accept);
+  await expectPage(page, "The Tea Tent");
+  await page.reload();
+  await expectPage(page, "The Tea Tent");
+  await page.click(room(2));
+  await expectPage(page, "The Casebook");
+  assert.equal(await page.run(() => document.querySelectorAll(".entry").length), 0, "the book is empty");
 });

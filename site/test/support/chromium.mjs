@@ -1,7 +1,7 @@
 // Serves the built site on the loopback address, and opens a headless Chromium for a script to drive.
 import { spawn } from "node:child_process";
 import { once } from "node:events";
-import { mkdtemp, readFile, rm } from "node:fs/promises";
+import { mkdir, mkdtemp, readFile, rm, writeFile } from "node:fs/promises";
 import { createServer } from "node:http";
 import { tmpdir } from "node:os";
 import { extname, join } from "node:path";
@@ -106,13 +106,20 @@ async function withChromium(profile, url, check) {
 }
 
 // Each check has its own run of the same browser, which is then killed as it would be by a crash.
-export async function withPage(...checks) {
+async function withProfile(preferences, checks) {
   const server = await serve(process.env.SITE);
   const profile = await mkdtemp(join(tmpdir(), "bowls-"));
   try {
+    await mkdir(join(profile, "Default"));
+    await writeFile(join(profile, "Default", "Preferences"), JSON.stringify(preferences));
     for (const check of checks) await withChromium(profile, `http://127.0.0.1:${server.address().port}/`, check);
   } finally {
     server.close();
     await rm(profile, { recursive: true, force: true, maxRetries: 10 });
   }
 }
+
+export const withPage = (...checks) => withProfile({}, checks);
+
+// This is the browser's own setting for letting no site save data.
+export const withStorageBlocked = (check) => withProfile({ profile: { default_content_setting_values: { cookies: 2 } } }, [check]);
