@@ -104,18 +104,18 @@ MISTAKES = [
             test("drafts") + " --only unheard"),
 
     # Mistakes in drafting.
-    Mistake("letting one ruling stand spares those before it", "desk.stet",
+    Mistake("letting one ruling stand spares those before it", "drafts.stet",
             "other != position", "other > position", test("views/overturn")),
-    Mistake("following drops the facts that were marked", "desk.stet",
+    Mistake("following drops the facts that were marked", "drafts.stet",
             "for fact in cited.deciding { mark(fact, true) }",
-            "if edit @draft is some(draft) { draft.deciding = cited.deciding }",
+            "if edit @on_show is some(draft) { draft.deciding = cited.deciding }",
             test("views/citations") + " --only following"),
-    Mistake("the other side's draft outlasts its hearing", "desk.stet",
-            "(none, none, false, none)", "(none, @set_aside, false, none)", test("drawn_drafts")),
-    Mistake("a draft that's set aside loses its differences", "desk.stet",
-            "{ verdict }, @draft)", "{ verdict }, @draft.map(it => Decision { ..it, missing: [] }))", test("drawn_drafts")),
+    Mistake("the other side's draft outlasts its hearing", "drafts.stet",
+            "= (draft, none)", "= (draft, @other_side)", test("drawn_drafts")),
+    Mistake("the other side's draft loses its differences", "drafts.stet",
+            "{ verdict }, @on_show)", "{ verdict }, @on_show.map(it => Decision { ..it, missing: [] }))", test("drawn_drafts")),
     Mistake("the other side's draft is signed", "desk.stet",
-            "decision = @draft else return", "decision = @set_aside else (@draft else return)", test("drafts")),
+            "drafts.on_show else return", "drafts.other_side else (drafts.on_show else return)", test("drafts")),
 
     # Mistakes in taking back.
     Mistake("taking back is offered across a season's opening", "season.stet",
@@ -124,11 +124,10 @@ MISTAKES = [
             "  @game.season == seen\n", "  @rulings.size == seen.book.rulings.size\n", test("taking_back")),
     Mistake("taking back goes by the game as it is after the question", "app.stet",
             "desk.take_back(seen)", "desk.take_back(desk.season)", test("taking_back")),
-    Mistake("taking back loses the draft's differences", "desk.stet",
-            "@draft = decision\n", "@draft = Decision { ..decision, missing: [] }\n", test("taking_back")),
-    Mistake("taking back keeps the other side's draft", "desk.stet",
-            "  clear()\n  @draft = decision", "  (@is_announcing, @refusal) = (false, none)\n  @draft = decision",
-            test("drawn_drafts")),
+    Mistake("taking back loses the draft's differences", "drafts.stet",
+            "= (draft, none)", "= (draft.map(it => Decision { ..it, missing: [] }), none)", test("taking_back")),
+    Mistake("taking back keeps the other side's draft", "drafts.stet",
+            "= (draft, none)", "= (draft, if draft is none { none } else { @other_side })", test("drawn_drafts")),
 
     # Mistakes in saving.
     Mistake("a save that failed counts as saved", "saves.stet",

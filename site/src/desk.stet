@@ -1,9 +1,7 @@
-// The Secretary's desk: the saved season, and the decisions that are being drafted.
+// The Secretary's desk: the game on show, and the four changes that can be made to it.
 import storage
-import ./argument { Decision }
-import ./facts { Fact, Verdict }
+import ./drafts
 import ./game { Game }
-import ./precedent { Precedent }
 import ./saves
 import ./season { Season }
 import ./stories { tell }
@@ -21,12 +19,6 @@ pub live season = @game.season
 pub live rulings = @season.book.rulings
 pub live disputes = tell(@season.cases)
 
-// The draft on show. There's none until a verdict has been chosen.
-pub var draft: Decision? = none
-
-// The other side's draft, as it was left. Nothing but `choose` reads it.
-var set_aside: Decision? = none
-
 // Whether the latest ruling is being read out, in place of the next dispute.
 pub var is_announcing = false
 
@@ -37,7 +29,8 @@ pub type Refusal = take_back(position: Size, why: Hindrance) | pulp
 pub var refusal: Refusal? = none
 
 fn clear() {
-  (@draft, @set_aside, @is_announcing, @refusal) = (none, none, false, none)
+  drafts.reset(none)
+  (@is_announcing, @refusal) = (false, none)
 }
 
 // Follows whatever another tab has saved. A draft belongs to one dispute, so it goes if the season
@@ -62,62 +55,13 @@ pub fn keep(take next: Season) {
   @game.change(next, written)
 }
 
-pub fn choose(verdict: Verdict) {
-  // Choosing never loses the draft that was on show, and going back to a side shows its own.
-  claim if old @draft is some(was) { @draft == was or @set_aside == was }
-  claim if old @draft?.verdict != verdict and old @set_aside?.verdict == verdict {
-    @draft == old @set_aside
-  }
-
-  if @draft?.verdict == verdict { return }
-  (@draft, @set_aside) = (@set_aside else Decision { verdict }, @draft)
-}
-
-pub fn mark(fact: Fact, has_mattered: Bool) {
-  if edit @draft is some(draft) {
-    draft.deciding.retain(other => other != fact)
-    if has_mattered { draft.deciding.push(fact) }
-  }
-}
-
-pub fn follow(cited: Precedent) {
-  choose(cited.verdict)
-  for fact in cited.deciding { mark(fact, true) }
-}
-
-// `difference` is either a fact that decided the cited ruling, or a new one that speaks against it.
-pub fn distinguish(cited: Precedent, difference: Fact) {
-  choose(cited.verdict.opposite())
-  if difference.favours != cited.verdict {
-    mark(difference, true)
-  } else if edit @draft is some(draft) {
-    draft.missing.push(difference)
-  }
-}
-
-// Nothing is struck out until the draft is signed.
-pub fn overturn(position: Size) {
-  choose(@rulings[position].precedent.verdict.opposite())
-  if edit @draft is some(draft) and not draft.overturns.has(position) {
-    draft.overturns.push(position)
-  }
-}
-
-pub fn let_stand(position: Size) {
-  // It withdraws that overturning, and changes nothing else in either draft.
-  claim @set_aside == old @set_aside
-  claim if old @draft is some(was) {
-    @draft == Decision { ..was, overturns: was.overturns.filter(it => it != position) }
-  }
-
-  if edit @draft is some(draft) { draft.overturns.retain(other => other != position) }
-}
-
 pub fn sign() {
   // Neither draft outlasts its hearing.
-  claim if succeeds and old @draft is not none { @draft is none and @set_aside is none }
+  claim if succeeds and old drafts.on_show is not none {
+    drafts.on_show is none and drafts.other_side is none
+  }
 
-  decision = @draft else return
+  decision = drafts.on_show else return
   var next = @season
   was_entered = is_still(next)
   if was_entered {
@@ -134,7 +78,7 @@ pub fn sign() {
 pub fn take_back(seen: Season) -> Bool {
   // The returned draft is the only one, and it's on show.
   claim if succeeds and result {
-    @draft is not none and @set_aside is none and not @is_announcing
+    drafts.on_show is not none and drafts.other_side is none and not @is_announcing
   }
 
   // It goes by the game in question, and a refusal is never silent.
@@ -150,7 +94,7 @@ pub fn take_back(seen: Season) -> Bool {
   decision = earlier.take_back()
   keep(earlier)
   clear()
-  @draft = decision
+  drafts.reset(decision)
   true
 }
 

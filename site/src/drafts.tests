@@ -1,6 +1,6 @@
 import json
 import test_tabs { BrowserTab, css, open_tab }
-import ./playing { at_the_drainpipe, marked_facts, overturn, pulp, rule, saved_text }
+import ./playing { at_the_drainpipe, marked_facts, pulp, rule, saved_text }
 import ./secretaries { season_of }
 
 with test_tabs
@@ -40,7 +40,7 @@ fn with_both_drafts() -> BrowserTab {
   tab = at_the_drainpipe()
   tab.click("The bowl is dead")
   tab.click("It left the green")
-  overturn(tab, 1)
+  playing.overturn(tab, 1)
   tab.click("The bowl counts")
   tab.click("The shot was called")
   tab

@@ -3,6 +3,7 @@ import ../argument { Answer, citations }
 import ../art/scene { Scene }
 import ../desk
 import ../disputes { Dispute }
+import ../drafts
 import ../facts { Fact, Verdict }
 import ../remarks
 import ../rulings { Ruling }
@@ -37,7 +38,7 @@ view Citation(dispute: Dispute, position: Size) {
   cited = desk.rulings.get(position) else return
   number = wording.number(position)
   force = cited.precedent.force(dispute.facts)
-  answer = desk.draft.map(draft => desk.season.book.answer(dispute.facts, draft, position))
+  answer = drafts.on_show.map(draft => desk.season.book.answer(dispute.facts, draft, position))
   is_open = answer is none or answer is some(:unanswered)
 
   <div
@@ -59,7 +60,11 @@ view Citation(dispute: Dispute, position: Size) {
         <strong class="answer">{describe(given, dispute.facts)}</strong>
       }
       if force != :stretched and (is_open or answer is some(:not_needed)) {
-        <button class="small" aria-label="Follow {number}" on.click={desk.follow(cited.precedent)}>
+        <button
+          class="small"
+          aria-label="Follow {number}"
+          on.click={drafts.follow(cited.precedent)}
+        >
           "Follow"
         </button>
       }
@@ -78,7 +83,7 @@ view Citation(dispute: Dispute, position: Size) {
         </button>
       }
       if answer is some(:overturned) {
-        <button class="small" on.click={desk.let_stand(position)}>"Let {number} stand"</button>
+        <button class="small" on.click={drafts.let_stand(position)}>"Let {number} stand"</button>
       }
     </div>
     if @is_overturning {

@@ -4,6 +4,7 @@ import ../art/people { Mood }
 import ../art/scene { Scene }
 import ../desk
 import ../disputes { Dispute }
+import ../drafts
 import ../facts { Fact }
 import ../precedent { Comparison }
 import ../remarks
@@ -18,7 +19,7 @@ pub view DifferenceDialog(dispute: Dispute, cited: Ruling, on.close) {
     comparison = cited.precedent.compare(dispute.facts, fact)
     @last_try = comparison
     if comparison.is_real {
-      desk.distinguish(cited.precedent, fact)
+      drafts.distinguish(cited.precedent, fact)
       on.close()
     }
   }

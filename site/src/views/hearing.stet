@@ -4,6 +4,7 @@ import ../art/scene { Scene }
 import ../challenges { Challenge }
 import ../desk
 import ../disputes { Dispute }
+import ../drafts
 import ../facts { Verdict }
 import ../rulings { Ruling, hearings }
 import ../wording
@@ -18,7 +19,12 @@ pub view Hearing(index: Size) {
   <article class="hearing">
     <div class="report">
       <div class="framed">
-        <Scene key={@replays} dispute={dispute} verdict={desk.draft?.verdict} is_rolling={true}/>
+        <Scene
+          key={@replays}
+          dispute={dispute}
+          verdict={drafts.on_show?.verdict}
+          is_rolling={true}
+        />
         <button class="replay small" on.click={@replays += 1}>"Bowl it again"</button>
       </div>
       <div class="story">
@@ -38,7 +44,7 @@ pub view Hearing(index: Size) {
     <div class="sides">
       for side in Verdict.all { <Side dispute={dispute} side={side}/> }
     </div>
-    if desk.draft is some(draft) { <Minute index={index} draft={draft}/> }
+    if drafts.on_show is some(draft) { <Minute index={index} draft={draft}/> }
   </article>
 }
 

@@ -2,12 +2,14 @@
 import widgets/dialog { Dialog }
 import ../art/people { Mood, Portrait }
 import ../desk
+import ../drafts
 import ../honours { winner }
+import ../precedent { Precedent }
 import ../wording
 
 pub view OverturnDialog(position: Size, on.close) {
-  fn accept() {
-    desk.overturn(position)
+  fn accept(cited: Precedent) {
+    drafts.overturn(cited, position)
     on.close()
   }
 
@@ -36,7 +38,7 @@ pub view OverturnDialog(position: Size, on.close) {
     }
     <footer>
       <button on.click={on.close()}>"Never mind"</button>
-      <button class="danger" on.click={accept()}>"Overturn it"</button>
+      <button class="danger" on.click={accept(ruling.precedent)}>"Overturn it"</button>
     </footer>
   </Dialog>
 }

@@ -3,6 +3,7 @@ import ../art/people { Portrait }
 import ../art/scene { mood_of }
 import ../desk
 import ../disputes { Dispute }
+import ../drafts
 import ../facts { Fact, Verdict }
 import ../remarks
 import ../wording
@@ -11,23 +12,23 @@ import ./fact_label { FactLabel }
 
 pub view Side(dispute: Dispute, side: Verdict) {
   fn choose() {
-    desk.choose(side)
+    drafts.choose(side)
 
     // The draft comes up at the bottom of the window, where it could cover the facts to mark.
     Window.scroll_into_view("marks")
   }
 
   member = dispute.member_for(side)
-  is_chosen = desk.draft?.verdict == side
+  is_chosen = drafts.on_show?.verdict == side
 
   <section class="party sheet for-{side.name}" class.chosen={is_chosen} aria-label={member.title}>
     <header>
-      <Portrait member={member} mood={mood_of(side, desk.draft?.verdict)}/>
+      <Portrait member={member} mood={mood_of(side, drafts.on_show?.verdict)}/>
       <div><h3>{member.title}</h3><small>{member.known_as}</small></div>
       <button class="verdict" aria-pressed={is_chosen} on.click={choose()}>{side.wording}</button>
     </header>
     <p class="speech">"“{speech(dispute, side)}”"</p>
-    if desk.draft is some(draft) and is_chosen {
+    if drafts.on_show is some(draft) and is_chosen {
       <Marks facts={dispute.facts_for(side)} marked={draft.deciding}/>
     } else {
       <ul class="facts">
@@ -63,7 +64,7 @@ view Marks(facts: List<Fact>, marked: List<Fact>) {
     <legend>"Which facts mattered?"</legend>
     for fact in facts {
       <label>
-        <input type="checkbox" checked={marked.has(fact)} on.change={desk.mark(fact, checked)}/>
+        <input type="checkbox" checked={marked.has(fact)} on.change={drafts.mark(fact, checked)}/>
         <FactLabel fact={fact}/>
       </label>
     }
