@@ -154,7 +154,7 @@ MISTAKES = [
     Mistake("printing splits an entry", "views/casebook.css",
             "; break-inside: avoid", "", script("printing")),
     Mistake("printing never starts", "views/casebook.stet",
-            "Window.print()", "desk.go_to_top()", script("printing")),
+            "Window.print()", 'Window.scroll_to("top")', script("printing")),
     Mistake("printing shows a button", "views/casebook.css",
             "button { display: none }", "", test("views/casebook")),
     Mistake("printing cuts the chart off", "art/knitting.css",

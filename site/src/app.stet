@@ -1,6 +1,8 @@
 import widgets/dialog
 import widgets/tabs
-import ./desk { Hindrance, Refusal }
+import ./desk
+import ./refusals { refuse }
+import ./scrolling { go_to_top }
 import ./views/announcement { Announcement }
 import ./views/cabinet { Cabinet }
 import ./views/casebook { Casebook }
@@ -27,7 +29,7 @@ var room = Room.committee
 
 fn enter(next: Room) {
   @room = next
-  desk.go_to_top()
+  go_to_top()
 }
 
 fn look_up(position: Size) {
@@ -42,7 +44,7 @@ action offer_to_take_back() {
   seen = copy desk.season
   position = desk.rulings.size - 1
   if not seen.can_take_back() {
-    desk.refuse(:take_back(position, :season_opened))
+    refuse(:take_back(position), :season_opened)
     return
   }
 
@@ -54,18 +56,6 @@ action offer_to_take_back() {
     is_destructive: true,
   ) {
     if desk.take_back(seen) { enter(:committee) }
-  }
-}
-
-table excuse(why: Hindrance) -> Str {
-  :changed_elsewhere => "The game has changed in another tab since you were asked."
-  :season_opened     => "A new season has opened since it was signed, and its disputes are fixed."
-}
-
-fn explain(refusal: Refusal) -> Text {
-  match refusal {
-    :take_back(position, why) => "{wording.number(position)} couldn’t be taken back. {excuse(why)}"
-    :pulp => "Nothing was pulped. {excuse(:changed_elsewhere)}"
   }
 }
 
@@ -119,8 +109,8 @@ view Page() {
           "Your saved season couldn’t be read, and has been set aside."
         </p>
       }
-      if desk.refusal is some(refusal) {
-        <p class="aside notice" role="alert">{explain(refusal)}</p>
+      if refusals.latest is some(refusal) {
+        <p class="aside notice" role="alert">{refusal.explanation()}</p>
       }
       <tabs.Panel id="rooms">
         match @room {

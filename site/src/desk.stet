@@ -2,7 +2,9 @@
 import storage
 import ./drafts
 import ./game { Game }
+import ./refusals { refuse }
 import ./saves
+import ./scrolling { go_to_top }
 import ./season { Season }
 import ./stories { tell }
 
@@ -22,15 +24,10 @@ pub live disputes = tell(@season.cases)
 // Whether the latest ruling is being read out, in place of the next dispute.
 pub var is_announcing = false
 
-pub type Hindrance = changed_elsewhere | season_opened
-pub type Refusal = take_back(position: Size, why: Hindrance) | pulp
-
-// What the Secretary has just tried to do, and couldn't.
-pub var refusal: Refusal? = none
-
 fn clear() {
   drafts.reset(none)
-  (@is_announcing, @refusal) = (false, none)
+  refusals.forget()
+  @is_announcing = false
 }
 
 // Follows whatever another tab has saved. A draft belongs to one dispute, so it goes if the season
@@ -83,10 +80,10 @@ pub fn take_back(seen: Season) -> Bool {
 
   // It goes by the game in question, and a refusal is never silent.
   claim before keep(_) { is_still(seen) returned true }
-  claim if succeeds { result == (@refusal is none) }
+  claim if succeeds { result == (refusals.latest is none) }
 
   if not is_still(seen) {
-    refuse(:take_back(seen.book.rulings.size - 1, :changed_elsewhere))
+    refuse(:take_back(seen.book.rulings.size - 1), :changed_elsewhere)
     return false
   }
 
@@ -96,11 +93,6 @@ pub fn take_back(seen: Season) -> Bool {
   clear()
   drafts.reset(decision)
   true
-}
-
-pub fn refuse(take refused: Refusal) {
-  go_to_top()
-  @refusal = refused
 }
 
 pub fn stand_again() {
@@ -124,19 +116,14 @@ pub fn move_on() {
 pub fn start_again(seen: Season) -> Bool {
   // It goes by the game in question, and a refusal is never silent.
   claim before keep(_) { is_still(seen) returned true }
-  claim if succeeds { result == (@refusal is none) }
+  claim if succeeds { result == (refusals.latest is none) }
 
   if not is_still(seen) {
-    refuse(:pulp)
+    refuse(:pulp, :changed_elsewhere)
     return false
   }
 
   keep(Season())
   clear()
   true
-}
-
-pub fn go_to_top() {
-  Window.focus("business")
-  Window.scroll_to("top")
 }
