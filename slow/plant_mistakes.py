@@ -80,7 +80,7 @@ MISTAKES = [
 
     # Mistakes in showing a later season.
     Mistake("a stale offer is taken up", "desk.stet",
-            "if is_still(next) and next.bar()", "_ = is_still(next)\n  next = @game.season\n  if next.bar()", test("views/meeting")),
+            "if @season.bar()", "follow_other_tabs()\n  if @season.bar()", test("views/meeting")),
     Mistake("the reputation goes by the whole book", "views/meeting.stet",
             "earned(signed)", "earned(desk.rulings)", test("views/meeting")),
     Mistake("a story has the wrong fact", "yarns/yarn.stet",
@@ -100,8 +100,7 @@ MISTAKES = [
     Mistake("two distinctions earn no asterisk", "honours.stet",
             "not ruling.distinguished.is_empty()", "ruling.distinguished.size == 1", test("drawn_seasons")),
     Mistake("a stale draft is signed", "desk.stet",
-            "was_entered = is_still(next)", "was_entered = is_still(next) or @rulings.size > next.book.rulings.size",
-            test("drafts") + " --only unheard"),
+            "is_done = change(", "follow_other_tabs()\n  is_done = change(", test("drafts") + " --only unheard"),
 
     # Mistakes in drafting.
     Mistake("letting one ruling stand spares those before it", "drafts.stet",
@@ -136,9 +135,9 @@ MISTAKES = [
     Mistake("another tab's next save takes away the word about dropped changes", "game.stet",
             "if not @is_saved() { @has_dropped = true }", "@has_dropped = not @is_saved()", test("drawn_tabs")),
     Mistake("a change is saved without looking for another tab's", "desk.stet",
-            "  catch_up()\n  @game.season", "  @game.season", test("drawn_tabs")),
+            "  follow_other_tabs()\n  if not is_on_show", "  if not is_on_show", test("drawn_tabs")),
     Mistake("pulping goes by the game as it is after the question", "app.stet",
-            "desk.start_again(seen)", "desk.start_again(desk.season)", test("drawn_tabs")),
+            "desk.pulp(seen)", "desk.pulp(desk.season)", test("drawn_tabs")),
 
     # Mistakes in the animation, the chart and printing.
     Mistake("the bowl rolls from half way", "art/scene.css",

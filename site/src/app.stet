@@ -12,12 +12,12 @@ import ./wording
 
 // Neither a season nor a ruling is thrown away without asking, and nothing else writes over them
 // but signing and standing again.
-claim before desk.start_again(_) { dialog.confirm returned true }
+claim before desk.pulp(_) { dialog.confirm returned true }
 claim before desk.take_back(_) { dialog.confirm returned true }
-claim never uses Storage.set except [desk.sign, desk.take_back, desk.stand_again, desk.start_again]
+claim never uses Storage.set except [desk.sign, desk.take_back, desk.stand_again, desk.pulp]
 
 // No change goes ahead until the game has been found to be the one that the Secretary saw.
-claim before desk.keep(_) { desk.is_still returned true }
+claim before desk.show_and_save(_) { desk.is_on_show returned true }
 
 table Room  | label: Str {
   committee | "Committee room"
@@ -70,7 +70,7 @@ action offer_to_pulp() {
     accept: "Pulp it",
     is_destructive: true,
   ) {
-    if desk.start_again(seen) { enter(:committee) }
+    if desk.pulp(seen) { enter(:committee) }
   }
 }
 

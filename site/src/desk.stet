@@ -1,5 +1,6 @@
 // The Secretary's desk: the game on show, and the four changes that can be made to it.
 import storage
+import ./argument { Decision }
 import ./drafts
 import ./game { Game }
 import ./refusals { refuse }
@@ -10,10 +11,10 @@ import ./stories { tell }
 
 // The first release saved the season here, and it's only read. This slot is also what has Stet
 // check that old seasons still load.
-live first_release = storage.slot("season", Season(), on.outside_change: catch_up())
+live first_release = storage.slot("season", Season(), on.outside_change: follow_other_tabs())
 live inherited = if @first_release.is_unreadable { none } else { some(@first_release.value) }
 
-live other_tabs = storage.watch(saves.key, on.outside_change: catch_up())
+live other_tabs = storage.watch(saves.key, on.outside_change: follow_other_tabs())
 
 pub var game = Game(saves.open(saves.read(), @inherited))
 
@@ -24,32 +25,47 @@ pub live disputes = tell(@season.cases)
 // Whether the latest ruling is being read out, in place of the next dispute.
 pub var is_announcing = false
 
+// The drafts, a refusal and an announcement all belong to one moment of the game.
 fn clear() {
   drafts.reset(none)
   refusals.forget()
   @is_announcing = false
 }
 
-// Follows whatever another tab has saved. A draft belongs to one dispute, so it goes if the season
-// has moved on.
-fn catch_up() {
+pub fn move_on() {
+  go_to_top()
+  clear()
+}
+
+fn follow_other_tabs() {
   text = saves.read()
   if text is not none and text == @game.save.text { return }
   if @game.follow(saves.open(text, @inherited)) { clear() }
 }
 
-// Another tab may have changed the game a moment ago, and this one not have heard yet.
-pub fn is_still(seen: Season) -> Bool {
+// This and `show_and_save` are public only for the claims in app.stet.
+pub fn is_on_show(seen: Season) -> Bool {
   claim if succeeds { result == (@game.season == seen) }
 
-  catch_up()
   @game.season == seen
 }
 
-// Shows the season, and saves it if the browser allows.
-pub fn keep(take next: Season) {
+// Play goes on if the browser refuses the save.
+pub fn show_and_save(take next: Season) {
   written = saves.write(@game.save, next)
   @game.change(next, written)
+}
+
+// Every change is made here, to the season that the Secretary has `seen`. It returns false, and
+// makes none, if another tab has changed the game since. This one may not have heard of that yet.
+fn change<E>(take seen: Season, step: fn(edit Season) fails E) -> Bool {
+  follow_other_tabs()
+  if not is_on_show(seen) { return false }
+  var next = seen
+  step(edit next)
+  show_and_save(next)
+  clear()
+  true
 }
 
 pub fn sign() {
@@ -59,16 +75,15 @@ pub fn sign() {
   }
 
   decision = drafts.on_show else return
-  var next = @season
-  was_entered = is_still(next)
-  if was_entered {
-    next.decide(decision)
-    keep(next)
-  }
+  is_done = change(@season, it => it.decide(decision))
+  move_on()
+  @is_announcing = is_done
+}
 
-  go_to_top()
-  clear()
-  @is_announcing = was_entered
+pub fn stand_again() {
+  // A first press may have taken up the offer already.
+  if @season.bar() is none { _ = change(@season, it => it.stand_again()) }
+  move_on()
 }
 
 // `seen` is the season as it was when the Secretary was asked. Returns false if it has changed.
@@ -79,51 +94,29 @@ pub fn take_back(seen: Season) -> Bool {
   }
 
   // It goes by the game in question, and a refusal is never silent.
-  claim before keep(_) { is_still(seen) returned true }
+  claim before show_and_save(_) { is_on_show(seen) returned true }
   claim if succeeds { result == (refusals.latest is none) }
 
-  if not is_still(seen) {
+  var returned: Decision? = none
+  if not change(seen, it => returned = it.take_back()) {
     refuse(:take_back(seen.book.rulings.size - 1), :changed_elsewhere)
     return false
   }
 
-  var earlier = seen
-  decision = earlier.take_back()
-  keep(earlier)
-  clear()
-  drafts.reset(decision)
+  drafts.reset(returned)
   true
 }
 
-pub fn stand_again() {
-  var next = @season
-
-  // The offer may have been taken up already, by a first press or in another tab.
-  if is_still(next) and next.bar() is none {
-    next.stand_again()
-    keep(next)
-  }
-
-  move_on()
-}
-
-pub fn move_on() {
-  clear()
-  go_to_top()
-}
-
 // `seen` is the season as it was when the Secretary was asked. Returns false if it has changed.
-pub fn start_again(seen: Season) -> Bool {
+pub fn pulp(seen: Season) -> Bool {
   // It goes by the game in question, and a refusal is never silent.
-  claim before keep(_) { is_still(seen) returned true }
+  claim before show_and_save(_) { is_on_show(seen) returned true }
   claim if succeeds { result == (refusals.latest is none) }
 
-  if not is_still(seen) {
+  if not change(seen, it => it = Season()) {
     refuse(:pulp, :changed_elsewhere)
     return false
   }
 
-  keep(Season())
-  clear()
   true
 }
