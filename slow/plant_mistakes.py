@@ -44,7 +44,7 @@ MISTAKES = [
     Mistake("the loser looks pleased", "art/scene.stet",
             "given == side", "given != side", test("views/overturn")),
     Mistake("a new winner is said to keep the prize", "views/announcement.stet",
-            "earlier_names.last()?.member == winner", "earlier_names.size > 0", test("views/overturn")),
+            "previous.map(it => desk.annals.winner(it)) == winner", "previous is not none", test("views/overturn")),
     Mistake("a rehearing names the first holder", "views/hearing.stet",
             "index).last()", "index).first()", test("views/overturn")),
 

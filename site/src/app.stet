@@ -50,7 +50,7 @@ action offer_to_take_back() {
 
   holding = wording.holding(desk.rulings[position].precedent)
   if await dialog.confirm(
-    "Take back {wording.name(desk.disputes, desk.rulings, position)}?",
+    "Take back {desk.annals.name(position)}?",
     detail: "“{holding}” It will go from the casebook, and come back as a draft in place of any other.",
     accept: "Take it back",
     is_destructive: true,

@@ -1,5 +1,6 @@
 // The Secretary's desk: the game on show, and the four changes that can be made to it.
 import storage
+import ./annals { Annals }
 import ./argument { Decision }
 import ./drafts
 import ./game { Game }
@@ -21,6 +22,7 @@ pub var game = Game(saves.open(saves.read(), @inherited))
 pub live season = @game.season
 pub live rulings = @season.book.rulings
 pub live disputes = tell(@season.cases)
+pub live annals = Annals { disputes: @disputes, rulings: @rulings }
 
 // Whether the latest ruling is being read out, in place of the next dispute.
 pub var is_announcing = false

@@ -1,22 +1,14 @@
 // Who holds what, and what the engraver has been put through.
-import ./disputes { Dispute }
+import ./annals { Annals }
 import ./members { Member }
 import ./rulings { Ruling }
-
-pub fn winner(disputes: [Dispute], ruling: Ruling) -> Member {
-  disputes[ruling.dispute].member_for(ruling.precedent.verdict)
-}
-
-pub fn loser(disputes: [Dispute], ruling: Ruling) -> Member {
-  disputes[ruling.dispute].member_for(ruling.precedent.verdict.opposite())
-}
 
 pub data Engraving { member: Member, is_struck: Bool, has_asterisk: Bool }
 
 // Nothing comes off brass, so a plate keeps every name that was ever put on it.
-pub fn plate(disputes: [Dispute], rulings: [Ruling], dispute: Size) -> List<Engraving> {
-  rulings.filter(ruling => ruling.dispute == dispute).map(ruling => Engraving {
-    member: winner(disputes, ruling),
+pub fn plate(annals: Annals, dispute: Size) -> List<Engraving> {
+  annals.rulings.filter(ruling => ruling.dispute == dispute).map(ruling => Engraving {
+    member: annals.winner(ruling),
     is_struck: not ruling.is_in_force,
     has_asterisk: not ruling.distinguished.is_empty(),
   })
@@ -24,9 +16,9 @@ pub fn plate(disputes: [Dispute], rulings: [Ruling], dispute: Size) -> List<Engr
 
 pub fn names_struck(rulings: [Ruling]) -> Int { rulings.count(ruling => not ruling.is_in_force) }
 
-pub fn prizes(disputes: [Dispute], rulings: [Ruling], member: Member) -> List<Text> {
-  won = rulings.filter(ruling => ruling.is_in_force and winner(disputes, ruling) == member)
-  won.sorted_by(ruling => ruling.dispute).map(ruling => disputes[ruling.dispute].prize)
+pub fn prizes(annals: Annals, member: Member) -> List<Text> {
+  won = annals.rulings.filter(ruling => ruling.is_in_force and annals.winner(ruling) == member)
+  won.sorted_by(ruling => ruling.dispute).map(ruling => annals.disputes[ruling.dispute].prize)
 }
 
 // By custom, whatever helped a bowl to count is soldered on to the trophy.

@@ -1,7 +1,7 @@
 // The rulings as a row of bowls, with a thread from each to the earlier ones that it dealt with.
 // On paper it's split into short rows, and a thread between two of them has a tag at each end.
 import widgets/list_keys
-import ../disputes { Dispute }
+import ../annals { Annals }
 import ../rulings { Ruling }
 import ../wording
 
@@ -83,18 +83,18 @@ fn printed_row(all: [Thread], first: Size) -> Row {
 }
 
 // Each dispute with no result has an empty place after the rulings.
-fn places(disputes: [Dispute], rulings: [Ruling]) -> Size {
-  rulings.size + disputes.size - rulings.count(ruling => ruling.is_in_force)
+fn places(annals: Annals) -> Size {
+  annals.rulings.size + annals.disputes.size - annals.rulings.count(ruling => ruling.is_in_force)
 }
 
 // This is the scale of a chart that has to scroll, since it's shrunk no further than that.
 fn in_pixels(units: Int) -> Int { units * 3 / 4 }
 
-pub view Knitting(disputes: List<Dispute>, rulings: List<Ruling>, on.look_up: Size) {
+pub view Knitting(annals: Annals, on.look_up: Size) {
   var last_chosen: Size? = none
 
   // Another tab may have left a shorter book.
-  live chosen = if @last_chosen is some(at) and at < rulings.size { some(at) } else { none }
+  live chosen = if @last_chosen is some(at) and at < annals.rulings.size { some(at) } else { none }
 
   // That ruling's number may be used again, for one that wasn't chosen.
   task forget_choice {
@@ -107,11 +107,11 @@ pub view Knitting(disputes: List<Dispute>, rulings: List<Ruling>, on.look_up: Si
   task show_latest {
     middle = min(Window.size().0, widest_frame) / 2
     await next_draw()
-    Window.scroll("chart", max(in_pixels(x_of(rulings.size - 1)) - middle, 0), 0)
+    Window.scroll("chart", max(in_pixels(x_of(annals.rulings.size - 1)) - middle, 0), 0)
   }
 
-  all = threads(rulings)
-  length = places(disputes, rulings)
+  all = threads(annals.rulings)
+  length = places(annals)
 
   <figure class="knitting sheet">
     <figcaption>
@@ -123,20 +123,20 @@ pub view Knitting(disputes: List<Dispute>, rulings: List<Ruling>, on.look_up: Si
     <div id="chart" class="scroller">
       <div style.min-width="{in_pixels(length * spacing)}px">
         <Drawing row={Row { first: 0, length, threads: all }} chosen={@chosen}>
-          for position in 0..rulings.size {
+          for position in 0..annals.rulings.size {
             <Choice
               position={position}
-              count={rulings.size}
-              name={wording.name(disputes, rulings, position)}
+              count={annals.rulings.size}
+              name={annals.name(position)}
               chosen={@chosen}
               is_faded={is_faded(all, @chosen, position)}
               on.choose={@last_chosen = if @chosen == position { none } else { some(position) }}
             >
-              <Knot position={position} disputes={disputes} rulings={rulings}/>
+              <Knot position={position} annals={annals}/>
             </Choice>
           }
-          for position in rulings.size..length {
-            <Knot position={position} disputes={disputes} rulings={rulings}/>
+          for position in annals.rulings.size..length {
+            <Knot position={position} annals={annals}/>
           }
         </Drawing>
       </div>
@@ -144,14 +144,14 @@ pub view Knitting(disputes: List<Dispute>, rulings: List<Ruling>, on.look_up: Si
     <p class="offer" aria-live="polite">
       if @chosen is some(position) {
         <button class="small" on.click={on.look_up(position)}>
-          "Go to {wording.name(disputes, rulings, position)} in the casebook"
+          "Go to {annals.name(position)} in the casebook"
         </button>
       } else {
         <small>"Choose a knot to pick out its threads."</small>
       }
     </p>
     for first in 0..length by printed_row_length {
-      <PrintedRow disputes={disputes} rulings={rulings} row={printed_row(all, first)}/>
+      <PrintedRow annals={annals} row={printed_row(all, first)}/>
     }
   </figure>
 }
@@ -198,11 +198,11 @@ view Choice(
   </g>
 }
 
-view PrintedRow(disputes: List<Dispute>, rulings: List<Ruling>, row: Row) {
+view PrintedRow(annals: Annals, row: Row) {
   <div class="printed-row">
     <Drawing row={row}>
-      for position in row.first..min(row.first + row.length, places(disputes, rulings)) {
-        <Knot position={position} disputes={disputes} rulings={rulings}/>
+      for position in row.first..min(row.first + row.length, places(annals)) {
+        <Knot position={position} annals={annals}/>
       }
     </Drawing>
 
@@ -250,8 +250,8 @@ view Drawing(row: Row, children: view(), chosen: Size? = none) {
   </svg>
 }
 
-view Knot(position: Size, disputes: List<Dispute>, rulings: List<Ruling>) {
-  if rulings.get(position) is some(ruling) {
+view Knot(position: Size, annals: Annals) {
+  if annals.rulings.get(position) is some(ruling) {
     <g
       class="knot for-{ruling.precedent.verdict.name}"
       class.cut={not ruling.is_in_force}
@@ -259,7 +259,7 @@ view Knot(position: Size, disputes: List<Dispute>, rulings: List<Ruling>) {
     >
       <circle r="17"/>
       <text class="numeral" y="6">"{position + 1}"</text>
-      <text class="name" y="35">{disputes[ruling.dispute].title.replace("The ", "")}</text>
+      <text class="name" y="35">{annals.title(position).replace("The ", "")}</text>
     </g>
   } else {
     <circle class="to-come" cx={x_of(position)} r="16"/>

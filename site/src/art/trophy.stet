@@ -1,5 +1,6 @@
 // The club's one trophy, on a plinth with a brass plate for each dispute's prize. The plinth isn't
 // part of the drawing, so that on a phone its plates wrap, and don't shrink.
+import ../annals { Annals }
 import ../disputes { Dispute }
 import ../honours { Engraving }
 import ../rulings { Ruling }
@@ -21,33 +22,35 @@ fn tiers(disputes: [Dispute]) -> List<Tier> {
   found
 }
 
-pub view Trophy(disputes: List<Dispute>, rulings: List<Ruling>) {
+pub view Trophy(annals: Annals) {
   <div class="trophy">
     <svg class="cup inked" viewBox="-205 -345 410 345" role="img" aria-label="The Quibbling Cup">
-      <Cup names_struck={honours.names_struck(rulings)}/>
-      for dispute in honours.ornaments(rulings) {
-        if disputes[dispute].origin is :incident(incident) { <Ornament incident={incident}/> }
+      <Cup names_struck={honours.names_struck(annals.rulings)}/>
+      for dispute in honours.ornaments(annals.rulings) {
+        if annals.disputes[dispute].origin is :incident(incident) {
+          <Ornament incident={incident}/>
+        }
       }
     </svg>
-    for tier in tiers(disputes) key tier.first {
-      <Plinth tier={tier} disputes={disputes} rulings={rulings}/>
+    for tier in tiers(annals.disputes) key tier.first {
+      <Plinth tier={tier} annals={annals}/>
     }
   </div>
 }
 
-view Plinth(tier: Tier, disputes: List<Dispute>, rulings: List<Ruling>) {
+view Plinth(tier: Tier, annals: Annals) {
   <div class="tier" class.added={tier.season > 1}>
     if tier.season > 1 {
       <div class="ledge">
         <p>"The {wording.season(tier.season)}"</p>
-        for dispute in honours.ornaments(rulings).filter(it => tier.first <= it < tier.end) {
-          <Keepsake dispute={disputes[dispute]}/>
+        for dispute in honours.ornaments(annals.rulings).filter(it => tier.first <= it < tier.end) {
+          <Keepsake dispute={annals.disputes[dispute]}/>
         }
       </div>
     }
     for dispute in tier.first..tier.end {
       <div class="plate" data-dispute={dispute}>
-        <Plate prize={disputes[dispute].prize} names={honours.plate(disputes, rulings, dispute)}/>
+        <Plate prize={annals.disputes[dispute].prize} names={honours.plate(annals, dispute)}/>
       </div>
     }
   </div>

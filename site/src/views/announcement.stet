@@ -3,7 +3,6 @@ import icons { Icon }
 import ../art/knitting { Knitting }
 import ../art/people { Mood }
 import ../desk
-import ../honours
 import ../remarks
 import ../wording
 import ./parts { Remark, StampedScene }
@@ -11,10 +10,10 @@ import ./parts { Remark, StampedScene }
 pub view Announcement(position: Size, on.look_up: Size) {
   ruling = desk.rulings.get(position) else return
   dispute = desk.disputes[ruling.dispute]
-  winner = honours.winner(desk.disputes, ruling)
-  loser = honours.loser(desk.disputes, ruling)
-  earlier_names = honours.plate(desk.disputes, desk.rulings[..position], ruling.dispute)
-  verb = if earlier_names.last()?.member == winner { "keeps" } else { "takes" }
+  winner = desk.annals.winner(ruling)
+  loser = desk.annals.loser(ruling)
+  previous = copy desk.rulings[..position].last_where(it => it.dispute == ruling.dispute)
+  verb = if previous.map(it => desk.annals.winner(it)) == winner { "keeps" } else { "takes" }
 
   <article class="report announcement">
     <StampedScene dispute={dispute} verdict={ruling.precedent.verdict}/>
@@ -22,7 +21,7 @@ pub view Announcement(position: Size, on.look_up: Size) {
       <p class="kicker">"Ruling {wording.number(position)} · {dispute.title}"</p>
       <h2>"{winner.title} {verb} the {dispute.prize}"</h2>
       <p class="holding">{wording.holding(ruling.precedent)}</p>
-      for line in wording.treatment(desk.disputes, desk.rulings, ruling) {
+      for line in desk.annals.treatment(ruling) {
         <p class="treatment">{line}</p>
       }
       <Remark
@@ -39,6 +38,6 @@ pub view Announcement(position: Size, on.look_up: Size) {
         "Next business"<Icon name={icons.arrow_right}/>
       </button>
     </div>
-    <Knitting disputes={desk.disputes} rulings={desk.rulings} on.look_up={on.look_up(value)}/>
+    <Knitting annals={desk.annals} on.look_up={on.look_up(value)}/>
   </article>
 }

@@ -10,7 +10,7 @@ pub view Cabinet() {
   struck = honours.names_struck(desk.rulings)
 
   <article class="report">
-    <div class="cabinet"><Trophy disputes={desk.disputes} rulings={desk.rulings}/></div>
+    <div class="cabinet"><Trophy annals={desk.annals}/></div>
     <div class="story">
       <h2>"The Quibbling Cup"</h2>
       <p>
@@ -28,10 +28,8 @@ pub view Cabinet() {
 }
 
 view Honours(member: Member) {
-  prizes = honours.prizes(desk.disputes, desk.rulings, member)
-  has_lost = desk.rulings.any(
-    ruling => ruling.is_in_force and honours.loser(desk.disputes, ruling) == member
-  )
+  prizes = honours.prizes(desk.annals, member)
+  has_lost = desk.rulings.any(ruling => ruling.is_in_force and desk.annals.loser(ruling) == member)
   mood = if not prizes.is_empty() {
     Mood.pleased
   } else if has_lost {

@@ -25,7 +25,7 @@ pub view Casebook(on.look_up: Size) {
       }
     </header>
     if not rulings.is_empty() {
-      <Knitting disputes={desk.disputes} rulings={rulings} on.look_up={on.look_up(value)}/>
+      <Knitting annals={desk.annals} on.look_up={on.look_up(value)}/>
     }
     if not rulings.is_empty() {
       for number in 1..=desk.season.number() { <Chapter number={number}/> }
@@ -57,12 +57,12 @@ view Entry(position: Size, ruling: Ruling) {
   <li id="entry-{position}" class="entry sheet" tabindex="-1" class.fallen={not ruling.is_in_force}>
     <div class="picture"><StampedScene dispute={dispute} verdict={ruling.precedent.verdict}/></div>
     <p class="kicker">"{dispute.bowler.title} v {dispute.opponent.title}"</p>
-    <h4>{wording.name(desk.disputes, desk.rulings, position)}</h4>
+    <h4>{desk.annals.name(position)}</h4>
     <small>{dispute.story}</small>
     <p class="held">{wording.holding(ruling.precedent)}</p>
-    for line in wording.treatment(desk.disputes, desk.rulings, ruling) {
+    for line in desk.annals.treatment(ruling) {
       <p class="treatment">{line}</p>
     }
-    <p class="standing">{wording.standing(desk.disputes, desk.rulings, position)}</p>
+    <p class="standing">{desk.annals.standing(position)}</p>
   </li>
 }

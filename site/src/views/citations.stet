@@ -50,7 +50,7 @@ view Citation(dispute: Dispute, position: Size) {
     <div class="framed" aria-hidden="true"><Scene dispute={desk.disputes[cited.dispute]}/></div>
     <div class="words">
       <header>
-        <h4>{wording.name(desk.disputes, desk.rulings, position)}</h4>
+        <h4>{desk.annals.name(position)}</h4>
         <span class="force force-{force.name}">{force.label}</span>
       </header>
       <p>{wording.holding(cited.precedent)}</p>

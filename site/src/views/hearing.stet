@@ -6,7 +6,7 @@ import ../desk
 import ../disputes { Dispute }
 import ../drafts
 import ../facts { Verdict }
-import ../rulings { Ruling, hearings }
+import ../rulings { hearings }
 import ../wording
 import ./minute { Minute }
 import ./side { Side }
@@ -36,7 +36,7 @@ pub view Hearing(index: Size) {
         <p>{dispute.story}</p>
         <p class="question">"The {dispute.prize} hangs on it. Does the bowl count?"</p>
         if not desk.rulings.is_empty() {
-          <p class="position">{state_of_the_law(desk.rulings, dispute)}</p>
+          <p class="position">{state_of_the_law(dispute)}</p>
         }
         <Aside index={index}/>
       </div>
@@ -58,7 +58,7 @@ fn place(index: Size) -> Text {
 
 view Aim(challenge: Challenge) {
   target = desk.rulings.get(challenge.target) else return
-  name = wording.name(desk.disputes, desk.rulings, challenge.target)
+  name = desk.annals.name(challenge.target)
 
   <p class="aim">
     <strong>"{challenge.member.title} brings a {challenge.kind().label}, aimed at {name}. "</strong>
@@ -72,12 +72,13 @@ view Aim(challenge: Challenge) {
   </p>
 }
 
-fn state_of_the_law(rulings: [Ruling], dispute: Dispute) -> Text {
+fn state_of_the_law(dispute: Dispute) -> Text {
+  rulings = desk.rulings
   cited = Verdict.all.flat_map(side => citations(rulings, dispute.facts, side))
   binding = cited.filter(position => rulings[position].precedent.binds(dispute.facts))
   if binding.first() is some(position) {
     member = dispute.member_for(rulings[position].precedent.verdict)
-    return "You are bound by {wording.names(desk.disputes, rulings, binding)} to find for {member.title}, who knows it."
+    return "You are bound by {desk.annals.names(binding)} to find for {member.title}, who knows it."
   }
 
   if cited.is_empty() {
@@ -92,7 +93,7 @@ view Aside(index: Size) {
   if hearings(desk.rulings, index).last() is some(position) {
     <p class="aside">
       <strong>"Back on the table. "</strong>
-      "This was {wording.result(desk.disputes, desk.rulings[position])}. {wording.standing(desk.disputes, desk.rulings, position)}"
+      "This was {desk.annals.result(desk.rulings[position])}. {desk.annals.standing(position)}"
     </p>
   } else if index == 0 {
     <p class="aside">

@@ -14,7 +14,7 @@ pub view GeneralMeeting(on.read, on.look_up: Size) {
   bar = desk.season.bar()
 
   <article class="report">
-    <div class="cabinet"><Trophy disputes={desk.disputes} rulings={desk.rulings}/></div>
+    <div class="cabinet"><Trophy annals={desk.annals}/></div>
     <div class="story">
       <p class="kicker">"The {wording.season(number)} · Annual General Meeting · 9 October"</p>
       <p>
@@ -37,7 +37,7 @@ pub view GeneralMeeting(on.read, on.look_up: Size) {
         <button class.primary={bar is not none} on.click={on.read()}>"Read the casebook"</button>
       </div>
     </div>
-    <Knitting disputes={desk.disputes} rulings={desk.rulings} on.look_up={on.look_up(value)}/>
+    <Knitting annals={desk.annals} on.look_up={on.look_up(value)}/>
   </article>
 }
 
@@ -54,7 +54,7 @@ view LeadingCase(position: Size) {
 
   <div class="aside">
     <p>
-      "{relying.with_noun("later result rests", "later results rest")} on {wording.name(desk.disputes, desk.rulings, position)}, which is to be painted over the bar:"
+      "{relying.with_noun("later result rests", "later results rest")} on {desk.annals.name(position)}, which is to be painted over the bar:"
     </p>
     <p class="speech">"“{wording.holding(ruling.precedent)}”"</p>
   </div>

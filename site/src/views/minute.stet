@@ -4,7 +4,6 @@ import ../argument { Decision }
 import ../book { Objection }
 import ../desk
 import ../reach { Reach, Tally, reach_of }
-import ../rulings { Ruling }
 import ../wording
 
 pub view Minute(index: Size, draft: Decision) {
@@ -23,7 +22,7 @@ pub view Minute(index: Size, draft: Decision) {
       </p>
       <p class="advice">
         if objection is some(problem) {
-          <span>{advice(problem, desk.rulings)}</span>
+          <span>{advice(problem)}</span>
           <button class="link" on.click={go_to(problem)}>"Show me"</button>
         } else if reach_of(desk.season, draft) is some(reach) {
           {describe(reach)}
@@ -42,12 +41,11 @@ fn go_to(objection: Objection) {
   Window.scroll_into_view(id)
 }
 
-fn advice(objection: Objection, rulings: [Ruling]) -> Text {
+fn advice(objection: Objection) -> Text {
   match objection {
     :no_reason => "Mark at least one fact. The fewer you mark, the further the ruling can reach."
     :repeated => "The draft names the same fact or ruling twice."
-    :unanswered(position) =>
-      "You have yet to answer {wording.name(desk.disputes, rulings, position)}."
+    :unanswered(position) => "You have yet to answer {desk.annals.name(position)}."
     :not_cited(position) => "Nobody has cited {wording.number(position)} against you."
   }
 }

@@ -3,9 +3,7 @@ import widgets/dialog { Dialog }
 import ../art/people { Mood, Portrait }
 import ../desk
 import ../drafts
-import ../honours { winner }
 import ../precedent { Precedent }
-import ../wording
 
 pub view OverturnDialog(position: Size, on.close) {
   fn accept(cited: Precedent) {
@@ -18,11 +16,9 @@ pub view OverturnDialog(position: Size, on.close) {
 
   <Dialog aria-label="Overturn a ruling" on.close={on.close()}>
     // The focus would otherwise start on a button, and scroll past the list to get there.
-    <h2 tabindex="-1" autofocus>
-      "Overturn {wording.name(desk.disputes, desk.rulings, position)}?"
-    </h2>
+    <h2 tabindex="-1" autofocus>"Overturn {desk.annals.name(position)}?"</h2>
     <p>
-      "Once you sign, nobody can cite it again, and {wording.result(desk.disputes, ruling)} goes back on the table."
+      "Once you sign, nobody can cite it again, and {desk.annals.result(ruling)} goes back on the table."
     </p>
     if reopened.is_empty() {
       <h3>"No later result relies on it."</h3>
@@ -48,12 +44,10 @@ view Casualty(position: Size, falling: List<Size>) {
   supports = ruling.followed.filter(earlier => falling.has(earlier))
 
   <li>
-    <Portrait member={winner(desk.disputes, ruling)} mood={Mood.cross}/>
+    <Portrait member={desk.annals.winner(ruling)} mood={Mood.cross}/>
     <div>
-      <strong>{wording.result(desk.disputes, ruling)}</strong>
-      <p>
-        "{wording.name(desk.disputes, desk.rulings, position)} followed {wording.names(desk.disputes, desk.rulings, supports)}."
-      </p>
+      <strong>{desk.annals.result(ruling)}</strong>
+      <p>"{desk.annals.name(position)} followed {desk.annals.names(supports)}."</p>
     </div>
   </li>
 }
