@@ -6,6 +6,11 @@ import ./wording { listed, number }
 
 pub data Annals { disputes: List<Dispute>, rulings: List<Ruling> }
 
+// The positions of a season's first dispute, and of the one after its last.
+pub fn Annals.dispute_span(self, season: Size) -> (Size, Size) {
+  (@disputes.count(it => it.season < season), @disputes.count(it => it.season <= season))
+}
+
 pub fn Annals.winner(self, ruling: Ruling) -> Member {
   @disputes[ruling.dispute].member_for(ruling.precedent.verdict)
 }

@@ -1,6 +1,6 @@
 // Gives each later dispute its title, its prize and its words.
 import ./challenges { Case }
-import ./disputes { Dispute, first_disputes }
+import ./disputes { Dispute, Incident, first_disputes }
 import ./members { Member }
 import ./yarns/fifth { fifth_season }
 import ./yarns/fourth { fourth_season }
@@ -12,6 +12,16 @@ const yarns: List<List<Yarn>> = [second_season, third_season, fourth_season, fif
 
 // A member brings one dispute a season at most, so no two disputes share a yarn.
 pub fn yarn_for(season: Size, member: Member) -> Yarn { yarns[season - 2][Int(member)] }
+
+// What a dispute's picture is of.
+pub type Subject = incident(Incident) | yarn(Yarn)
+
+pub fn subject_of(dispute: Dispute) -> Subject {
+  match dispute.origin {
+    :incident(incident) => :incident(incident)
+    :challenge(challenge) => :yarn(yarn_for(dispute.season, challenge.member))
+  }
+}
 
 table date(member: Member) -> Str {
   :pargeter => "1 May"

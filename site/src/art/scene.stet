@@ -2,7 +2,7 @@
 // from its facts, so that the picture can't disagree with them. In a later season, so is the rest.
 import ../disputes { Dispute, Incident }
 import ../facts { Verdict }
-import ../stories { yarn_for }
+import ../stories { Subject, subject_of }
 import ./grounds { Grounds, Notice }
 import ./people { Figure, Mood, Vicar }
 import ./props { Costume, Props }
@@ -44,10 +44,10 @@ table first_call(incident: Incident) -> Str {
   else       => "The lot!"
 }
 
-fn call(dispute: Dispute) -> Text {
-  match dispute.origin {
+fn call(subject: Subject) -> Text {
+  match subject {
     :incident(incident) => first_call(incident)
-    :challenge(challenge) => yarn_for(dispute.season, challenge.member).call
+    :yarn(yarn) => yarn.call
   }
 }
 
@@ -58,6 +58,8 @@ pub fn mood_of(side: Verdict, verdict: Verdict?) -> Mood {
 }
 
 pub view Scene(dispute: Dispute, verdict: Verdict? = none, is_rolling: Bool = false) {
+  subject = subject_of(dispute)
+
   <svg
     class="scene inked"
     class.rolling={is_rolling}
@@ -75,22 +77,17 @@ pub view Scene(dispute: Dispute, verdict: Verdict? = none, is_rolling: Bool = fa
     <circle cx="498" cy="301" r="6" fill="#fff"/>
     <g class="bowl" style.offset-path={route(dispute)}>
       <Bowl/>
-      match dispute.origin {
+      match subject {
         :incident(incident) => <Costume incident={incident}/>
-        :challenge(challenge) => <Trimmings
-          yarn={yarn_for(dispute.season, challenge.member)}
-          facts={dispute.facts}
-        />
+        :yarn(yarn) => <Trimmings yarn={yarn} facts={dispute.facts}/>
       }
     </g>
-    match dispute.origin {
+    match subject {
       :incident(incident) => <Props incident={incident}/>
-      :challenge(challenge) => <Staging
-        yarn={yarn_for(dispute.season, challenge.member)}
-        facts={dispute.facts}
-      />
+      :yarn(yarn) => <Staging yarn={yarn} facts={dispute.facts}/>
     }
     <Players dispute={dispute} verdict={verdict}/>
+    if dispute.facts.has(:announced) { <Call words={call(subject)}/> }
   </svg>
 }
 
@@ -112,8 +109,9 @@ view Players(dispute: Dispute, verdict: Verdict?) {
       <text class="clap" x="-62" y="-72" font-size="13" font-style="italic">"clap!"</text>
     }
   </g>
-  if dispute.facts.has(:announced) {
-    <path d="M18 108h122q8 0 8 8v18q0 8-8 8h-74l-12 56l-4-56h-32q-8 0-8-8v-18q0-8 8-8" fill="#fff"/>
-    <text class="call" x="79" y="130" font-size="13" font-style="italic">{call(dispute)}</text>
-  }
+}
+
+view Call(words: Str) {
+  <path d="M18 108h122q8 0 8 8v18q0 8-8 8h-74l-12 56l-4-56h-32q-8 0-8-8v-18q0-8 8-8" fill="#fff"/>
+  <text class="call" x="79" y="130" font-size="13" font-style="italic">{words}</text>
 }

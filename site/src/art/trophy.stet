@@ -4,7 +4,7 @@ import ../annals { Annals }
 import ../disputes { Dispute }
 import ../honours { Engraving }
 import ../rulings { Ruling }
-import ../stories { yarn_for }
+import ../stories { subject_of }
 import ../wording
 import ./cup { Cup, Ornament }
 import ./obstacles { Obstruction }
@@ -12,11 +12,11 @@ import ./obstacles { Obstruction }
 data Tier { season: Size, first: Size, end: Size }
 
 // The first season has three tiers, and each later one adds another underneath.
-fn tiers(disputes: [Dispute]) -> List<Tier> {
+fn tiers(annals: Annals) -> List<Tier> {
   var found = [(0, 3), (3, 7), (7, 12)].map(((first, end)) => Tier { season: 1, first, end })
-  for season in 2..=disputes[disputes.size - 1].season {
-    first = disputes.count(it => it.season < season)
-    found.push(Tier { season, first, end: first + disputes.count(it => it.season == season) })
+  for season in 2..=annals.disputes[annals.disputes.size - 1].season {
+    (first, end) = annals.dispute_span(season)
+    found.push(Tier { season, first, end })
   }
 
   found
@@ -32,7 +32,7 @@ pub view Trophy(annals: Annals) {
         }
       }
     </svg>
-    for tier in tiers(annals.disputes) key tier.first {
+    for tier in tiers(annals) key tier.first {
       <Plinth tier={tier} annals={annals}/>
     }
   </div>
@@ -58,8 +58,7 @@ view Plinth(tier: Tier, annals: Annals) {
 
 // The cup is full, so a later season's ornaments go on its own tier.
 view Keepsake(dispute: Dispute) {
-  :challenge(challenge) = dispute.origin else return
-  yarn = yarn_for(dispute.season, challenge.member)
+  :yarn(yarn) = subject_of(dispute) else return
 
   <svg class="ornament inked" viewBox="-84 -132 168 138" role="img" aria-label={yarn.title}>
     <Obstruction obstacle={yarn.obstacle}/>

@@ -37,13 +37,13 @@ pub view DifferenceDialog(dispute: Dispute, cited: Ruling, on.close) {
       }
     </p>
     <div class="cases">
-      <Case
+      <Exhibit
         when="Then"
         dispute={desk.disputes[cited.dispute]}
         deciding={cited.precedent.deciding}
         on.point={point_at(value)}
       />
-      <Case when="Now" dispute={dispute} deciding={[]} on.point={point_at(value)}/>
+      <Exhibit when="Now" dispute={dispute} deciding={[]} on.point={point_at(value)}/>
     </div>
     <div class="reply">
       <div role="status">
@@ -58,7 +58,7 @@ pub view DifferenceDialog(dispute: Dispute, cited: Ruling, on.close) {
   </Dialog>
 }
 
-view Case(when: Str, dispute: Dispute, deciding: List<Fact>, on.point: Fact) {
+view Exhibit(when: Str, dispute: Dispute, deciding: List<Fact>, on.point: Fact) {
   <div class="case">
     <h3>"{when}: {dispute.title}"</h3>
     <div class="framed"><Scene dispute={dispute}/></div>

@@ -52,8 +52,8 @@ pub view Hearing(index: Size) {
 fn place(index: Size) -> Text {
   season = desk.disputes[index].season
   if season < desk.season.number() { return "Rehearing from the {wording.season(season)}" }
-  first = desk.disputes.count(it => it.season < season)
-  "Dispute {index - first + 1} of {desk.disputes.size - first}"
+  (first, end) = desk.annals.dispute_span(season)
+  "Dispute {index - first + 1} of {end - first}"
 }
 
 view Aim(challenge: Challenge) {
