@@ -23,6 +23,7 @@ pub const fifth_season: List<Yarn> = [
     outfit: :boater,
     worn: "the scarecrow’s boater",
     vicar: "had been chatting to it for some time",
+    vicar_enters: :with_the_shot,
     clap: "and asked if it was free for the pairs",
     plea: "It was outstanding in its field.",
     protest: "That man has not paid a subscription.",
@@ -48,6 +49,7 @@ pub const fifth_season: List<Yarn> = [
     outfit: :crown,
     worn: "the May Queen’s crown",
     vicar: "regards the whole thing as pagan",
+    vicar_enters: :before_the_shot,
     clap: "on the off beat",
     plea: "It is a very old custom, as of this afternoon.",
     protest: "Hey nonny no.",
@@ -73,6 +75,7 @@ pub const fifth_season: List<Yarn> = [
     outfit: :scarf,
     worn: "a scarf that smelt of camphor",
     vicar: "suspected an allegory",
+    vicar_enters: :at_the_end,
     clap: "and was told that it wasn’t a pantomime",
     plea: "It has merely been through the changing room.",
     protest: "There is no back to that wardrobe, and no end to this.",
@@ -98,6 +101,7 @@ pub const fifth_season: List<Yarn> = [
     outfit: :moustache,
     worn: "a false moustache",
     vicar: "can see both sides",
+    vicar_enters: :with_the_shot,
     clap: "and then, on reflection, regretted it",
     plea: "On balance, it is in.",
     protest: "On the same balance, it is out.",
@@ -123,6 +127,7 @@ pub const fifth_season: List<Yarn> = [
     outfit: :helmet,
     worn: "a colander as a helmet",
     vicar: "was stuck to the magnet by his bicycle clips",
+    vicar_enters: :before_the_shot,
     clap: "and was stuck like that, by the watch strap",
     plea: "Every bowl has a bias.",
     protest: "It is made of wood. I should like that looked into.",
@@ -148,6 +153,7 @@ pub const fifth_season: List<Yarn> = [
     outfit: :sock,
     worn: "a Christmas sock",
     vicar: "had started on a carol",
+    vicar_enters: :at_the_end,
     clap: "though it may have been to keep warm",
     plea: "Play continues in all weathers.",
     protest: "It was the wrong kind of snow.",

@@ -23,6 +23,7 @@ pub const fourth_season: List<Yarn> = [
     outfit: :wig,
     worn: "a wig that went missing in 1987",
     vicar: "abhors a vacuum",
+    vicar_enters: :with_the_shot,
     clap: "having recognised a lost earring",
     plea: "It beats, as it sweeps, as it wins.",
     protest: "I object to being tidied out of a prize.",
@@ -48,6 +49,7 @@ pub const fourth_season: List<Yarn> = [
     outfit: :boater,
     worn: "a very flat boater",
     vicar: "had been preaching on making the rough places plain",
+    vicar_enters: :before_the_shot,
     clap: "from the top of a tree",
     plea: "The object of the game is to roll, and it has been rolled.",
     protest: "There is a dent in the county.",
@@ -73,6 +75,7 @@ pub const fourth_season: List<Yarn> = [
     outfit: :moustache,
     worn: "the two hands as a moustache",
     vicar: "had been timing a sermon",
+    vicar_enters: :at_the_end,
     clap: "twelve times, slowly",
     plea: "It was all a matter of timing.",
     protest: "It was struck, and not by the player.",
@@ -98,6 +101,7 @@ pub const fourth_season: List<Yarn> = [
     outfit: :wig,
     worn: "a judge’s wig",
     vicar: "was asked to sign as a witness",
+    vicar_enters: :with_the_shot,
     clap: "while reserving the right not to have",
     plea: "It has good title to the spot, going back to 1066.",
     protest: "I should like to see the small print.",
@@ -123,6 +127,7 @@ pub const fourth_season: List<Yarn> = [
     outfit: :helmet,
     worn: "a space helmet",
     vicar: "likes to know what is going up there",
+    vicar_enters: :before_the_shot,
     clap: "and had to be stopped from planting a flag",
     plea: "It is one small roll for a bowl.",
     protest: "This is not supposed to be rocket science.",
@@ -148,6 +153,7 @@ pub const fourth_season: List<Yarn> = [
     outfit: :boater,
     worn: "a boater with a rosette on",
     vicar: "had been measuring up for Harvest Festival",
+    vicar_enters: :at_the_end,
     clap: "being sick of chutney",
     plea: "It is all home grown.",
     protest: "I have been beaten by a vegetable.",

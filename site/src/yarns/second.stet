@@ -23,6 +23,7 @@ pub const second_season: List<Yarn> = [
     outfit: :sock,
     worn: "somebody’s sock",
     vicar: "had come about his surplice",
+    vicar_enters: :with_the_shot,
     clap: "never having seen a bowl so well pressed",
     plea: "There is no rule against a clean shot.",
     protest: "A bowl is meant to be round. That is a plate.",
@@ -48,6 +49,7 @@ pub const second_season: List<Yarn> = [
     outfit: :helmet,
     worn: "a tin helmet",
     vicar: "had just been speaking on peace",
+    vicar_enters: :before_the_shot,
     clap: "though nobody could hear it",
     plea: "The rules say nothing about muzzle velocity.",
     protest: "I came for a game of bowls, and have been shelled.",
@@ -73,6 +75,7 @@ pub const second_season: List<Yarn> = [
     outfit: :crown,
     worn: "a small crown",
     vicar: "was taking a rubbing",
+    vicar_enters: :at_the_end,
     clap: "feeling that it was expected of the peasantry",
     plea: "It has been through one of the oldest families in England.",
     protest: "That is a substitute, and he has been dead since Bosworth.",
@@ -98,6 +101,7 @@ pub const second_season: List<Yarn> = [
     outfit: :moustache,
     worn: "the second cornet’s moustache",
     vicar: "had been beating time",
+    vicar_enters: :with_the_shot,
     clap: "thinking that it was the end of the piece",
     plea: "It was played exactly as written.",
     protest: "It was flat, and it came in a bar early.",
@@ -123,6 +127,7 @@ pub const second_season: List<Yarn> = [
     outfit: :scarf,
     worn: "a long scarf, like any other comet",
     vicar: "takes a professional interest in the heavens",
+    vicar_enters: :before_the_shot,
     clap: "and made a wish",
     plea: "It is nearest the jack from either end of the instrument.",
     protest: "It only looks close.",
@@ -148,6 +153,7 @@ pub const second_season: List<Yarn> = [
     outfit: :bonnet,
     worn: "a bonnet that nobody has claimed",
     vicar: "was waiting for his turn",
+    vicar_enters: :at_the_end,
     clap: "and held up a card marked 9.5",
     plea: "It touched the grass on several occasions.",
     protest: "There are no marks in this game for artistic impression.",

@@ -23,6 +23,7 @@ pub const third_season: List<Yarn> = [
     outfit: :wig,
     worn: "a wig like Mozart’s",
     vicar: "was turning the pages",
+    vicar_enters: :with_the_shot,
     clap: "between movements, which is not done",
     plea: "It hit all the right notes, and then the jack.",
     protest: "This is a bowls match, and not a recital.",
@@ -48,6 +49,7 @@ pub const third_season: List<Yarn> = [
     outfit: :bonnet,
     worn: "a rubber bathing bonnet",
     vicar: "does baptisms himself",
+    vicar_enters: :before_the_shot,
     clap: "and shouted something in Greek",
     plea: "Nobody has ever objected to a bowl for being clean.",
     protest: "It has left a ring round the rink.",
@@ -73,6 +75,7 @@ pub const third_season: List<Yarn> = [
     outfit: :crown,
     worn: "a crown of water lilies",
     vicar: "had been averting his eyes from the statuary",
+    vicar_enters: :at_the_end,
     clap: "and threw in a coin",
     plea: "It is called a water feature, and it featured.",
     protest: "One cannot play against the mains.",
@@ -98,6 +101,7 @@ pub const third_season: List<Yarn> = [
     outfit: :scarf,
     worn: "a scarf meant for somebody’s nephew",
     vicar: "was posting the parish magazine",
+    vicar_enters: :with_the_shot,
     clap: "not having had a parcel in years",
     plea: "It was correctly addressed, and it has arrived.",
     protest: "I asked for a bowl, and have been sent correspondence.",
@@ -123,6 +127,7 @@ pub const third_season: List<Yarn> = [
     outfit: :helmet,
     worn: "a Roman helmet",
     vicar: "has always said that this would happen",
+    vicar_enters: :before_the_shot,
     clap: "from underneath a bench",
     plea: "One must allow for the lie of the land.",
     protest: "The land was not lying there when we started.",
@@ -148,6 +153,7 @@ pub const third_season: List<Yarn> = [
     outfit: :bonnet,
     worn: "a frilly bonnet",
     vicar: "very nearly christened it",
+    vicar_enters: :at_the_end,
     clap: "and asked who was a clever boy",
     plea: "It has its bowler’s eyes.",
     protest: "It is plainly too young to be a member.",

@@ -34,6 +34,9 @@ pub type Beast = spaniel | goose | mole | tortoise | goat | ferret
 pub type Dish = urn | sandwiches | scones | cake | trifle
 pub type Outfit = bonnet | wig | helmet | scarf | crown | sock | moustache | boater
 
+// Where a story brings the Vicar in. It varies, so that the stories don't all read alike.
+pub type Entrance = before_the_shot | with_the_shot | at_the_end
+
 // The fields are in the order that they're told. Where a fact has two, the second is for a dispute
 // that lacks it. `beast`, `dish` and `outfit` are what the picture draws for the words beside them.
 pub data Yarn {
@@ -57,6 +60,7 @@ pub data Yarn {
   outfit: Outfit,
   worn: Text,
   vicar: Text,
+  vicar_enters: Entrance,
   clap: Text,
   plea: Text,
   protest: Text,
@@ -69,11 +73,10 @@ pub fn Yarn.story(self, case: Case) -> Text {
   ending = if case.facts.has(:applause) { " {clap}" } else { "" }
   if not case.facts.has(:vicar) { return "{setting} {shot}. {journey}{ending}" }
 
-  // The Vicar comes in at a different point from one dispute to the next.
-  match Int(@obstacle) % 3 {
-    0 => "{setting} {shot}, in full view of the Vicar, who {@vicar}. {journey}{ending}"
-    1 => "{setting} The Vicar, who {@vicar}, saw what followed. {shot}. {journey}{ending}"
-    else => {
+  match @vicar_enters {
+    :with_the_shot => "{setting} {shot}, in full view of the Vicar, who {@vicar}. {journey}{ending}"
+    :before_the_shot => "{setting} The Vicar, who {@vicar}, saw what followed. {shot}. {journey}{ending}"
+    :at_the_end => {
       joined = if case.facts.has(:applause) { ", and {clap}" } else { "." }
       "{setting} {shot}. {journey} The Vicar, who {@vicar}, saw it all{joined}"
     }
