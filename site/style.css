@@ -38,6 +38,18 @@ small { color: var(--faint-ink) }
 .for-counts { --side: var(--counts); --side-tint: #e4efd9 }
 .for-dead { --side: var(--dead); --side-tint: #f8e3d9 }
 
+/* The chart's three kinds of thread, which its key and its printed tags share. */
+.strand-followed { color: #35608f; stroke-width: 2 }
+.strand-distinguished { color: var(--faint-ink); stroke-width: 1.3; stroke-dasharray: 4 5 }
+.strand-overturned { color: var(--dead); stroke-width: 3.5 }
+
+/* A high-contrast theme's colours may be alike, so the three differ in width or dashes too. */
+@media screen and (forced-colors: active) {
+  .strand-followed { color: LinkText }
+  .strand-distinguished { color: CanvasText; stroke-width: 2 }
+  .strand-overturned { color: CanvasText; stroke-width: 4 }
+}
+
 .sheet { padding: 0.9rem 1.1rem; border: 1px solid var(--line); border-radius: var(--radius); background: var(--sheet) }
 .kicker { color: var(--faint-ink); font-size: 0.78rem; letter-spacing: 0.12em; text-transform: uppercase }
 .speech { font-style: italic }

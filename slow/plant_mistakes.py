@@ -85,7 +85,7 @@ MISTAKES = [
             "earned(signed)", "earned(desk.rulings)", test("views/meeting")),
     Mistake("a story has the wrong fact", "yarns/yarn.stet",
             "facts.has(:slow)", "facts.has(:tea)", test("stories")),
-    Mistake("a knot's later threads aren't picked out", "art/knitting.stet",
+    Mistake("a knot's later threads aren't picked out", "art/threads.stet",
             "@from == position or @to == position", "@from == position", test("art/knitting") + " --only later"),
     Mistake("the entry that was looked up is outlined in print", "views/casebook.css",
             "@media screen {", "@media all {", script("printed_chart")),
@@ -158,11 +158,11 @@ MISTAKES = [
             "button { display: none }", "", test("views/casebook")),
     Mistake("printing cuts the chart off", "art/knitting.css",
             ".scroller { display: none }", "", test("views/casebook")),
-    Mistake("the printed rows are too long to read", "art/knitting.stet",
+    Mistake("the printed rows are too long to read", "art/printed_rows.stet",
             "printed_row_length = 8", "printed_row_length = 12", script("printed_chart")),
-    Mistake("a tag is parted from its knot", "art/knitting.css",
+    Mistake("a tag is parted from its knot", "art/printed_rows.css",
             "; break-inside: avoid", "", script("printed_chart")),
-    Mistake("a thread has a tag at only one end", "art/knitting.stet",
+    Mistake("a thread has a tag at only one end", "art/printed_rows.stet",
             "!= (first <= it.to < end)", "and it.to < first", script("printed_chart")),
 ]
 
