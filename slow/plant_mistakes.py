@@ -33,8 +33,7 @@ def script(name):
 
 
 MISTAKES = [
-    # The first author didn't record the six that got past their tests. These are worked out from the
-    # tests that they then added.
+    # Mistakes in showing citations, overturnings and rehearings.
     Mistake("citations aren't in order of force", "views/citations.stet",
             "Int(rulings[position].precedent.force(dispute.facts))", "position", test("views/citations")),
     Mistake("the dialog names supports that aren't falling", "views/overturn.stet",
