@@ -125,7 +125,9 @@ MISTAKES = [
     Mistake("taking back loses the draft's differences", "drafts.stet",
             "= (draft, none)", "= (draft.map(it => Decision { ..it, missing: [] }), none)", test("taking_back")),
     Mistake("taking back keeps the other side's draft", "drafts.stet",
-            "= (draft, none)", "= (draft, if draft is none { none } else { @other_side })", test("drawn_drafts")),
+            "@other_side) = (draft, none) }",
+            "@other_side, @kept) = (draft, if draft is none { none } else { @kept }, @other_side) }\n\n"
+            "var kept: Decision? = none", test("drawn_drafts")),
 
     # Mistakes in saving.
     Mistake("a save that failed counts as saved", "saves.stet",
