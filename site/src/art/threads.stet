@@ -1,4 +1,5 @@
-// The chart's geometry: a place for each ruling, and a thread to each earlier one that it dealt with.
+// The chart's geometry: a place for each ruling, and a thread to each earlier one that it dealt
+// with.
 import ../annals { Annals }
 import ../rulings { Ruling }
 
@@ -12,10 +13,10 @@ pub fn places(annals: Annals) -> Size {
 }
 
 // Threads that follow go over the row, and the others go under its labels.
-pub table Strand    | label: Str      | verb: Str       | start: Int | direction: Int {
-  followed      | "Followed"      | "Follows"       | -18        | -1
-  distinguished | "Distinguished" | "Distinguishes" | 42         | 1
-  overturned    | "Overturned"    | "Overturns"     | 42         | 1
+pub table Strand | label: Str      | verb: Str       | start: Int | direction: Int {
+  followed       | "Followed"      | "Follows"       | -18        | -1
+  distinguished  | "Distinguished" | "Distinguishes" | 42         | 1
+  overturned     | "Overturned"    | "Overturns"     | 42         | 1
 }
 
 pub data Thread { strand: Strand, from: Size, to: Size }

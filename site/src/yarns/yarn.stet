@@ -75,7 +75,8 @@ pub fn Yarn.story(self, case: Case) -> Text {
 
   match @vicar_enters {
     :with_the_shot => "{setting} {shot}, in full view of the Vicar, who {@vicar}. {journey}{ending}"
-    :before_the_shot => "{setting} The Vicar, who {@vicar}, saw what followed. {shot}. {journey}{ending}"
+    :before_the_shot =>
+      "{setting} The Vicar, who {@vicar}, saw what followed. {shot}. {journey}{ending}"
     :at_the_end => {
       joined = if case.facts.has(:applause) { ", and {clap}" } else { "." }
       "{setting} {shot}. {journey} The Vicar, who {@vicar}, saw it all{joined}"
